@@ -1,0 +1,31 @@
+# Notes
+
+## Open questions
+SPEC.md leaves these open. Each has the answer that the program uses today.
+
+- **Is a diagonal change "one square"?** Yes, as in the usual pencil game. The two parts of the
+  velocity may each change by one, so there are nine choices on a turn.
+- **How is speed measured?** In the same way: it's the larger of the squares moved across and the
+  squares moved up or down. A move of 4 across and 3 up has speed 4, and not 5.
+- **When does braking "have to" begin?** Where a crash can still be avoided, but only by lowering
+  the speed on the very next move. That depends on the velocity as well as the place, so the
+  picture shows it for the fastest runs, or for a velocity that the teacher chooses.
+- **Must a counter be able to stop after the finish?** No. The finishing move has to be clear of the
+  walls to its end, and then the race is over.
+- **Does landing on a checkpoint count?** Yes, from behind it. Setting off from it doesn't, so a
+  start line can also be the finish line.
+- **What if one move reaches two checkpoints at the same instant?** Only the first counts, since the
+  second wasn't crossed after it.
+- **What bounds a track that has no outer wall?** A track gives the size of its paper, and leaving
+  the paper is a crash.
+
+## Rules that must always hold
+1. No legal run beats the stated par, and a track is only called impossible if no run finishes it.
+2. The run that's printed is legal, finishes, and takes exactly par.
+3. A move is legal only if all of it stays clear of the walls. Touching one, even at a corner, is a
+   crash, and a move that touches none is never called a crash into a wall.
+4. Checkpoints count only in order and in the right direction, even when one move crosses several.
+5. A student is told that a crash could no longer be avoided only if that's so, and the move that's
+   named is the first such move.
+6. A place is drawn as a braking place only if slowing down there avoids a crash and nothing else
+   does.
