@@ -23,8 +23,9 @@ proof fn blend_is_between(from: Int, to: Int, share: Int, whole: Int) {
 }
 
 // The common point's side is 0, and it's a blend of the two ends' sides.
-proof fn meeting_straddles(a: Segment, b: Segment, shares: Shares) {
+pub proof fn meeting_straddles(a: Segment, b: Segment, shares: Shares) {
   require meet_at(a, b, shares)
+  claim b.side(a.from) * (shares.whole - shares.first) + b.side(a.to) * shares.first == 0
   claim straddles(a, b)
 
   Shares { first, second, whole } = shares

@@ -1,0 +1,78 @@
+// Checkpoints, and which of them a move counts.
+part proofs/checkpoint
+
+import ./geometry { Segment, Shares, meet_at, meeting_straddles, share_a_point, touches }
+
+// A line between two posts. It's crossed from its right side to its left, so a driver who's going
+// the right way has `line.from` on the left.
+pub data Checkpoint { line: Segment }
+
+// A move crosses a checkpoint if it starts behind the line, ends on or past it, and goes through or
+// between the posts.
+pub spec fn crosses(move: Segment, checkpoint: Checkpoint) -> Bool {
+  checkpoint.line.side(move.from) < 0 <= checkpoint.line.side(move.to)
+    and share_a_point(move, checkpoint.line)
+}
+
+// Whether the move meets `earlier` after a smaller share of its length than it meets `later`.
+pub spec fn meets_in_order(move: Segment, earlier: Checkpoint, later: Checkpoint) -> Bool {
+  every one: Shares {
+    every two: Shares {
+      if meet_at(move, earlier.line, one) and meet_at(move, later.line, two) {
+        one.first * two.whole < two.first * one.whole
+      }
+    }
+  }
+}
+
+// Whether a move counts checkpoint `index`, given that it has counted those from `passed` up to it.
+pub spec fn is_in_turn(checkpoints: [Checkpoint], passed: Int, move: Segment, index: Int) -> Bool {
+  opaque
+
+  0 <= passed <= index < checkpoints.size
+    and crosses(move, checkpoints[index])
+    and (index == passed or meets_in_order(move, checkpoints[index - 1], checkpoints[index]))
+}
+
+// Returns how many checkpoints have been passed after a move, if `passed` had been before it.
+pub fn passed_after(checkpoints: [Checkpoint], passed: Size, move: Segment) -> Size {
+  // Each checkpoint that counts was crossed the right way, and after the one before it.
+  claim every index in passed..result { is_in_turn(checkpoints, passed, move, index) }
+
+  // None that should count is left out, and none is taken back.
+  claim result >= passed and not is_in_turn(checkpoints, passed, move, result)
+  claim never panics
+  claim terminates
+
+  var count = passed
+  while count < checkpoints.size {
+    invariant every index in passed..count { is_in_turn(checkpoints, passed, move, index) }
+    invariant count == passed or crosses(move, checkpoints[count - 1])
+
+    next = checkpoints[count]
+    if not next.is_crossed_by(move) { break }
+    if count > passed and not comes_first(move, checkpoints[count - 1], next) { break }
+    prove is_in_turn(checkpoints, passed, move, count)
+    count += 1
+  }
+
+  count
+}
+
+fn Checkpoint.is_crossed_by(self, move: Segment) -> Bool {
+  claim result == crosses(move, self)
+
+  @line.side(move.from) < 0 <= @line.side(move.to) and touches(move, @line)
+}
+
+// A line divides a move in the ratio of the move's distances behind it and beyond it, so this
+// compares those ratios.
+fn comes_first(move: Segment, a: Checkpoint, b: Checkpoint) -> Bool {
+  proved require crosses(move, a) and crosses(move, b)
+  claim result == meets_in_order(move, a, b)
+
+  (behind_a, beyond_a) = (-a.line.side(move.from), a.line.side(move.to))
+  (behind_b, beyond_b) = (-b.line.side(move.from), b.line.side(move.to))
+  proof ratios_give_the_order(move, a, b)
+  i128(behind_a) * beyond_b < i128(behind_b) * beyond_a
+}
