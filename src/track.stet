@@ -1,0 +1,158 @@
+// A track, and the rules for moving a counter on it.
+import ./checkpoint { Checkpoint, passed_after }
+import ./geometry { Segment, Spot, share_a_point, touches }
+
+// The farthest that geometry's exact arithmetic reaches.
+pub const max_squares = 1_000_000
+
+pub type Squares = Int where -max_squares <= it <= max_squares
+pub type SquaresPerTurn = Int where -2 * max_squares <= it <= 2 * max_squares
+
+// A place where the grid's lines cross. x grows to the right, and y grows upward.
+pub data Point { x: Squares, y: Squares }
+pub data Velocity { x: SquaresPerTurn, y: SquaresPerTurn }
+
+// All that matters about a counter between turns. `passed` is how many checkpoints it has passed.
+pub data Counter { at: Point, velocity: Velocity, passed: Size }
+
+pub type Wall { pub readonly edges: List<Segment> }
+
+pub data Track {
+  // The paper runs from 0,0 to this point.
+  top_right: Point,
+  speed_limit: Int,
+  start: Point,
+  walls: List<Wall>,
+  checkpoints: List<Checkpoint>,
+}
+
+// Why a move isn't legal.
+pub type Fault = too_sharp | too_fast | hits_wall | leaves_paper
+
+// The rules of the game: whether one legal move turns the counter `from` into `to`.
+pub spec fn is_move(track: Track, from: Counter, to: Counter) -> Bool {
+  opaque
+
+  to.at.x == from.at.x + to.velocity.x
+    and to.at.y == from.at.y + to.velocity.y
+    and may_move(track, from, to.at)
+    and to.passed == passed_after(track.checkpoints, from.passed, path(from.at, to.at))
+}
+
+pub spec fn may_move(track: Track, from: Counter, to: Point) -> Bool {
+  (across, up) = (to.x - from.at.x, to.y - from.at.y)
+  -1 <= across - from.velocity.x <= 1
+    and -1 <= up - from.velocity.y <= 1
+    and -track.speed_limit <= across <= track.speed_limit
+    and -track.speed_limit <= up <= track.speed_limit
+    and 0 <= to.x <= track.top_right.x
+    and 0 <= to.y <= track.top_right.y
+    and stays_clear(track, path(from.at, to))
+}
+
+pub spec fn stays_clear(track: Track, move: Segment) -> Bool {
+  every wall in track.walls {
+    every edge in wall.edges { not share_a_point(move, edge) }
+  }
+}
+
+// Whether each counter in the list comes from the one before it by a legal move.
+pub spec fn is_legal(track: Track, run: [Counter]) -> Bool {
+  every turn in 1..run.size { is_move(track, run[turn - 1], run[turn]) }
+}
+
+// Returns the polygon that joins these corners in order, and the last of them to the first.
+pub fn Wall.around(corners: [Spot]) -> Wall {
+  claim result.edges.size == corners.size
+  claim every i, edge in result.edges {
+    edge.from == corners[i] and edge.to == corners[if i == corners.size - 1 { 0 } else { i + 1 }]
+  }
+
+  edges = List.filled_by(corners.size, i => Segment {
+    from: corners[i],
+    to: corners[(i + 1) % corners.size],
+  })
+
+  Wall { edges }
+}
+
+pub fn Point.spot(self) -> Spot { Spot { x: @x * 100, y: @y * 100 } }
+
+// The straight line that a counter follows from one point to another.
+pub fn path(from: Point, to: Point) -> Segment { Segment { from: from.spot(), to: to.spot() } }
+
+pub fn Velocity.between(from: Point, to: Point) -> Velocity {
+  Velocity { x: to.x - from.x, y: to.y - from.y }
+}
+
+pub fn Velocity.speed(self) -> Int { max(@x.abs(), @y.abs()) }
+
+pub fn Track.starting_counter(self) -> Counter {
+  Counter { at: @start, velocity: Velocity { x: 0, y: 0 }, passed: 0 }
+}
+
+pub fn Track.is_finished(self, counter: Counter) -> Bool { counter.passed >= @checkpoints.size }
+
+pub fn Track.is_on_paper(self, x: Int, y: Int) -> Bool {
+  0 <= x <= @top_right.x and 0 <= y <= @top_right.y
+}
+
+pub fn Track.touches_wall(self, move: Segment) -> Bool {
+  claim result == not stays_clear(self, move)
+
+  @walls.any(wall => wall.edges.any(edge => touches(move, edge)))
+}
+
+// Returns why the counter can't move to this point, or none if it can.
+pub fn Track.fault(self, counter: Counter, to: Point) -> Fault? {
+  claim (result is none) == may_move(self, counter, to)
+  claim if result == :hits_wall { not stays_clear(self, path(counter.at, to)) }
+
+  velocity = Velocity.between(counter.at, to)
+  change = max((velocity.x - counter.velocity.x).abs(), (velocity.y - counter.velocity.y).abs())
+  if change > 1 { return :too_sharp }
+  if velocity.speed() > @speed_limit { return :too_fast }
+  if @touches_wall(path(counter.at, to)) { return :hits_wall }
+  if not @is_on_paper(to.x, to.y) { return :leaves_paper }
+  none
+}
+
+// Returns the counter as it is after moving to this point.
+pub fn Track.moved(self, counter: Counter, to: Point) -> Counter {
+  claim result.at == to and is_move(self, counter, result) == may_move(self, counter, to)
+
+  passed = passed_after(@checkpoints, counter.passed, path(counter.at, to))
+  Counter { at: to, velocity: Velocity.between(counter.at, to), passed }
+}
+
+// Returns what the counter can become in one legal move.
+pub fn Track.moves(self, counter: Counter) -> List<Counter> {
+  claim every next in result { is_move(self, counter, next) }
+  claim every next: Counter {
+    if is_move(self, counter, next) { result.has(next) }
+  }
+
+  var moves = List<Counter>()
+  for (across, up) in changes {
+    (x, y) = (counter.at.x + counter.velocity.x + across, counter.at.y + counter.velocity.y + up)
+    if not @is_on_paper(x, y) { continue }
+    to = Point { x, y }
+    if @fault(counter, to) is none { moves.push(@moved(counter, to)) }
+  }
+
+  moves
+}
+
+// The nine ways to change a velocity. The gentlest come first, so that of several fastest runs, the
+// search prefers one that doesn't swerve.
+const changes: [(i8, i8); 9] = [
+  (0, 0),
+  (1, 0),
+  (0, 1),
+  (-1, 0),
+  (0, -1),
+  (1, 1),
+  (-1, 1),
+  (-1, -1),
+  (1, -1),
+]
