@@ -125,6 +125,14 @@ pub fn Track.moved(self, counter: Counter, to: Point) -> Counter {
   Counter { at: to, velocity: Velocity.between(counter.at, to), passed }
 }
 
+pub fn Track.leads_to(self, from: Counter, to: Counter) -> Bool {
+  claim result == is_move(self, from, to)
+
+  Velocity.between(from.at, to.at) == to.velocity
+    and @fault(from, to.at) is none
+    and @moved(from, to.at) == to
+}
+
 // Returns what the counter can become in one legal move.
 pub fn Track.moves(self, counter: Counter) -> List<Counter> {
   claim every next in result { is_move(self, counter, next) }

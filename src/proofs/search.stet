@@ -1,0 +1,52 @@
+// What the search knows as it goes, and why it misses no run.
+part of search
+
+// Each counter in `layer` is one move on from some counter in `before`.
+spec fn follows(track: Track, before: [Counter], layer: [Counter]) -> Bool {
+  every to in layer {
+    any from in before { is_move(track, from, to) }
+  }
+}
+
+spec fn is_layered(track: Track, layers: [List<Counter>]) -> Bool {
+  layers.size > 0
+    and layers[0] == [track.starting_counter()]
+    and every turn in 1..layers.size { follows(track, layers[turn - 1], layers[turn]) }
+}
+
+spec fn has_moves_of(track: Track, set: Set<Counter>, from: Counter) -> Bool {
+  every to: Counter {
+    if is_move(track, from, to) { set.has(to) }
+  }
+}
+
+spec fn leads_into(track: Track, before: Set<Counter>, after: Set<Counter>) -> Bool {
+  every from in before { after.has(from) and has_moves_of(track, after, from) }
+}
+
+// The set has each of the first `count` counters of every run.
+spec fn holds_runs(track: Track, set: Set<Counter>, count: Int) -> Bool {
+  every run: List<Counter> {
+    if is_run(track, run) {
+      every turn in 0..run.size {
+        if turn < count { set.has(run[turn]) }
+      }
+    }
+  }
+}
+
+proof fn holds_longer_runs(track: Track, before: Set<Counter>, after: Set<Counter>, count: Int) {
+  require count > 0, holds_runs(track, before, count), leads_into(track, before, after)
+  claim holds_runs(track, after, count + 1)
+}
+
+// No run gets out of a set that has the start and leads only into itself.
+proof fn cannot_finish(track: Track, set: Set<Counter>, run: [Counter]) {
+  require set.has(track.starting_counter()), leads_into(track, set, set)
+  require every counter in set { not track.is_finished(counter) }
+  claim not is_finishing_run(track, run)
+
+  if is_run(track, run) {
+    prove every turn in 0..run.size { set.has(run[turn]) }
+  }
+}

@@ -1,0 +1,116 @@
+// A breadth-first search for the fastest run.
+part proofs/search
+
+import ./track { Counter, Track, is_legal, is_move }
+
+// A run lists the counter at the start and after each turn.
+pub spec fn is_run(track: Track, run: [Counter]) -> Bool {
+  run.size > 0 and run[0] == track.starting_counter() and is_legal(track, run)
+}
+
+pub spec fn is_finishing_run(track: Track, run: [Counter]) -> Bool {
+  is_run(track, run) and track.is_finished(run[run.size - 1])
+}
+
+pub type Solution {
+  // One of the fastest runs.
+  pub readonly run: List<Counter>,
+}
+
+pub fn Solution.par(self) -> Int { @run.size - 1 }
+
+// Returns none if the track can't be finished.
+pub fn solve(track: Track) -> Solution? {
+  // The run is legal and finishes.
+  claim if result is some(solution) { is_finishing_run(track, solution.run) }
+
+  // No legal run beats par, and there's a par if any run finishes.
+  claim every run: List<Counter> {
+    if is_finishing_run(track, run) { result is some(solution) and solution.par() <= run.size - 1 }
+  }
+
+  start = track.starting_counter()
+
+  // Layer t has the counters that can be reached in t turns and no fewer.
+  var layers: List<List<Counter>> = [[start]], seen = Set.of([start])
+  spec var earlier = Set<Counter>()
+  loop {
+    invariant is_layered(track, layers)
+    invariant every counter in earlier { not track.is_finished(counter) }
+    invariant every counter in seen { earlier.has(counter) or layers[layers.size - 1].has(counter) }
+    invariant leads_into(track, earlier, seen)
+    invariant holds_runs(track, earlier, layers.size - 1) and holds_runs(track, seen, layers.size)
+
+    frontier = layers[layers.size - 1]
+    if frontier.first_where(counter => track.is_finished(counter)) is some(finisher) {
+      return Solution { run: run_to(track, layers, finisher) }
+    }
+
+    if frontier.is_empty() {
+      prove every run: List<Counter> { not is_finishing_run(track, run) } by {
+        cannot_finish(track, seen, run)
+      }
+
+      return none
+    }
+
+    spec earlier = seen
+    next = expand(track, frontier, edit seen)
+    proof holds_longer_runs(track, earlier, seen, layers.size)
+    layers.push(next)
+  }
+}
+
+// Returns the new counters that are one move on from the frontier, and adds them to `seen`.
+fn expand(track: Track, frontier: [Counter], edit seen: Set<Counter>) -> List<Counter> {
+  claim follows(track, frontier, result)
+  claim every counter: Counter {
+    seen.has(counter) == ((old seen).has(counter) or result.has(counter))
+  }
+
+  claim every from in frontier { has_moves_of(track, seen, from) }
+
+  var found = List<Counter>()
+  for done, from in frontier {
+    invariant follows(track, frontier, found)
+    invariant every counter: Counter {
+      seen.has(counter) == ((old seen).has(counter) or found.has(counter))
+    }
+
+    invariant every i in 0..done { has_moves_of(track, seen, frontier[i]) }
+
+    moves = track.moves(from)
+    for tried, next in moves {
+      invariant follows(track, frontier, found)
+      invariant every counter: Counter {
+        seen.has(counter) == ((old seen).has(counter) or found.has(counter))
+      }
+
+      invariant every i in 0..done { has_moves_of(track, seen, frontier[i]) }
+      invariant every i in 0..tried { seen.has(moves[i]) }
+
+      if seen.add(next) { found.push(next) }
+    }
+  }
+
+  found
+}
+
+// Traces a counter in the last layer back to the start.
+fn run_to(track: Track, layers: [List<Counter>], last: Counter) -> List<Counter> {
+  proved require is_layered(track, layers) and layers[layers.size - 1].has(last)
+  claim result.size == layers.size and is_run(track, result) and result[result.size - 1] == last
+  claim never panics
+
+  var run = List.filled(layers.size, last)
+  for turn in reverse 0..layers.size - 1 {
+    invariant run.size == layers.size and run[run.size - 1] == last and layers[turn].has(run[turn])
+    invariant every later in turn + 1..run.size { is_move(track, run[later - 1], run[later]) }
+
+    next = run[turn + 1]
+    run[turn] = layers[turn].first_where(counter => track.leads_to(counter, next))
+      else panic("each counter was found from one in the layer before")
+  }
+
+  run
+}

@@ -1,0 +1,46 @@
+import ./checkpoint { Checkpoint }
+import ./track { Point, Squares, Wall, path }
+
+fn point(x: Squares, y: Squares) -> Point { Point { x, y } }
+fn rightward(x: Squares) -> Checkpoint { Checkpoint { line: path(point(x, 2), point(x, 0)) } }
+fn leftward(x: Squares) -> Checkpoint { Checkpoint { line: path(point(x, 0), point(x, 2)) } }
+
+fn strip(speed_limit: Int, checkpoints: [Checkpoint]) -> Track {
+  Track { top_right: point(30, 2), speed_limit, start: point(0, 1), walls: [], checkpoints }
+}
+
+fn par(track: Track) -> Int? { solve(track)?.par() }
+
+test "a straight is taken by speeding up on every turn" {
+  solution = solve(strip(9, [rightward(15)])) else panic("it can be finished")
+  expect solution.run.map(counter => Int(counter.at.x)) == [0, 1, 3, 6, 10, 15]
+  expect solution.run.all(counter => counter.at.y == 1)
+  expect par(strip(9, [rightward(16)])) == 6
+}
+
+test "the speed limit slows a run down" {
+  expect par(strip(2, [rightward(15)])) == 8
+  expect par(strip(1, [rightward(15)])) == 15
+}
+
+test "checkpoints that are close together cost no extra turns" {
+  expect par(strip(9, [rightward(11), rightward(12), rightward(15)])) == 5
+}
+
+test "a run turns back for a checkpoint that faces the other way" {
+  // It goes to 1, 3, 4, 4 and 3.
+  expect par(strip(9, [leftward(3)])) == 5
+}
+
+test "a track can't be finished if a wall cuts off a checkpoint" {
+  fence = Wall.around([point(8, 0).spot(), point(8, 2).spot()])
+  expect par(Track { ..strip(9, [rightward(15)]), walls: [fence] }) == none
+}
+
+test "the finishing move has to be clear past the line too" {
+  // The fifth move would cross the line at 12 on its way from 10 to 15.
+  fence = Wall.around([point(13, 0).spot(), point(13, 2).spot()])
+  solution =
+    solve(Track { ..strip(9, [rightward(12)]), walls: [fence] }) else panic("it can be finished")
+  expect solution.run.last()?.at.x == 12
+}
