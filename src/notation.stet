@@ -1,0 +1,67 @@
+// What the input files share: lines, comments, and how a place is written.
+import ./geometry { Hundredths, Spot }
+import ./track { Point, Squares, max_squares }
+
+// Something wrong in a file. `line` is none if it's about the file as a whole.
+pub data Mistake { line: Int?, message: Text }
+
+pub data Word { text: Text, line: Int }
+
+// The words of one line, and of the indented lines that continue it.
+pub data Statement { first: Word, rest: List<Word> }
+
+type TwoPlaces = Decimal(2)
+
+// Splits a file into statements, leaving out blank lines and anything after a #.
+pub fn statements(file: Str) -> List<Statement> {
+  var found = List<Statement>()
+  for index, line in file.trim_prefix("\u{feff}").lines() {
+    (content, _) = line.cut('#')
+    words = content.words().map(text => Word { text, line: index + 1 })
+    first = words.first() else continue
+    if content.starts_with(first.text) {
+      found.push(Statement { first, rest: words[1..] })
+    } else {
+      edit above =
+        found.last() else fail first.mistake("an indented line needs a line above it to continue")
+      above.rest.extend(words)
+    }
+  }
+
+  found
+}
+
+pub fn Word.mistake(self, message: Str) -> Mistake { Mistake { line: @line, message } }
+
+// Reads a point of the grid, such as 3,4.
+pub fn Word.point(self) -> Point {
+  (x, y) = parse_pair(@text)
+    else fail @mistake("expected two whole numbers such as 3,4, but found \"{@text}\"")
+  Point { x: Squares.of(x) else fail @too_far(), y: Squares.of(y) else fail @too_far() }
+}
+
+// Reads a place that may be between the grid's lines, such as 3.25,4.
+pub fn Word.spot(self) -> Spot {
+  (x, y) = parse_decimal_pair(@text) else fail @mistake(
+    "expected a place such as 3,4.25, with at most two decimals, but found \"{@text}\""
+  )
+
+  Spot {
+    x: Hundredths.of(x.units) else fail @too_far(),
+    y: Hundredths.of(y.units) else fail @too_far(),
+  }
+}
+
+fn Word.too_far(self) -> Mistake {
+  @mistake("{@text} is beyond {max_squares.with_commas()} squares")
+}
+
+pub fn parse_pair(text: Str) -> (Int, Int)? {
+  (x, y) = text.cut(',')
+  (try x.to_int(), try (try y).to_int())
+}
+
+fn parse_decimal_pair(text: Str) -> (TwoPlaces, TwoPlaces)? {
+  (x, y) = text.cut(',')
+  (try TwoPlaces.read(x), try TwoPlaces.read(try y))
+}

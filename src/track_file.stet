@@ -1,0 +1,101 @@
+// Reads a track from its file. README.md describes the format.
+import ./checkpoint { Checkpoint }
+import ./geometry { Segment }
+import ./notation { Mistake, Statement, Word, statements }
+import ./track { Point, Track, Wall, path }
+
+type Keyword = paper | limit | start | wall | checkpoint
+
+table Direction | x: i8 | y: i8 {
+  right         | 1     | 0
+  left          | -1    | 0
+  up            | 0     | 1
+  down          | 0     | -1
+}
+
+pub fn parse(file: Str) -> Track {
+  var settings = Map<Keyword, Word>(), walls = List<Wall>(), checkpoints = List<Checkpoint>()
+  for statement in statements(file) {
+    first = statement.first
+    keyword = Keyword.from_name(first.text) else fail first.mistake(
+      "expected paper, limit, start, wall or checkpoint, but found \"{first.text}\""
+    )
+
+    match keyword {
+      :wall => walls.push(read_wall(statement))
+      :checkpoint => checkpoints.push(read_checkpoint(statement))
+      :paper | :limit | :start => {
+        [value] =
+          statement.rest else fail first.mistake("{keyword} takes one value, with no spaces in it")
+        if settings.has(keyword) { fail first.mistake("there's already a {keyword} line") }
+        settings[keyword] = value
+      }
+    }
+  }
+
+  top_right = read_paper(settings.get(:paper) else fail missing(:paper))
+  speed_limit = read_limit(settings.get(:limit) else fail missing(:limit))
+  start = settings.get(:start) else fail missing(:start)
+  track = Track { top_right, speed_limit, start: start.point(), walls, checkpoints }
+  if track.checkpoints.is_empty() { fail missing(:checkpoint) }
+  if not track.is_on_paper(track.start.x, track.start.y) {
+    fail start.mistake("the start is off the paper")
+  }
+
+  if track.touches_wall(path(track.start, track.start)) {
+    fail start.mistake("the start is on a wall")
+  }
+
+  track
+}
+
+fn missing(keyword: Keyword) -> Mistake {
+  Mistake { line: none, message: "there's no {keyword} line" }
+}
+
+fn read_paper(word: Word) -> Point {
+  size = word.point()
+  if size.x < 1 or size.y < 1 {
+    fail word.mistake("the paper has to be at least one square each way")
+  }
+
+  size
+}
+
+fn read_limit(word: Word) -> Int {
+  if word.text.to_int() is some(limit) and limit >= 1 { return limit }
+  fail word.mistake("the speed limit has to be a whole number, and at least 1")
+}
+
+fn read_wall(statement: Statement) -> Wall {
+  corners = statement.rest.map(word => word.spot())
+  if corners.size < 2 {
+    fail statement.first.mistake("a wall needs at least two corners")
+  }
+
+  Wall.around(corners)
+}
+
+fn read_checkpoint(statement: Statement) -> Checkpoint {
+  [one_post, other_post, way] = statement.rest else fail statement.first.mistake(
+    "a checkpoint needs two posts and a direction, as in 5,0 5,4 right"
+  )
+
+  (from, to) = (one_post.spot(), other_post.spot())
+  if from == to {
+    fail other_post.mistake("a checkpoint's posts have to be in different places")
+  }
+
+  direction = Direction.from_name(way.text)
+    else fail way.mistake("expected right, left, up or down, but found \"{way.text}\"")
+
+  // Order the posts so that the direction leads to the line's left side.
+  leftward = (to.x - from.x) * direction.y - (to.y - from.y) * direction.x
+  if leftward == 0 {
+    fail way.mistake("going {direction} runs along this checkpoint, and not across it")
+  }
+
+  Checkpoint {
+    line: if leftward > 0 { Segment { from, to } } else { Segment { from: to, to: from } },
+  }
+}
