@@ -12,6 +12,14 @@ pub type SquaresPerTurn = Int where -2 * max_squares <= it <= 2 * max_squares
 pub data Point { x: Squares, y: Squares }
 pub data Velocity { x: SquaresPerTurn, y: SquaresPerTurn }
 
+pub Point is Shown {
+  fn text(self) -> Text { "{@x},{@y}" }
+}
+
+pub Velocity is Shown {
+  fn text(self) -> Text { "{@x},{@y}" }
+}
+
 // All that matters about a counter between turns. `passed` is how many checkpoints it has passed.
 pub data Counter { at: Point, velocity: Velocity, passed: Size }
 
