@@ -1,0 +1,29 @@
+// Why the search for a way out may stop, and may give up on a counter.
+part of lookahead
+
+proof fn found_way_out(track: Track, future: Future) {
+  require is_way_out(track, future.counters)
+  claim can_avoid_crash(track, future.counters[0])
+}
+
+proof fn only_dead_ends_follow(track: Track, counter: Counter) {
+  require not track.is_finished(counter)
+  require every next: Counter {
+    if is_move(track, counter, next) { not can_avoid_crash(track, next) }
+  }
+
+  claim not can_avoid_crash(track, counter)
+
+  prove every future: Future {
+    if is_way_out(track, future.counters) and future.counters[0] == counter { false }
+  } by {
+    way = future.counters
+    prove way.size > 1 and is_move(track, counter, way[1])
+    if way[way.size - 1] == counter {
+      // A loop that starts here is also a loop that starts one move later.
+      found_way_out(track, Future { counters: way[1..] + [way[1]] })
+    } else {
+      found_way_out(track, Future { counters: way[1..] })
+    }
+  }
+}
