@@ -1,0 +1,110 @@
+// Marks a student's run: how it ended, and where it went wrong.
+import ./lookahead { Lookahead, can_avoid_crash }
+import ./search { is_run }
+import ./track { Counter, Fault, Point, Track, is_move, may_move }
+
+pub data Mark {
+  // The counter at the start and after each move, up to the finish or the first illegal move.
+  run: List<Counter>,
+  ending: Ending,
+  blunder: Blunder?,
+}
+
+pub type Ending = finished | unfinished | illegal(Fault, to: Point)
+
+// The first move after which a crash could no longer be avoided, which may be the crash itself.
+// Moves are numbered from 1. Going to `instead` would have been safe.
+pub data Blunder { move: Size, instead: Point }
+
+// `moves` has where the student's counter was after each turn.
+pub fn mark(edit lookahead: Lookahead, moves: [Point]) -> Mark {
+  claim lookahead.track == old lookahead.track
+  claim is_replay(lookahead.track, moves, result.run, result.ending)
+  claim is_first_blunder(lookahead.track, result)
+
+  (run, ending) = replay(lookahead.track, moves)
+  for move in 1..run.size {
+    invariant lookahead.track == old lookahead.track
+    invariant every turn in 1..move { can_avoid_crash(lookahead.track, run[turn]) }
+
+    if not lookahead.is_safe(run[move]) {
+      instead = nearest_safe_point(edit lookahead, run[move - 1], run[move].at)
+      return Mark { run, ending, blunder: Blunder { move, instead } }
+    }
+  }
+
+  if ending is :illegal(:hits_wall | :leaves_paper, to) {
+    instead = nearest_safe_point(edit lookahead, run[run.size - 1], to)
+    return Mark { run, ending, blunder: Blunder { move: run.size, instead } }
+  }
+
+  Mark { run, ending, blunder: none }
+}
+
+// The run is legal, has the student's own moves, and stops only for the reason that's given.
+spec fn is_replay(track: Track, moves: [Point], run: [Counter], ending: Ending) -> Bool {
+  last = run.last() else return false
+  is_run(track, run)
+    and run.size - 1 <= moves.size
+    and (every turn in 1..run.size {
+      run[turn].at == moves[turn - 1] and not track.is_finished(run[turn - 1])
+    })
+    and track.is_finished(last) == (ending is :finished)
+    and match ending {
+      :finished => true
+      :unfinished => run.size - 1 == moves.size
+      :illegal(fault, to) => moves.get(run.size - 1) == to and track.fault(last, to) == fault
+    }
+}
+
+// A crash could be avoided after each earlier move, but not after this one, and the advice is good.
+spec fn is_first_blunder(track: Track, mark: Mark) -> Bool {
+  run = mark.run
+  crashed = mark.ending is :illegal(:hits_wall | :leaves_paper, _)
+  blunder = mark.blunder
+    else return not crashed and every turn in 1..run.size { can_avoid_crash(track, run[turn]) }
+
+  1 <= blunder.move <= run.size
+    and (every turn in 1..blunder.move { can_avoid_crash(track, run[turn]) })
+    and (if blunder.move == run.size {
+      crashed
+    } else {
+      not can_avoid_crash(track, run[blunder.move])
+    })
+    and is_safe_point(track, run[blunder.move - 1], blunder.instead)
+}
+
+spec fn is_safe_point(track: Track, from: Counter, to: Point) -> Bool {
+  any next: Counter {
+    next.at == to and is_move(track, from, next) and can_avoid_crash(track, next)
+  }
+}
+
+fn replay(track: Track, moves: [Point]) -> (List<Counter>, Ending) {
+  claim is_replay(track, moves, result.0, result.1)
+
+  var run: List<Counter> = [track.starting_counter()]
+  loop {
+    invariant is_run(track, run) and run.size - 1 <= moves.size
+    invariant every turn in 1..run.size {
+      run[turn].at == moves[turn - 1] and not track.is_finished(run[turn - 1])
+    }
+
+    counter = run[run.size - 1]
+    if track.is_finished(counter) { return (run, :finished) }
+    to = moves.get(run.size - 1) else return (run, :unfinished)
+    if track.fault(counter, to) is some(fault) { return (run, :illegal(fault, to)) }
+    run.push(track.moved(counter, to))
+  }
+}
+
+// Of the points that a safe counter can safely go to, returns the nearest to the student's choice.
+fn nearest_safe_point(edit lookahead: Lookahead, from: Counter, chosen: Point) -> Point {
+  claim lookahead.track == old lookahead.track
+  claim is_safe_point(lookahead.track, from, result)
+
+  safe = lookahead.safe_moves(from)
+  nearest = safe.min_by(next => (next.at.x - chosen.x).abs() + (next.at.y - chosen.y).abs())
+    else panic("a counter that's safe and still racing has a safe move")
+  nearest.at
+}

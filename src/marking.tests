@@ -1,0 +1,47 @@
+import ./track { Squares }
+import ./track_file
+
+// Marks a run along a strip, given its x after each turn. The finish is at 12, and the wall at 20.
+fn marked(xs: [Squares], finish: Str = "12,0 12,2 right") -> Mark {
+  file = "paper 30,2\nlimit 5\nstart 0,1\nwall 20,0 20,2\ncheckpoint {finish}"
+  var lookahead = Lookahead.new(track_file.parse(file))
+  mark(edit lookahead, xs.map(x => at(x)))
+}
+
+fn at(x: Squares) -> Point { Point { x, y: 1 } }
+
+const way_back = "2,0 2,2 left"
+
+test "a run is over at the finish, even if it's about to crash" {
+  result = marked([1, 3, 6, 10, 15, 20, 99])
+  expect result.ending == :finished and result.run.size == 6 and result.blunder == none
+}
+
+test "a crash is traced to the first move that made it certain" {
+  // From 10 at speed 4, a counter can stop at 16. From 15 at speed 5, it can't stop by 19.
+  result = marked([1, 3, 6, 10, 15, 19, 22], way_back)
+  expect result.ending == :illegal(:hits_wall, at(22))
+  expect result.blunder == Blunder { move: 5, instead: at(13) }
+}
+
+test "a crash that could have been avoided to the last is its own blunder" {
+  result = marked([1, 1, 0, -1])
+  expect result.ending == :illegal(:leaves_paper, at(-1))
+  expect result.blunder == Blunder { move: 4, instead: at(0) }
+}
+
+test "a run that stops short, or cheats, may already have been doomed" {
+  expect marked([1, 3, 6, 10, 14], way_back).ending == :unfinished
+  expect marked([1, 3, 6, 10, 14], way_back).blunder?.move == 5
+  expect marked([1, 3, 6, 10, 14, 14], way_back).ending == :illegal(:too_sharp, at(14))
+  expect marked([1, 3, 6, 10, 14, 14], way_back).blunder?.move == 5
+}
+
+test "breaking a rule isn't a crash" {
+  expect marked([2]).ending == :illegal(:too_sharp, at(2)) and marked([2]).blunder == none
+  expect marked([1, 3, 6, 10, 15, 21], way_back).ending == :illegal(:too_fast, at(21))
+}
+
+test "a run with no moves is unfinished" {
+  expect marked([]).ending == :unfinished and marked([]).blunder == none
+}
