@@ -4,13 +4,15 @@ import io
 import system
 import ./notation { Mistake }
 import ./report
+import ./runs_file
 import ./search
 import ./track { Track }
 import ./track_file
 
 // Finds the fewest turns around a race track that's drawn on graph paper.
 type Command =
-  | solve(track: cli.File)  // print par and a fastest run
+  | solve(track: cli.File)                 // print par and a fastest run
+  | mark(track: cli.File, runs: cli.File)  // mark students' runs
 
 Command is cli.Cli
 
@@ -34,14 +36,19 @@ fn main() -> u8 {
 fn run(command: Command) -> Output {
   match command {
     :solve(track) => solve(load(track, track_file.parse))
+    :mark(track, runs) => mark(load(track, track_file.parse), load(runs, runs_file.parse))
   }
 }
 
 fn solve(track: Track) -> Output {
   solution = search.solve(track)
-    else return Output { text: "{report.no_finish}\n", exit_code: exit_no_finish }
+    else return Output { text: "{report.par_line(none)}\n", exit_code: exit_no_finish }
 
   Output { text: report.fastest_run(track, solution) }
+}
+
+fn mark(track: Track, runs: [runs_file.StudentRun]) -> Output {
+  Output { text: report.marks(track, search.solve(track)?.par(), runs) }
 }
 
 fn load<T: Owned>(file: cli.File, parse: fn(Str) -> T fails Mistake) -> T {

@@ -47,12 +47,78 @@ test "solve says so if no run finishes" with scenarios {
   })
 }
 
+test "mark describes every way that a run can end" with scenarios {
+  with_tool(() => {
+    write_file("walled", "{strip}\nwall 7,1.5 8,1.5")
+    write_file(
+      "runs",
+      """
+        Ada: 0,1 1,1 3,1 6,1 10,1 14,1 18,1
+        Bo: 0,1 1,1 3,1 6,1 9,1 12,1 15,1
+        Cy: 0,1 1,1 3,1 6,1 9,2
+        Di: 0,1 1,0 3,0 6,0 9,1 12,2 15,3
+        Ed: 0,1 1,1 4,1
+        Flo: 0,1 1,1 3,1 6,1 10,1 15,1
+        Gus: 0,1 1,1 3,1 4,1
+        Hal\u{1b}: 1,1 3,1
+        """,
+    )
+    stdout = """
+      Par is 5 turns.
+
+      Ada: finished in 5 turns, on par.
+
+      Bo: finished in 6 turns, 1 over par.
+
+      Cy: crashed on move 4, with 2 of 3 checkpoints passed.
+        The move from 6,1 to 9,2 touches a wall.
+        Until that move, a crash could still be avoided.
+        On move 4, going to 9,1 would have been safe.
+
+      Di: crashed on move 6, with 2 of 3 checkpoints passed.
+        The move from 12,2 to 15,3 leaves the paper.
+        Until that move, a crash could still be avoided.
+        On move 6, going to 15,2 would have been safe.
+
+      Ed: broke a rule on move 2, with 0 of 3 checkpoints passed.
+        The move from 1,1 to 4,1 changes the velocity from 1,0 to 3,0.
+
+      Flo: broke a rule on move 5, with 2 of 3 checkpoints passed.
+        The move from 10,1 to 15,1 has speed 5, and the limit is 4.
+
+      Gus: didn't finish. The run ends after 3 turns, with 1 of 3 checkpoints passed.
+
+      Hal\u{fffd}: not marked, since the run doesn't begin at the start, 0,1.
+
+      """
+    expect run_command("mark walled runs") == CommandResult { stdout }
+  })
+}
+
+test "mark still marks runs on a track that can't be finished" with scenarios {
+  with_tool(() => {
+    write_file("blocked", "{strip}\nwall 8,0 8,2")
+    write_file("runs", "Ada: 0,1 1,1 3,1 6,1 8,1")
+    stdout = """
+      No legal run finishes this track.
+
+      Ada: crashed on move 4, with 2 of 3 checkpoints passed.
+        The move from 6,1 to 8,1 touches a wall.
+        After move 3, to 6,1, a crash could no longer be avoided.
+        On move 3, going to 5,1 would have been safe.
+
+      """
+    expect run_command("mark blocked runs") == CommandResult { stdout }
+  })
+}
+
 test "a mistake names its file and line" with scenarios {
   with_tool(() => {
     write_file("bad", "{strip}\nwall 8,0")
     write_file("empty", "")
     expect run_command("solve bad")
       == CommandResult { exit_code: 2, stderr: "par: bad:7: a wall needs at least two corners\n" }
+    expect run_command("mark strip bad").stderr.starts_with("par: bad:1: expected a name")
     expect run_command("solve empty")
       == CommandResult { exit_code: 2, stderr: "par: empty: there's no paper line\n" }
     expect run_command("solve x")

@@ -1,11 +1,15 @@
 // The text that the commands print.
+import printf
 import unicode
+import ./lookahead { Lookahead }
+import ./marking { Mark, mark }
+import ./runs_file { StudentRun }
 import ./search { Solution }
-import ./track { Track }
+import ./track { Track, Velocity }
 
-pub const no_finish = "No legal run finishes this track."
-
-pub fn par_line(solution: Solution) -> Text { "Par is {turns(solution.par())}." }
+pub fn par_line(par: Int?) -> Text {
+  if par is some(count) { "Par is {turns(count)}." } else { "No legal run finishes this track." }
+}
 
 // Lists a fastest run, with a row for each turn.
 pub fn fastest_run(track: Track, solution: Solution) -> Text {
@@ -27,7 +31,7 @@ pub fn fastest_run(track: Track, solution: Solution) -> Text {
     rows.push(row)
   }
 
-  "{par_line(solution)}\n\n{unicode.format_table(rows, [:right, :right, :right, :right])}"
+  "{par_line(solution.par())}\n\n{unicode.format_table(rows, [:right, :right, :right, :right])}"
 }
 
 fn checkpoint_name(track: Track, index: Int) -> Text {
@@ -35,3 +39,57 @@ fn checkpoint_name(track: Track, index: Int) -> Text {
 }
 
 fn turns(count: Int) -> Text { count.with_noun("turn", "turns") }
+
+// Marks each student's run, in a paragraph of its own.
+pub fn marks(track: Track, par: Int?, runs: [StudentRun]) -> Text {
+  var lookahead = Lookahead.new(track), text = "{par_line(par)}\n"
+  for run in runs {
+    text.add("\n{printf.replace_control_chars(run.name)}: ")
+    if run.points.first() != track.start {
+      text.add("not marked, since the run doesn't begin at the start, {track.start}.\n")
+      continue
+    }
+
+    result = mark(edit lookahead, run.points[1..])
+    text.add("{describe_ending(track, par, result)}\n")
+    if result.blunder is some(blunder) {
+      if result.run.get(blunder.move) is some(doomed) {
+        text.add(
+          "  After move {blunder.move}, to {doomed.at}, a crash could no longer be avoided.\n"
+        )
+      } else {
+        text.add("  Until that move, a crash could still be avoided.\n")
+      }
+
+      text.add("  On move {blunder.move}, going to {blunder.instead} would have been safe.\n")
+    }
+  }
+
+  text
+}
+
+fn describe_ending(track: Track, par: Int?, result: Mark) -> Text {
+  moves = result.run.size - 1
+  last = result.run[moves]
+  progress =
+    "with {last.passed} of {track.checkpoints.size.with_noun("checkpoint", "checkpoints")} passed"
+  match result.ending {
+    :finished => {
+      over = moves - (par else panic("a track that somebody has finished has a par"))
+      "finished in {turns(moves)}, {if over == 0 { "on par" } else { "{over} over par" }}."
+    }
+    :unfinished => "didn't finish. The run ends after {turns(moves)}, {progress}."
+    :illegal(fault, to) => {
+      velocity = Velocity.between(last.at, to)
+      (verdict, reason) = match fault {
+        :hits_wall => ("crashed", "touches a wall")
+        :leaves_paper => ("crashed", "leaves the paper")
+        :too_sharp => ("broke a rule", "changes the velocity from {last.velocity} to {velocity}")
+        :too_fast =>
+          ("broke a rule", "has speed {velocity.speed()}, and the limit is {track.speed_limit}")
+      }
+
+      "{verdict} on move {moves + 1}, {progress}.\n  The move from {last.at} to {to} {reason}."
+    }
+  }
+}

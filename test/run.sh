@@ -23,6 +23,10 @@ examples=$(dirname "$0")/../examples
 expect_exit 0 "$PROGRAM" solve "$examples/kidney.track"
 expect_text out 'Par is 33 turns.'
 
+expect_exit 0 "$PROGRAM" mark "$examples/kidney.track" "$examples/kidney.runs"
+expect_text out 'Ada: finished in 35 turns, 2 over par.'
+expect_text out 'After move 6, to 33,4, a crash could no longer be avoided.'
+
 expect_exit 2 "$PROGRAM" solve missing
 expect_text err 'no such file or folder'
 
