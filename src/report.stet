@@ -1,6 +1,7 @@
 // The text that the commands print.
 import printf
 import unicode
+import ./braking
 import ./lookahead { Lookahead }
 import ./marking { Mark, mark }
 import ./runs_file { StudentRun }
@@ -14,6 +15,7 @@ pub fn par_line(par: Int?) -> Text {
 // Lists a fastest run, with a row for each turn.
 pub fn fastest_run(track: Track, solution: Solution) -> Text {
   run = solution.run
+  var lookahead = Lookahead.new(track)
   var rows: List<List<Text>> = [["turn", "position", "velocity", "speed"]]
   for turn, counter in run {
     var notes = List<Text>()
@@ -22,6 +24,10 @@ pub fn fastest_run(track: Track, solution: Solution) -> Text {
     } else {
       for index in run[turn - 1].passed..counter.passed {
         notes.push(checkpoint_name(track, index))
+      }
+
+      if braking.begins_after(edit lookahead, run[turn - 1], counter) {
+        notes.push("braking has to begin")
       }
     }
 

@@ -22,6 +22,7 @@ examples=$(dirname "$0")/../examples
 
 expect_exit 0 "$PROGRAM" solve "$examples/kidney.track"
 expect_text out 'Par is 33 turns.'
+expect_text out '   6      31,5       5,1      5  braking has to begin'
 
 expect_exit 0 "$PROGRAM" mark "$examples/kidney.track" "$examples/kidney.runs"
 expect_text out 'Ada: finished in 35 turns, 2 over par.'

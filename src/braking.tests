@@ -1,0 +1,41 @@
+import ./track { Point, Squares, SquaresPerTurn, Velocity }
+import ./track_file
+
+fn rightward(x: Squares, speed: SquaresPerTurn) -> Counter {
+  Counter { at: Point { x, y: 5 }, velocity: Velocity { x: speed, y: 0 }, passed: 0 }
+}
+
+fn course(more: Str) -> Track { track_file.parse("paper 30,10\nlimit 4\nstart 0,5\n{more}") }
+
+// Up to a wall at x = 20, and back.
+const there_and_back = "wall 20,0 20,10\ncheckpoint 18,0 18,10 right\ncheckpoint 1,0 1,10 left"
+
+fn braking_xs(track: Track, speed: SquaresPerTurn) -> List<Int> {
+  var lookahead = Lookahead.new(track), xs = List<Int>()
+  for x in 0..20 {
+    if must_brake(edit lookahead, rightward(x, speed)) { xs.push(x) }
+  }
+
+  xs
+}
+
+test "braking is needed from where holding the speed is too late, until braking is too" {
+  expect braking_xs(course(there_and_back), 4) == [10, 11, 12, 13]
+  expect braking_xs(course(there_and_back), 2) == [17, 18]
+
+  // At speed 1, a counter can turn along the wall without slowing down.
+  expect braking_xs(course(there_and_back), 1) == []
+  expect braking_xs(course(there_and_back), 0) == []
+}
+
+test "there's no need to brake for the finish, or for a wall that can be steered around" {
+  expect braking_xs(course("wall 20,0 20,10\ncheckpoint 15,0 15,10 right"), 4).all(x => x >= 15)
+  expect not braking_xs(course("wall 20,4 20,6\ncheckpoint 26,0 26,10 right"), 4).has(10)
+}
+
+test "braking begins once, however long it goes on" {
+  var lookahead = Lookahead.new(course(there_and_back))
+  expect not begins_after(edit lookahead, rightward(5, 4), rightward(9, 4))
+  expect begins_after(edit lookahead, rightward(9, 4), rightward(13, 4))
+  expect not begins_after(edit lookahead, rightward(13, 4), rightward(16, 3))
+}
