@@ -1,6 +1,7 @@
 // Finds where braking has to begin.
 import ./lookahead { Lookahead, can_avoid_crash }
-import ./track { Counter, Track, is_move }
+import ./search { Solution, reachable }
+import ./track { Counter, Track, Velocity, is_move }
 
 // A counter that's still racing has to brake if slowing down can avoid a crash, and nothing else
 // can.
@@ -34,4 +35,35 @@ pub fn begins_after(edit lookahead: Lookahead, from: Counter, to: Counter) -> Bo
   claim lookahead.track == old lookahead.track
 
   must_brake(edit lookahead, to) and not must_brake(edit lookahead, from)
+}
+
+// Returns the counters at which braking has to begin, on any of the fastest runs.
+pub fn on_fastest_runs(track: Track, solution: Solution) -> List<Counter> {
+  claim every counter in result { has_to_brake(track, counter) }
+
+  var lookahead = Lookahead.new(track), found = List<Counter>()
+  for (from, to) in solution.fastest_moves(track) {
+    invariant lookahead.track == track and every counter in found { has_to_brake(track, counter) }
+
+    if begins_after(edit lookahead, from, to) { found.push(to) }
+  }
+
+  found
+}
+
+// Returns the counters that have this velocity and have to brake, on any legal run.
+pub fn at_velocity(track: Track, velocity: Velocity) -> List<Counter> {
+  claim every counter in result {
+    counter.velocity == velocity and has_to_brake(track, counter)
+  }
+
+  var lookahead = Lookahead.new(track), found = List<Counter>()
+  for counter in reachable(track) {
+    invariant lookahead.track == track
+    invariant every other in found { other.velocity == velocity and has_to_brake(track, other) }
+
+    if counter.velocity == velocity and must_brake(edit lookahead, counter) { found.push(counter) }
+  }
+
+  found
 }

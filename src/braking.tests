@@ -1,3 +1,4 @@
+import ./search
 import ./track { Point, Squares, SquaresPerTurn, Velocity }
 import ./track_file
 
@@ -38,4 +39,27 @@ test "braking begins once, however long it goes on" {
   expect not begins_after(edit lookahead, rightward(5, 4), rightward(9, 4))
   expect begins_after(edit lookahead, rightward(9, 4), rightward(13, 4))
   expect not begins_after(edit lookahead, rightward(13, 4), rightward(16, 3))
+}
+
+fn xs_of(counters: [Counter]) -> List<Int> {
+  Set.of(counters.map(counter => Int(counter.at.x))).keys().sorted()
+}
+
+test "a velocity's places are only those that a run can get to" {
+  track = course(there_and_back)
+  expect xs_of(at_velocity(track, Velocity { x: 4, y: 0 })) == [10, 11, 12, 13]
+  expect at_velocity(track, Velocity { x: 5, y: 0 }).is_empty()
+
+  // Nothing gets behind this fence, and there's no room in front of it to reach speed 4 and stop.
+  expect at_velocity(course("{there_and_back}\nwall 12,0 12,10"), Velocity { x: 4, y: 0 })
+    .is_empty()
+}
+
+test "the fastest runs' places cover every way to tie" {
+  track = course(there_and_back)
+  places = on_fastest_runs(track, search.solve(track) else panic("it can be finished"))
+
+  // From 11 at speed 4, turning around takes a turn longer than it does from the other three.
+  expect xs_of(places.filter(counter => counter.velocity.x == 4)) == [10, 12, 13]
+  expect places.any(counter => counter.at.y < 5) and places.any(counter => counter.at.y > 5)
 }

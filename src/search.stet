@@ -1,7 +1,7 @@
 // A breadth-first search for the fastest run.
 part proofs/search
 
-import ./track { Counter, Track, is_legal, is_move }
+import ./track { Counter, Point, Track, is_legal, is_move }
 
 // A run lists the counter at the start and after each turn.
 pub spec fn is_run(track: Track, run: [Counter]) -> Bool {
@@ -15,6 +15,7 @@ pub spec fn is_finishing_run(track: Track, run: [Counter]) -> Bool {
 pub type Solution {
   // One of the fastest runs.
   pub readonly run: List<Counter>,
+  layers: List<List<Counter>>,
 }
 
 pub fn Solution.par(self) -> Int { @run.size - 1 }
@@ -43,7 +44,8 @@ pub fn solve(track: Track) -> Solution? {
 
     frontier = layers[layers.size - 1]
     if frontier.first_where(counter => track.is_finished(counter)) is some(finisher) {
-      return Solution { run: run_to(track, layers, finisher) }
+      run = run_to(track, layers, finisher)
+      return Solution { run, layers }
     }
 
     if frontier.is_empty() {
@@ -59,6 +61,43 @@ pub fn solve(track: Track) -> Solution? {
     proof holds_longer_runs(track, earlier, seen, layers.size)
     layers.push(next)
   }
+}
+
+// Returns each move that's part of any fastest run, as the counter before it and after it.
+pub fn Solution.fastest_moves(self, track: Track) -> List<(Counter, Counter)> {
+  var moves = List<(Counter, Counter)>()
+  var on_par = Set.of(@layers[@par()].filter(counter => track.is_finished(counter)))
+  for turn in reverse 0..@par() {
+    // Most of a layer is nowhere near a fastest run, and this saves working out its moves.
+    origins =
+      Set.of(on_par.map(to => Point { x: to.at.x - to.velocity.x, y: to.at.y - to.velocity.y }))
+    var earlier = Set<Counter>()
+    for from in @layers[turn] {
+      if not origins.has(from.at) { continue }
+      for to in track.moves(from) {
+        if on_par.has(to) {
+          moves.push((from, to))
+          earlier.add(from)
+        }
+      }
+    }
+
+    on_par = earlier
+  }
+
+  moves
+}
+
+// Returns every counter that some legal run has, however slow the run is.
+pub fn reachable(track: Track) -> Set<Counter> {
+  var frontier: List<Counter> = [track.starting_counter()]
+  var seen = Set.of(frontier)
+  while not frontier.is_empty() {
+    frontier.retain(counter => not track.is_finished(counter))
+    frontier = expand(track, frontier, edit seen)
+  }
+
+  seen
 }
 
 // Returns the new counters that are one move on from the frontier, and adds them to `seen`.
