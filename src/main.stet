@@ -2,19 +2,27 @@
 import cli
 import io
 import system
+import ./braking
 import ./notation { Mistake }
+import ./picture
 import ./report
 import ./runs_file
 import ./search
-import ./track { Track }
+import ./track { Track, Velocity }
 import ./track_file
 
 // Finds the fewest turns around a race track that's drawn on graph paper.
 type Command =
   | solve(track: cli.File)                 // print par and a fastest run
   | mark(track: cli.File, runs: cli.File)  // mark students' runs
+  | draw(track: cli.File, Drawing)         // print an SVG picture of where braking has to begin
+
+data Drawing {
+  velocity: Velocity?,  // show where any run has to brake at this velocity, such as 4,0
+}
 
 Command is cli.Cli
+Drawing is cli.Cli { velocity as "--velocity X,Y" }
 
 const exit_no_finish: u8 = 1
 const exit_bad_input: u8 = 2
@@ -37,6 +45,7 @@ fn run(command: Command) -> Output {
   match command {
     :solve(track) => solve(load(track, track_file.parse))
     :mark(track, runs) => mark(load(track, track_file.parse), load(runs, runs_file.parse))
+    :draw(track, drawing) => draw(load(track, track_file.parse), drawing.velocity)
   }
 }
 
@@ -49,6 +58,22 @@ fn solve(track: Track) -> Output {
 
 fn mark(track: Track, runs: [runs_file.StudentRun]) -> Output {
   Output { text: report.marks(track, search.solve(track)?.par(), runs) }
+}
+
+fn draw(track: Track, velocity: Velocity?) -> Output {
+  solution = search.solve(track)
+  places = if velocity is some(chosen) {
+    braking.at_velocity(track, chosen)
+  } else if solution is some(found) {
+    braking.on_fastest_runs(track, found)
+  } else {
+    []
+  }
+
+  captions = report.captions(track, solution?.par(), velocity, not places.is_empty())
+  Output {
+    text: picture.draw(track, solution?.run else [track.starting_counter()], places, captions),
+  }
 }
 
 fn load<T: Owned>(file: cli.File, parse: fn(Str) -> T fails Mistake) -> T {

@@ -112,6 +112,29 @@ test "mark still marks runs on a track that can't be finished" with scenarios {
   })
 }
 
+test "draw prints a picture, whose captions say what it shows" with scenarios {
+  with_tool(() => {
+    write_file("blocked", "{strip}\nwall 8,0 8,2")
+    (arguments, caption, has_disks) = each(
+      ("kidney", "Orange: where one of the fastest runs has to begin braking", true),
+      ("strip", "None of the fastest runs ever has to brake", false),
+      ("blocked", "No legal run finishes this track. The speed limit is 4.", false),
+      ("blocked --velocity -2,0", "Orange: where a counter with velocity -2,0 has to brake", true),
+      ("strip --velocity 9,0", "nowhere that a counter with velocity 9,0 has to brake", false),
+    )
+    result = run_command("draw {arguments}")
+    expect result.exit_code == 0 and result.stdout.starts_with("<svg ")
+    expect result.stdout.contains(caption) and result.stdout.contains(`"braking"`) == has_disks
+  })
+}
+
+test "draw refuses a velocity that isn't one" with scenarios {
+  with_tool(() => {
+    stderr = "par: --velocity must be two whole numbers, such as 4,0 (see --help)\n"
+    expect run_command("draw strip --velocity 4") == CommandResult { exit_code: 2, stderr }
+  })
+}
+
 test "a mistake names its file and line" with scenarios {
   with_tool(() => {
     write_file("bad", "{strip}\nwall 8,0")

@@ -1,6 +1,6 @@
 // What the input files share: lines, comments, and how a place is written.
 import ./geometry { Hundredths, Spot }
-import ./track { Point, Squares, max_squares }
+import ./track { Point, Squares, max_squares, parse_pair }
 
 // Something wrong in a file. `line` is none if it's about the file as a whole.
 pub data Mistake { line: Int?, message: Text }
@@ -54,11 +54,6 @@ pub fn Word.spot(self) -> Spot {
 
 fn Word.too_far(self) -> Mistake {
   @mistake("{@text} is beyond {max_squares.with_commas()} squares")
-}
-
-pub fn parse_pair(text: Str) -> (Int, Int)? {
-  (x, y) = text.cut(',')
-  (try x.to_int(), try (try y).to_int())
 }
 
 fn parse_decimal_pair(text: Str) -> (TwoPlaces, TwoPlaces)? {

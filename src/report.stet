@@ -99,3 +99,30 @@ fn describe_ending(track: Track, par: Int?, result: Mark) -> Text {
     }
   }
 }
+
+// The lines that explain a picture. `velocity` is none if it shows the fastest runs' braking
+// places.
+pub fn captions(track: Track, par: Int?, velocity: Velocity?, has_places: Bool) -> List<Text> {
+  var lines: List<Text> = ["{par_line(par)} The speed limit is {track.speed_limit}."]
+  if par is not none {
+    lines.push(
+      "Blue: a fastest run, from the square. Green: the checkpoints, with F for the finish."
+    )
+  }
+
+  if velocity is some(chosen) {
+    lines.push(
+      if has_places {
+        "Orange: where a counter with velocity {chosen} has to brake at once, or crash."
+      } else {
+        "There's nowhere that a counter with velocity {chosen} has to brake, and still can."
+      }
+    )
+  } else if has_places {
+    lines.push("Orange: where one of the fastest runs has to begin braking, and from what speed.")
+  } else if par is not none {
+    lines.push("None of the fastest runs ever has to brake to avoid a crash.")
+  }
+
+  lines
+}

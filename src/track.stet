@@ -20,6 +20,21 @@ pub Velocity is Shown {
   fn text(self) -> Text { "{@x},{@y}" }
 }
 
+pub Velocity is FromText {
+  misfit = "must be two whole numbers, such as 4,0"
+
+  fn read(text: Str) -> Velocity? {
+    (x, y) = try parse_pair(text)
+    Velocity { x: try SquaresPerTurn.of(x), y: try SquaresPerTurn.of(y) }
+  }
+}
+
+// Reads two whole numbers with a comma between them, as points and velocities are written.
+pub fn parse_pair(text: Str) -> (Int, Int)? {
+  (x, y) = text.cut(',')
+  (try x.to_int(), try (try y).to_int())
+}
+
 // All that matters about a counter between turns. `passed` is how many checkpoints it has passed.
 pub data Counter { at: Point, velocity: Velocity, passed: Size }
 

@@ -1,0 +1,185 @@
+// Draws a track as an SVG picture. Its unit is a hundredth of a square. SVG's y grows downward, so
+// each y is negated.
+import markup
+import ./checkpoint { Checkpoint }
+import ./geometry { Segment, Spot }
+import ./track { Counter, Point, Track, Wall }
+
+const units_per_pixel = 5
+const margin = 150
+const line_height = 100
+
+// The least width of the picture, which leaves room for the captions under a narrow track.
+const min_width = 3600
+
+// Draws the track, a run on it, and a disk wherever one of the `braking` counters is.
+pub fn draw(track: Track, run: [Counter], braking: [Counter], captions: [Text]) -> Text {
+  corner = track.top_right.spot()
+  (left, top) = (-margin, -corner.y - margin)
+  width = max(corner.x + 2 * margin, min_width)
+  height = corner.y + 2 * margin + captions.size * line_height
+
+  var lines = List<Html>()
+  for index, caption in captions {
+    y = margin + 50 + index * line_height
+    lines.push("""
+      <text x="0" y="{y}" font-size="65" text-anchor="start">{caption}</text>
+
+      """)
+  }
+
+  picture: Html = """
+    <svg xmlns="http://www.w3.org/2000/svg" viewBox="{left} {top} {width} {height}"
+      width="{width / units_per_pixel}" height="{height / units_per_pixel}" font-family="sans-serif"
+      font-size="50" text-anchor="middle" stroke-linejoin="round" stroke-linecap="round">
+    <rect x="{left}" y="{top}" width="{width}" height="{height}" fill="#ffffff"/>
+    <clipPath id="paper"><path d="{paper_outline(track)}"/></clipPath>
+    <g clip-path="url(#paper)">
+    {track.walls.map(wall => shading(track, wall))}{grid(track)}{track.walls.map(outline)}</g>
+    {axes(track)}{checkpoints(track)}{run_line(run)}{braking_disks(braking, run)}{lines}</svg>
+
+    """
+  picture.xml()
+}
+
+fn coordinates(spot: Spot) -> Text { "{spot.x},{-spot.y}" }
+
+fn paper_outline(track: Track) -> Text {
+  corner = track.top_right.spot()
+  "M0,0 L{corner.x},0 L{coordinates(corner)} L0,{-corner.y} Z"
+}
+
+fn wall_outline(wall: Wall) -> Text {
+  "M{wall.edges.map(edge => coordinates(edge.from)).join(" L")} Z"
+}
+
+fn outline(wall: Wall) -> Html {
+  """
+    <path d="{wall_outline(wall)}" fill="none" stroke="#263238" stroke-width="10"/>
+
+    """
+}
+
+// Shades the side of a wall that the start isn't on.
+fn shading(track: Track, wall: Wall) -> Html {
+  var shape = wall_outline(wall)
+  if encloses(wall, track.start.spot()) { shape.add(" {paper_outline(track)}") }
+  """
+    <path d="{shape}" fill="#e0e5e8" fill-rule="evenodd"/>
+
+    """
+}
+
+// A ray from a spot inside a polygon crosses an odd number of its edges. This ray goes right.
+fn encloses(wall: Wall, spot: Spot) -> Bool {
+  crossings = wall.edges.count(edge => {
+    (edge.from.y <= spot.y < edge.to.y and edge.side(spot) > 0)
+      or (edge.to.y <= spot.y < edge.from.y and edge.side(spot) < 0)
+  })
+
+  crossings % 2 == 1
+}
+
+fn grid(track: Track) -> Html {
+  corner = track.top_right.spot()
+  var lines = ""
+  for x in 0..=corner.x by 100 { lines.add("M{x},0 L{x},{-corner.y} ") }
+  for y in 0..=corner.y by 100 { lines.add("M0,{-y} L{corner.x},{-y} ") }
+  """
+    <path d="{lines}" fill="none" stroke="#b3cde0" stroke-width="3"/>
+
+    """
+}
+
+// The paper's edge, with a number at every fifth line.
+fn axes(track: Track) -> Html {
+  var html: Html = """
+    <path d="{paper_outline(track)}" fill="none" stroke="#607d8b" stroke-width="5"/>
+
+    """
+  for x in 0..=track.top_right.x by 5 { html.add(label(x * 100, -60, "{x}", "#607d8b")) }
+  for y in 0..=track.top_right.y by 5 { html.add(label(-65, y * 100, "{y}", "#607d8b")) }
+  html
+}
+
+// Text that's centered on a place in the track's own coordinates.
+fn label(x: Int, y: Int, text: Str, color: Str) -> Html {
+  """
+    <text x="{x}" y="{18 - y}" fill="{color}">{text}</text>
+
+    """
+}
+
+// Each line has an arrowhead at each post, and beyond one of them its number, or F for the finish.
+// That keeps them clear of the runs. A line that's used on several laps is drawn once.
+fn checkpoints(track: Track) -> List<Html> {
+  var names = Map<Checkpoint, List<Text>>()
+  for index, checkpoint in track.checkpoints {
+    name = if index == track.checkpoints.size - 1 { "F" } else { "{index + 1}" }
+    names.get_or_insert(checkpoint, []).push(name)
+  }
+
+  names.map((checkpoint, numbers) => checkpoint_line(checkpoint.line, numbers.join(",")))
+}
+
+fn checkpoint_line(line: Segment, name: Str) -> Html {
+  (x, y) = offset(line.from, line, -50 - 15 * name.size, 0)
+  """
+    <path d="M{coordinates(line.from)} L{coordinates(line.to)}" stroke="#2e7d32" stroke-width="10"/>
+    <path d="{arrowhead(line.from, line)} {arrowhead(line.to, line)}" fill="#2e7d32"/>
+    {label(x, y, name, "#2e7d32")}
+    """
+}
+
+fn arrowhead(post: Spot, line: Segment) -> Text {
+  corners = [offset(post, line, -30, 0), offset(post, line, 0, 55), offset(post, line, 30, 0)]
+  "M{corners.map(((x, y)) => "{x},{-y}").join(" L")} Z"
+}
+
+// Measures from a spot, in the direction of a line and then to its left.
+fn offset(spot: Spot, line: Segment, along: Int, leftward: Int) -> (Int, Int) {
+  (dx, dy) = (line.to.x - line.from.x, line.to.y - line.from.y)
+  length = (dx * dx + dy * dy).isqrt()
+  (spot.x + (dx * along - dy * leftward) / length, spot.y + (dy * along + dx * leftward) / length)
+}
+
+// The run has a dot for each turn, and a square around its start.
+fn run_line(run: [Counter]) -> Html {
+  spots = run.map(counter => counter.at.spot())
+  line = "M{spots.map(coordinates).join(" L")}"
+  (x, y) = (spots[0].x, -spots[0].y)
+  square = "M{x - 40},{y - 40} L{x + 40},{y - 40} L{x + 40},{y + 40} L{x - 40},{y + 40} Z"
+  var html: Html = """
+    <path d="{line} {square}" fill="none" stroke="#1565c0" stroke-width="8"/>
+
+    """
+  for spot in spots {
+    html.add("""
+      <circle cx="{spot.x}" cy="{-spot.y}" r="15" fill="#1565c0"/>
+
+      """)
+  }
+
+  html
+}
+
+// Each disk shows the lowest speed at which braking is needed there. One that hides a dot of the
+// run has a rim in the run's color.
+fn braking_disks(braking: [Counter], run: [Counter]) -> List<Html> {
+  var speeds = Map<Point, Int>()
+  for counter in braking {
+    edit lowest = speeds.get_or_insert(counter.at, counter.velocity.speed())
+    lowest = min(lowest, counter.velocity.speed())
+  }
+
+  on_run = Set.of(run.map(counter => counter.at))
+  speeds.map((point, speed) => disk(point.spot(), speed, if on_run.has(point) { 8 } else { 0 }))
+}
+
+fn disk(spot: Spot, speed: Int, rim: Int) -> Html {
+  """
+    <circle class="braking" cx="{spot.x}" cy="{-spot.y}" r="38" fill="#ffb74d"
+      stroke="#1565c0" stroke-width="{rim}"/>
+    {label(spot.x, spot.y, "{speed}", "#000000")}
+    """
+}
