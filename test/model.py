@@ -1,0 +1,238 @@
+#!/usr/bin/env python3
+"""Compares all three commands with a slow model of README.md's rules, on random small tracks.
+
+The model shares nothing with the program. It solves for crossings with fractions, lists every state
+of the race, and finds the safe ones by striking out the others until nothing changes.
+"""
+import collections
+import functools
+import os
+import random
+import re
+import subprocess
+import xml.etree.ElementTree as xml
+from fractions import Fraction
+
+DIRECTIONS = {"right": (1, 0), "left": (-1, 0), "up": (0, 1), "down": (0, -1)}
+CHANGES = [(x, y) for x in (-1, 0, 1) for y in (-1, 0, 1)]
+State = collections.namedtuple("State", "at velocity passed")
+covered = collections.Counter()
+
+
+def plus(a, b): return (a[0] + b[0], a[1] + b[1])
+def minus(a, b): return (a[0] - b[0], a[1] - b[1])
+def cross(a, b): return a[0] * b[1] - a[1] * b[0]
+def dot(a, b): return a[0] * b[0] + a[1] * b[1]
+def speed(velocity): return max(map(abs, velocity))
+def written(point): return f"{point[0]:g},{point[1]:g}"
+
+# Walls and posts are held in quarters of a square.
+def quarters(point): return (point[0] * 4, point[1] * 4)
+def written_quarters(spot): return written((spot[0] / 4, spot[1] / 4))
+
+
+def crossing_time(p, q, a, b):
+    """The share of pq at which it meets ab, if they aren't parallel and do meet."""
+    divisor = cross(minus(q, p), minus(b, a))
+    if divisor == 0:
+        return None
+    time = Fraction(cross(minus(a, p), minus(b, a)), divisor)
+    along = Fraction(cross(minus(a, p), minus(q, p)), divisor)
+    return time if 0 <= time <= 1 and 0 <= along <= 1 else None
+
+
+def touch(p, q, a, b):
+    def on(spot, one, other):
+        return cross(minus(one, spot), minus(other, spot)) == 0 >= dot(minus(one, spot), minus(other, spot))
+    return on(p, a, b) or on(q, a, b) or on(a, p, q) or on(b, p, q) or crossing_time(p, q, a, b) is not None
+
+
+class Race:
+    def __init__(self, rng):
+        self.size = (rng.randint(5, 14), rng.randint(2, 7))
+        self.limit = rng.randint(1, 4)
+        self.start = State((rng.randint(0, 2), rng.randint(0, self.size[1])), (0, 0), 0)
+
+        # Mostly on the grid, so that moves often graze corners and land on lines.
+        def spot():
+            step = rng.choice([4, 4, 4, 1])
+            return tuple(rng.randrange(-4, 4 * side + 5, step) for side in self.size)
+
+        self.walls = []
+        for _ in range(rng.randint(0, 2)):
+            wall = [spot() for _ in range(rng.randint(2, 4))]
+            if not self.hits(wall, self.start.at, self.start.at):
+                self.walls.append(wall)
+
+        self.checkpoints = []
+        count = rng.randint(1, 3)
+        while len(self.checkpoints) < count:
+            a, b, way = spot(), spot(), rng.choice(list(DIRECTIONS))
+            if cross(minus(b, a), DIRECTIONS[way]) != 0:
+                self.checkpoints.append((a, b, way))
+
+        self.explore()
+
+    def file(self):
+        lines = [f"paper {written(self.size)}", f"limit {self.limit}", f"start {written(self.start.at)}"]
+        lines += ["wall " + " ".join(map(written_quarters, wall)) for wall in self.walls]
+        lines += [f"checkpoint {written_quarters(a)} {written_quarters(b)} {way}" for a, b, way in self.checkpoints]
+        return "\n".join(lines)
+
+    def hits(self, wall, p, q):
+        return any(touch(quarters(p), quarters(q), wall[i - 1], wall[i]) for i in range(len(wall)))
+
+    def finished(self, state): return state.passed == len(self.checkpoints)
+
+    @functools.cache
+    def crashes(self, p, q):
+        return not all(0 <= q[i] <= self.size[i] for i in (0, 1)) or any(self.hits(w, p, q) for w in self.walls)
+
+    def step(self, state, to):
+        velocity = minus(to, state.at)
+        if speed(minus(velocity, state.velocity)) > 1 or speed(velocity) > self.limit:
+            return "broke a rule"
+        if self.crashes(state.at, to):
+            return "crashed"
+        passed, latest = state.passed, 0
+        for a, b, way in self.checkpoints[passed:]:
+            time = crossing_time(quarters(state.at), quarters(to), a, b)
+            forward = cross(minus(b, a), velocity) * cross(minus(b, a), DIRECTIONS[way]) > 0
+            if time is None or not forward or time <= latest:
+                break
+            passed, latest = passed + 1, time
+        return State(to, velocity, passed)
+
+    def explore(self):
+        self.turns, self.moves, queue = {self.start: 0}, {}, [self.start]
+        for state in queue:
+            targets = [] if self.finished(state) else [plus(plus(state.at, state.velocity), c) for c in CHANGES]
+            self.moves[state] = [s for s in (self.step(state, to) for to in targets) if isinstance(s, State)]
+            for after in self.moves[state]:
+                if after not in self.turns:
+                    self.turns[after] = self.turns[state] + 1
+                    queue.append(after)
+
+        self.par = min((self.turns[s] for s in queue if self.finished(s)), default=None)
+        self.safe = set(queue)
+        while doomed := {s for s in self.safe if not self.finished(s) and self.safe.isdisjoint(self.moves[s])}:
+            self.safe -= doomed
+
+    def must_brake(self, state):
+        speeds = [speed(s.velocity) for s in self.moves[state] if s in self.safe]
+        return bool(speeds) and max(speeds) < speed(state.velocity)
+
+    @functools.cache
+    def can_finish(self, state, turns):
+        return self.finished(state) or (turns > 0 and any(self.can_finish(s, turns - 1) for s in self.moves[state]))
+
+
+def par(*arguments):
+    result = subprocess.run([os.environ["PROGRAM"], *arguments], capture_output=True, text=True)
+    assert result.stderr == "", result.stderr
+    return result
+
+
+def check_solve(race):
+    result = par("solve", "track")
+    if race.par is None:
+        covered["no finish"] += 1
+        assert (result.returncode, result.stdout) == (1, "No legal run finishes this track.\n")
+        return
+
+    lines = result.stdout.splitlines()
+    assert result.returncode == 0 and lines[0].startswith(f"Par is {race.par} turn") and len(lines) == race.par + 4
+    state = race.start
+    for turn, line in enumerate(lines[4:], 1):
+        cells = line.split(None, 4) + [""]
+        after = race.step(state, tuple(map(int, cells[1].split(","))))
+        notes = [f"checkpoint {n + 1}" if n + 1 < len(race.checkpoints) else "finish" for n in range(state.passed, after.passed)]
+        covered["several checkpoints in a move"] += len(notes) > 1
+        if race.must_brake(after) and not race.must_brake(state):
+            notes.append("braking has to begin")
+        assert cells[:5] == [str(turn), written(after.at), written(after.velocity), str(speed(after.velocity)), ", ".join(notes)]
+        state = after
+    assert race.finished(state)
+
+
+def random_run(race, rng):
+    """Returns the points that a student writes, the states that they lead to, and how the run ends."""
+    points, states = [race.start.at], [race.start]
+    for _ in range(rng.randint(0, 25)):
+        state = states[-1]
+        if race.moves[state] and rng.random() < 0.9:
+            points.append(max(rng.choices(race.moves[state], k=2), key=lambda s: speed(s.velocity)).at)
+        else:
+            points.append(plus(plus(state.at, state.velocity), (rng.randint(-2, 2), rng.randint(-1, 1))))
+        after = race.step(state, points[-1])
+        if not isinstance(after, State):
+            return points, states, after
+        states.append(after)
+        if race.finished(after):
+            return points, states, "finished"
+    return points, states, "didn't finish"
+
+
+def check_mark(race, rng):
+    runs = [random_run(race, rng) for _ in range(20)]
+    with open("runs", "w") as file:
+        file.writelines(f"Sam: {' '.join(map(written, points))}\n" for points, _, _ in runs)
+    paragraphs = par("mark", "track", "runs").stdout.split("\n\n")[1:]
+    for (_, states, ending), text in zip(runs, paragraphs, strict=True):
+        covered[ending] += 1
+        assert text.startswith(f"Sam: {ending}"), text
+        if ending == "finished":
+            over = len(states) - 1 - race.par
+            assert f"in {len(states) - 1} turn" in text and (f", {over} over par" if over else ", on par") in text
+        else:
+            assert f"with {states[-1].passed} of" in text
+            assert (f"after {len(states) - 1} turn" if ending == "didn't finish" else f"on move {len(states)},") in text
+
+        doomed = next((move for move, state in enumerate(states) if state not in race.safe), None)
+        covered["doomed before the last move"] += doomed is not None and doomed < len(states) - 1
+        assert re.findall(r"After move (\d+), to (\S+),", text) == ([(str(doomed), written(states[doomed].at))] if doomed else [])
+        blunder = doomed or (len(states) if ending == "crashed" else None)
+        advice = re.findall(r"On move (\d+), going to (\d+),(\d+) ", text)
+        assert [int(move) for move, _, _ in advice] == ([blunder] if blunder else []), text
+        assert all(race.step(states[blunder - 1], (int(x), int(y))) in race.safe for _, x, y in advice)
+
+
+def check_disks(states, *options):
+    expected = {}
+    for state in states:
+        expected[state.at] = min(expected.get(state.at, 99), speed(state.velocity))
+    shapes = list(xml.fromstring(par("draw", "track", *options).stdout))
+    drawn = {
+        (int(disk.get("cx")) // 100, -int(disk.get("cy")) // 100): int(label.text)
+        for disk, label in zip(shapes, shapes[1:])
+        if disk.get("class") == "braking"
+    }
+    covered["braking at a velocity" if options else "braking on par"] += bool(drawn)
+    assert drawn == expected, (options, drawn, expected)
+
+
+def check_draw(race, rng):
+    check_disks(
+        after
+        for state, turn in race.turns.items() if race.par and turn < race.par and not race.must_brake(state)
+        for after in race.moves[state] if race.must_brake(after) and race.can_finish(after, race.par - turn - 1)
+    )
+    velocity = rng.choice(list(race.turns)).velocity
+    check_disks((s for s in race.turns if s.velocity == velocity and race.must_brake(s)), "--velocity", written(velocity))
+
+
+for seed in range(int(os.environ.get("TRACKS", 200))):
+    rng = random.Random(seed)
+    race = Race(rng)
+    with open("track", "w") as file:
+        file.write(race.file())
+    try:
+        check_solve(race)
+        check_mark(race, rng)
+        check_draw(race, rng)
+    except Exception:
+        print(f"Seed {seed} made this track:\n{race.file()}")
+        raise
+
+print(dict(covered))
+assert len(covered) == 9 and min(covered.values()) >= 3, "the random tracks missed a kind of case"
