@@ -11,6 +11,9 @@ pub data Spot { x: Hundredths, y: Hundredths }
 // A segment includes both of its ends, which may be the same spot.
 pub data Segment { from: Spot, to: Spot }
 
+// An upright rectangle, in hundredths of a square. It includes its edges.
+pub data Area { left: Int, right: Int, bottom: Int, top: Int }
+
 // How far along each of two segments to go: `first / whole` of one, and `second / whole` of the
 // other. If segments with whole-number ends meet, they meet at such fractions.
 pub spec data Shares { first: Int, second: Int, whole: Int }
@@ -42,11 +45,23 @@ pub fn touches(a: Segment, b: Segment) -> Bool {
   boxes_overlap(a, b) and straddles(a, b) and straddles(b, a)
 }
 
-fn boxes_overlap(a: Segment, b: Segment) -> Bool {
-  min(a.from.x, a.to.x) <= max(b.from.x, b.to.x)
-    and min(b.from.x, b.to.x) <= max(a.from.x, a.to.x)
-    and min(a.from.y, a.to.y) <= max(b.from.y, b.to.y)
-    and min(b.from.y, b.to.y) <= max(a.from.y, a.to.y)
+fn boxes_overlap(a: Segment, b: Segment) -> Bool { a.bounds().overlaps(b.bounds()) }
+
+pub fn Segment.bounds(self) -> Area {
+  Area {
+    left: min(@from.x, @to.x),
+    right: max(@from.x, @to.x),
+    bottom: min(@from.y, @to.y),
+    top: max(@from.y, @to.y),
+  }
+}
+
+pub fn Area.overlaps(self, other: Area) -> Bool {
+  @left <= other.right and other.left <= @right and @bottom <= other.top and other.bottom <= @top
+}
+
+pub spec fn Area.has(self, spot: Spot) -> Bool {
+  @left <= spot.x <= @right and @bottom <= spot.y <= @top
 }
 
 // Whether `segment` reaches the endless line through `line`.

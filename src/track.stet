@@ -1,6 +1,6 @@
 // A track, and the rules for moving a counter on it.
 import ./checkpoint { Checkpoint, passed_after }
-import ./geometry { Segment, Spot, share_a_point, touches }
+import ./geometry { Area, Segment, Spot, share_a_point, touches }
 
 // The farthest that geometry's exact arithmetic reaches.
 pub const max_squares = 1_000_000
@@ -163,15 +163,56 @@ pub fn Track.moves(self, counter: Counter) -> List<Counter> {
     if is_move(self, counter, next) { result.has(next) }
   }
 
+  // This is the search's inner loop, so it picks out the nearby edges once for all nine moves.
+  (aim_x, aim_y) = (counter.at.x + counter.velocity.x, counter.at.y + counter.velocity.y)
+  reach = Area {
+    left: min(counter.at.x, aim_x - 1) * 100,
+    right: max(counter.at.x, aim_x + 1) * 100,
+    bottom: min(counter.at.y, aim_y - 1) * 100,
+    top: max(counter.at.y, aim_y + 1) * 100,
+  }
+
+  nearby = @edges_near(reach)
+
   var moves = List<Counter>()
   for (across, up) in changes {
-    (x, y) = (counter.at.x + counter.velocity.x + across, counter.at.y + counter.velocity.y + up)
-    if not @is_on_paper(x, y) { continue }
-    to = Point { x, y }
-    if @fault(counter, to) is none { moves.push(@moved(counter, to)) }
+    if not @is_on_paper(aim_x + across, aim_y + up) { continue }
+    to = Point { x: aim_x + across, y: aim_y + up }
+    if Velocity.between(counter.at, to).speed() > @speed_limit { continue }
+    if touches_none(path(counter.at, to), nearby) { moves.push(@moved(counter, to)) }
   }
 
   moves
+}
+
+// Returns the only edges that a move inside this area could touch.
+fn Track.edges_near(self, area: Area) -> List<Segment> {
+  claim every move: Segment {
+    if area.has(move.from) and area.has(move.to) {
+      touches_none(move, result) == stays_clear(self, move)
+    }
+  }
+
+  var nearby = List<Segment>()
+  for done, wall in @walls {
+    invariant every edge in nearby {
+      any other in @walls { other.edges.has(edge) }
+    }
+
+    invariant every i in 0..done {
+      every edge in @walls[i].edges {
+        if area.overlaps(edge.bounds()) { nearby.has(edge) }
+      }
+    }
+
+    nearby.append(wall.edges.filter(edge => area.overlaps(edge.bounds())))
+  }
+
+  nearby
+}
+
+fn touches_none(move: Segment, edges: [Segment]) -> Bool {
+  edges.all(edge => not touches(move, edge))
 }
 
 // The nine ways to change a velocity. The gentlest come first, so that of several fastest runs, the
