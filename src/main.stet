@@ -35,7 +35,7 @@ fn main() -> u8 {
   command = cli.read<Command>("par") catch e { return cli.report(e) }
   output = run(command) catch e { return complain(exit_bad_input, e.message) }
   io.with_stdout(add => add(output.text)) catch e {
-    return complain(exit_output_lost, "the output is incomplete: {e}")
+    return complain(exit_output_lost, "the output is incomplete: {e.unquoted()}")
   }
 
   output.exit_code

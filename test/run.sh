@@ -31,5 +31,10 @@ expect_text out 'After move 6, to 33,4, a crash could no longer be avoided.'
 expect_exit 2 "$PROGRAM" solve missing
 expect_text err 'no such file or folder'
 
+if [ -w /dev/full ]; then
+  expect_exit 3 sh -c '"$0" draw "$1" > /dev/full' "$PROGRAM" "$examples/kidney.track"
+  expect_text err 'par: the output is incomplete'
+fi
+
 expect_exit 0 "$PROGRAM" --help
 expect_text out usage

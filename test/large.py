@@ -1,0 +1,54 @@
+#!/usr/bin/env python3
+"""Runs each command on a detailed A3 sheet, at high speed, and at the edge of the number range."""
+import math
+import os
+import subprocess
+import xml.etree.ElementTree as xml
+
+
+def par(*arguments):
+    return subprocess.run([os.environ["PROGRAM"], *arguments], stdout=subprocess.PIPE, text=True, check=True).stdout
+
+
+def write(name, text):
+    with open(name, "w") as file:
+        file.write(text)
+
+
+def wavy_wall(radius):
+    angles = [2 * math.pi * i / 200 for i in range(200)]
+    spots = [(angle, radius + 0.02 * math.sin(7 * angle)) for angle in angles]
+    return "wall " + " ".join(f"{42 + 84 * r * math.cos(a):.2f},{30 + 60 * r * math.sin(a):.2f}" for a, r in spots)
+
+
+def disk_count(*arguments):
+    return sum(shape.get("class") == "braking" for shape in xml.fromstring(par("draw", *arguments)))
+
+
+# Three laps of an A3 sheet of 5 mm squares, with 400 corners.
+lap = "".join(f"checkpoint 42,30 {post}\n" for post in ["84,30 up", "42,60 left", "0,30 down", "42,0 right"])
+write("a3", f"paper 84,60\nlimit 10\nstart 42,8\n{wavy_wall(0.47)}\n{wavy_wall(0.25)}\n{lap * 3}")
+lines = par("solve", "a3").splitlines()
+assert lines[0] == "Par is 87 turns."
+write("runs", f"Ada: {' '.join(line.split()[1] for line in lines[3:])}\n" * 500)
+assert par("mark", "a3", "runs").count("finished in 87 turns, on par.") == 500
+assert disk_count("a3") > 0 and disk_count("a3", "--velocity", "5,0") > 0
+
+# From speed n, a counter stops at n * n. So on this paper, speed 14 is safe and 15 isn't.
+write("open", "paper 224,150\nlimit 99\nstart 0,75\ncheckpoint 0,80 9,80 up\ncheckpoint 0,90 9,90 up")
+write("runs", "Bo: " + " ".join(f"{n * (n + 1) // 2},75" for n in range(22)))
+assert "After move 15, to 120,75, a crash could no longer be avoided." in par("mark", "open", "runs")
+
+# The largest paper, with a short race in its far corner.
+write(
+    "vast",
+    """paper 1000000,1000000
+limit 9223372036854775807
+start 999990,1000000
+wall -1000000,-1000000 1000000,999990
+checkpoint 1000000,-1000000 1000000,1000000 right""",
+)
+write("runs", "Cy: 999990,1000000 -1000000,-1000000")
+assert par("solve", "vast").startswith("Par is 4 turns.")
+assert "from 0,0 to -1999990,-2000000." in par("mark", "vast", "runs")
+assert disk_count("vast") == 0
