@@ -22,8 +22,10 @@ pub fn Solution.par(self) -> Int { @run.size - 1 }
 
 // Returns none if the track can't be finished.
 pub fn solve(track: Track) -> Solution? {
-  // The run is legal and finishes.
-  claim if result is some(solution) { is_finishing_run(track, solution.run) }
+  // The run is legal, finishes, and takes exactly par.
+  claim if result is some(solution) {
+    is_finishing_run(track, solution.run) and solution.par() == solution.run.size - 1
+  }
 
   // No legal run beats par, and there's a par if any run finishes.
   claim every run: List<Counter> {

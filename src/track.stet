@@ -129,7 +129,16 @@ pub fn Track.touches_wall(self, move: Segment) -> Bool {
 // Returns why the counter can't move to this point, or none if it can.
 pub fn Track.fault(self, counter: Counter, to: Point) -> Fault? {
   claim (result is none) == may_move(self, counter, to)
-  claim if result == :hits_wall { not stays_clear(self, path(counter.at, to)) }
+
+  // The reason that's given is true, and a move that breaks no rule of motion is called a crash.
+  spec across = to.x - counter.at.x
+  spec up = to.y - counter.at.y
+  spec is_smooth = -1 <= across - counter.velocity.x <= 1 and -1 <= up - counter.velocity.y <= 1
+  spec is_slow = -@speed_limit <= across <= @speed_limit and -@speed_limit <= up <= @speed_limit
+  claim (result == :too_sharp) == not is_smooth
+  claim (result == :too_fast) == (is_smooth and not is_slow)
+  claim (result == :hits_wall)
+    == (is_smooth and is_slow and not stays_clear(self, path(counter.at, to)))
 
   velocity = Velocity.between(counter.at, to)
   change = max((velocity.x - counter.velocity.x).abs(), (velocity.y - counter.velocity.y).abs())
