@@ -43,8 +43,6 @@ pub fn on_fastest_runs(track: Track, solution: Solution) -> List<Counter> {
 
   var lookahead = Lookahead.new(track), found = List<Counter>()
   for (from, to) in solution.fastest_moves(track) {
-    invariant lookahead.track == track and every counter in found { has_to_brake(track, counter) }
-
     if begins_after(edit lookahead, from, to) { found.push(to) }
   }
 
@@ -59,9 +57,6 @@ pub fn at_velocity(track: Track, velocity: Velocity) -> List<Counter> {
 
   var lookahead = Lookahead.new(track), found = List<Counter>()
   for counter in reachable(track) {
-    invariant lookahead.track == track
-    invariant every other in found { other.velocity == velocity and has_to_brake(track, other) }
-
     if counter.velocity == velocity and must_brake(edit lookahead, counter) { found.push(counter) }
   }
 

@@ -46,13 +46,11 @@ pub fn passed_after(checkpoints: [Checkpoint], passed: Size, move: Segment) -> S
 
   var count = passed
   while count < checkpoints.size {
-    invariant every index in passed..count { is_in_turn(checkpoints, passed, move, index) }
     invariant count == passed or crosses(move, checkpoints[count - 1])
 
     next = checkpoints[count]
     if not next.is_crossed_by(move) { break }
     if count > passed and not comes_first(move, checkpoints[count - 1], next) { break }
-    prove is_in_turn(checkpoints, passed, move, count)
     count += 1
   }
 

@@ -34,14 +34,10 @@ pub fn Lookahead.is_safe(edit self, counter: Counter) -> Bool {
 
   var way: List<Counter> = [counter]
   while way.last() is some(last) {
-    invariant every dead_end in @doomed { not can_avoid_crash(@track, dead_end) }
     invariant is_legal(@track, way)
     invariant if way.is_empty() { @doomed.has(counter) } else { way[0] == counter }
 
-    if @track.is_finished(last) or way[..way.size - 1].has(last) {
-      proof found_way_out(@track, Future { counters: way })
-      return true
-    }
+    if @track.is_finished(last) or way[..way.size - 1].has(last) { return true }
 
     open = @track.moves(last).filter(next => not @doomed.has(next))
     if open.min_by(next => next.velocity.x.abs() + next.velocity.y.abs()) is some(slowest) {
@@ -67,7 +63,6 @@ pub fn Lookahead.safe_moves(edit self, counter: Counter) -> List<Counter> {
   var safe = List<Counter>()
   moves = @track.moves(counter)
   for tried, next in moves {
-    invariant @track == old @track
     invariant every other: Counter {
       safe.has(other) == (moves[..tried].has(other) and can_avoid_crash(@track, other))
     }

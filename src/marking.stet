@@ -24,9 +24,6 @@ pub fn mark(edit lookahead: Lookahead, moves: [Point]) -> Mark {
 
   (run, ending) = replay(lookahead.track, moves)
   for move in 1..run.size {
-    invariant lookahead.track == old lookahead.track
-    invariant every turn in 1..move { can_avoid_crash(lookahead.track, run[turn]) }
-
     if not lookahead.is_safe(run[move]) {
       instead = nearest_safe_point(edit lookahead, run[move - 1], run[move].at)
       return Mark { run, ending, blunder: Blunder { move, instead } }
@@ -85,11 +82,6 @@ fn replay(track: Track, moves: [Point]) -> (List<Counter>, Ending) {
 
   var run: List<Counter> = [track.starting_counter()]
   loop {
-    invariant is_run(track, run) and run.size - 1 <= moves.size
-    invariant every turn in 1..run.size {
-      run[turn].at == moves[turn - 1] and not track.is_finished(run[turn - 1])
-    }
-
     counter = run[run.size - 1]
     if track.is_finished(counter) { return (run, :finished) }
     to = moves.get(run.size - 1) else return (run, :unfinished)

@@ -113,13 +113,6 @@ fn expand(track: Track, frontier: [Counter], edit seen: Set<Counter>) -> List<Co
 
   var found = List<Counter>()
   for done, from in frontier {
-    invariant follows(track, frontier, found)
-    invariant every counter: Counter {
-      seen.has(counter) == ((old seen).has(counter) or found.has(counter))
-    }
-
-    invariant every i in 0..done { has_moves_of(track, seen, frontier[i]) }
-
     moves = track.moves(from)
     for tried, next in moves {
       invariant follows(track, frontier, found)

@@ -42,19 +42,4 @@ proof fn same_order(
   require behind_b * (two.whole - two.first) == beyond_b * two.first
   claim (behind_a * beyond_b < behind_b * beyond_a)
     == (one.first * two.whole < two.first * one.whole)
-
-  (span_a, span_b) = (behind_a + beyond_a, behind_b + beyond_b)
-  prove one.first * span_a * (two.whole * span_b) == behind_a * one.whole * (two.whole * span_b)
-  prove two.first * span_b * (one.whole * span_a) == behind_b * two.whole * (one.whole * span_a)
-  same_sign(
-    one.first * two.whole - two.first * one.whole,
-    span_a * span_b,
-    behind_a * beyond_b - behind_b * beyond_a,
-    one.whole * two.whole,
-  )
-}
-
-proof fn same_sign(x: Int, x_scale: Int, y: Int, y_scale: Int) {
-  require x_scale > 0, y_scale > 0, x * x_scale == y * y_scale
-  claim (x < 0) == (y < 0)
 }

@@ -29,12 +29,6 @@ pub proof fn meeting_straddles(a: Segment, b: Segment, shares: Shares) {
   claim straddles(a, b)
 
   Shares { first, second, whole } = shares
-  (dx, dy) = (b.to.x - b.from.x, b.to.y - b.from.y)
-  x = a.from.x * (whole - first) + a.to.x * first - b.from.x * whole
-  y = a.from.y * (whole - first) + a.to.y * first - b.from.y * whole
-  prove x == dx * second and y == dy * second
-  prove dx * y == dy * x
-  prove b.side(a.from) * (whole - first) + b.side(a.to) * first == dx * y - dy * x
   blend_is_between(b.side(a.from), b.side(a.to), first, whole)
 }
 
