@@ -184,7 +184,18 @@ pub fn Track.moves(self, counter: Counter) -> List<Counter> {
   nearby = @edges_near(reach)
 
   var moves = List<Counter>()
-  for (across, up) in changes {
+  for tried, (across, up) in changes {
+    // Every legal move that makes one of the changes so far has been found.
+    invariant every next: Counter {
+      every i in 0..tried {
+        if is_move(self, counter, next)
+            and next.at.x == aim_x + changes[i].0
+            and next.at.y == aim_y + changes[i].1 {
+          moves.has(next)
+        }
+      }
+    }
+
     if not @is_on_paper(aim_x + across, aim_y + up) { continue }
     to = Point { x: aim_x + across, y: aim_y + up }
     if Velocity.between(counter.at, to).speed() > @speed_limit { continue }
