@@ -25,13 +25,15 @@ def disk_count(*arguments):
     return sum(shape.get("class") == "braking" for shape in xml.fromstring(par("draw", *arguments)))
 
 
-# Three laps of an A3 sheet of 5 mm squares, with 400 corners.
+# An A3 sheet of 5 mm squares, with 400 corners. slow/three_laps.sh asks for more laps.
+laps = int(os.environ.get("LAPS", 1))
+turns = {1: 31, 3: 87}[laps]
 lap = "".join(f"checkpoint 42,30 {post}\n" for post in ["84,30 up", "42,60 left", "0,30 down", "42,0 right"])
-write("a3", f"paper 84,60\nlimit 10\nstart 42,8\n{wavy_wall(0.47)}\n{wavy_wall(0.25)}\n{lap * 3}")
+write("a3", f"paper 84,60\nlimit 10\nstart 42,8\n{wavy_wall(0.47)}\n{wavy_wall(0.25)}\n{lap * laps}")
 lines = par("solve", "a3").splitlines()
-assert lines[0] == "Par is 87 turns."
+assert lines[0] == f"Par is {turns} turns."
 write("runs", f"Ada: {' '.join(line.split()[1] for line in lines[3:])}\n" * 500)
-assert par("mark", "a3", "runs").count("finished in 87 turns, on par.") == 500
+assert par("mark", "a3", "runs").count(f"finished in {turns} turns, on par.") == 500
 assert disk_count("a3") > 0 and disk_count("a3", "--velocity", "5,0") > 0
 
 # From speed n, a counter stops at n * n. So on this paper, speed 14 is safe and 15 isn't.
