@@ -29,3 +29,19 @@ SPEC.md leaves these open. Each has the answer that the program uses today.
    named is the first such move.
 6. A place is drawn as a braking place only if slowing down there avoids a crash and nothing else
    does.
+
+## Other rules
+- If several runs tie for par, the one that's printed is the same each time.
+- Crossing a checkpoint backward or out of turn is legal, and changes nothing.
+- A wall is only its outline. Walls may overlap, cross themselves or run off the paper.
+- A start that's on a wall or off the paper is a mistake in the track. So is a checkpoint whose
+  direction runs along its line.
+- Marking ignores any points after the finish or the first illegal move.
+- A move that changes the velocity too much or goes over the limit has broken a rule, and isn't a
+  crash, even if it also touches a wall.
+- A run that doesn't begin at the start isn't marked, but the others are. A line that can't be read
+  stops the whole command.
+- A run that stops short or breaks a rule is also told if a crash had become certain before that.
+- The safe move that's suggested is the one nearest to the student's own.
+- If fastest runs begin braking at one place from several speeds, its disk shows the lowest.
+- `mark` and `draw` work on a track that can't be finished, and say that it can't.
