@@ -1,7 +1,8 @@
 // A breadth-first search for the fastest run.
 part proofs/search
 
-import ./track { Counter, Point, Track, is_legal, is_move }
+import ./checkpoint { crosses }
+import ./track { Counter, Point, Track, is_legal, is_move, path }
 
 // A run lists the counter at the start and after each turn.
 pub spec fn is_run(track: Track, run: [Counter]) -> Bool {
@@ -10,6 +11,32 @@ pub spec fn is_run(track: Track, run: [Counter]) -> Bool {
 
 pub spec fn is_finishing_run(track: Track, run: [Counter]) -> Bool {
   is_run(track, run) and track.is_finished(run[run.size - 1])
+}
+
+// Whether the move that ends on this turn crosses the checkpoint with this index, the right way.
+pub spec fn crosses_on(track: Track, run: [Counter], turn: Int, index: Int) -> Bool {
+  1 <= turn < run.size
+    and 0 <= index < track.checkpoints.size
+    and crosses(path(run[turn - 1].at, run[turn].at), track.checkpoints[index])
+}
+
+// A turn for each checkpoint.
+pub spec data Schedule { turns: List<Int> }
+
+pub spec fn keeps_to(track: Track, run: [Counter], schedule: Schedule) -> Bool {
+  turns = schedule.turns
+  turns.size == track.checkpoints.size
+    and (every index, turn in turns { crosses_on(track, run, turn, index) })
+    and every index in 1..turns.size { turns[index - 1] <= turns[index] }
+}
+
+// Nobody finishes without crossing every checkpoint, in order. This doesn't mention `passed`, so it
+// would notice a slip in how that count starts, grows or ends the race.
+pub proof fn no_checkpoint_is_skipped(track: Track, run: [Counter]) {
+  require is_finishing_run(track, run)
+  claim any schedule: Schedule { keeps_to(track, run, schedule) }
+
+  prove keeps_to(track, run, Schedule { turns: crossing_turns(track, run, run.size - 1) })
 }
 
 pub type Solution {

@@ -102,19 +102,37 @@ pub fn Wall.around(corners: [Spot]) -> Wall {
 pub fn Point.spot(self) -> Spot { Spot { x: @x * 100, y: @y * 100 } }
 
 // The straight line that a counter follows from one point to another.
-pub fn path(from: Point, to: Point) -> Segment { Segment { from: from.spot(), to: to.spot() } }
+pub fn path(from: Point, to: Point) -> Segment {
+  claim result.from.x == 100 * from.x and result.from.y == 100 * from.y
+  claim result.to.x == 100 * to.x and result.to.y == 100 * to.y
+
+  Segment { from: from.spot(), to: to.spot() }
+}
 
 pub fn Velocity.between(from: Point, to: Point) -> Velocity {
   Velocity { x: to.x - from.x, y: to.y - from.y }
 }
 
-pub fn Velocity.speed(self) -> Int { max(@x.abs(), @y.abs()) }
+pub fn Velocity.speed(self) -> Int {
+  // It's the lowest speed limit that allows this velocity.
+  claim -result <= @x <= result and -result <= @y <= result
+  claim result == @x or result == -@x or result == @y or result == -@y
+
+  max(@x.abs(), @y.abs())
+}
 
 pub fn Track.starting_counter(self) -> Counter {
+  claim result.at == @start and result.velocity.speed() == 0 and result.passed == 0
+
   Counter { at: @start, velocity: Velocity { x: 0, y: 0 }, passed: 0 }
 }
 
-pub fn Track.is_finished(self, counter: Counter) -> Bool { counter.passed >= @checkpoints.size }
+pub fn Track.is_finished(self, counter: Counter) -> Bool {
+  // There's no checkpoint left to go to.
+  claim result == (@checkpoints.get(counter.passed) is none)
+
+  counter.passed >= @checkpoints.size
+}
 
 pub fn Track.is_on_paper(self, x: Int, y: Int) -> Bool {
   0 <= x <= @top_right.x and 0 <= y <= @top_right.y

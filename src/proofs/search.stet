@@ -50,3 +50,28 @@ proof fn cannot_finish(track: Track, set: Set<Counter>, run: [Counter]) {
     prove every turn in 0..run.size { set.has(run[turn]) }
   }
 }
+
+// The turn on which each checkpoint was passed, for those that have been by `turn`.
+spec fn crossing_turns(track: Track, run: [Counter], turn: Int) -> [Int] {
+  require is_run(track, run) and 0 <= turn < run.size
+  claim result.size == run[turn].passed and result.size <= track.checkpoints.size
+  claim every index, earlier in result {
+    earlier <= turn and crosses_on(track, run, earlier, index)
+  }
+
+  claim every index in 1..result.size { result[index - 1] <= result[index] }
+  decreases turn
+
+  if turn == 0 { return [] }
+  counts_only_crossings(track, run[turn - 1], run[turn])
+  crossing_turns(track, run, turn - 1)
+    + range_list(run[turn - 1].passed, run[turn].passed).map(_ => turn)
+}
+
+proof fn counts_only_crossings(track: Track, from: Counter, to: Counter) {
+  require is_move(track, from, to)
+  claim from.passed <= to.passed
+  claim every index in from.passed..to.passed {
+    index < track.checkpoints.size and crosses(path(from.at, to.at), track.checkpoints[index])
+  }
+}
