@@ -32,6 +32,9 @@ SPEC.md leaves these open. Each has the answer that the program uses today.
 
 ## Other rules
 - If several runs tie for par, the one that's printed is the same each time.
+- A checkpoint's direction only says which side of its line is behind it: the side from which going
+  straight in that direction leads to the line. Any move from that side counts, so a slanted
+  checkpoint that's marked `right` can be crossed by a move that heads down and a little to the left.
 - Crossing a checkpoint backward or out of turn is legal, and changes nothing.
 - A wall is only its outline. Walls may overlap, cross themselves or run off the paper.
 - A start that's on a wall or off the paper is a mistake in the track. So is a checkpoint whose

@@ -47,3 +47,15 @@ test "the order is exact on the largest paper" {
   expect passed_after([first, second], 0, move) == 2
   expect passed_after([second, first], 0, move) == 1
 }
+
+test "a checkpoint can't face along its own line" {
+  expect Checkpoint.facing(segment(5, 0, 5, 4), each(:up, :down)) == none
+  expect Checkpoint.facing(segment(0, 5, 4, 5), each(:right, :left)) == none
+  expect Checkpoint.facing(segment(5, 0, 5, 4), :right) == rightward(5)
+}
+
+test "a slanted checkpoint counts any move from behind it, even one that heads the other way" {
+  slanted = Checkpoint.facing(segment(0, 0, 8, 2), :right) else panic("right leads across it")
+  expect passed_after([slanted], 0, segment(5, 3, 4, 0)) == 1
+  expect passed_after([slanted], 0, segment(4, 0, 5, 3)) == 0
+}

@@ -1,21 +1,21 @@
 // Reads a track from its file. README.md describes the format.
-import ./checkpoint { Checkpoint }
+import ./checkpoint { Checkpoint, Direction, is_as_written }
 import ./geometry { Segment }
 import ./notation { Mistake, Statement, Word, statements }
 import ./track { Point, Track, Wall, path }
 
 type Keyword = paper | limit | start | wall | checkpoint
 
-table Direction | x: i8 | y: i8 {
-  right         | 1     | 0
-  left          | -1    | 0
-  up            | 0     | 1
-  down          | 0     | -1
-}
-
 pub fn parse(file: Str) -> Track {
+  claim if succeeds {
+    statements(file) returns all and lists(all, result.checkpoints)
+  }
+
+  lines = statements(file)
   var settings = Map<Keyword, Word>(), walls = List<Wall>(), checkpoints = List<Checkpoint>()
-  for statement in statements(file) {
+  for done, statement in lines {
+    invariant lists(lines[..done], checkpoints)
+
     first = statement.first
     keyword = Keyword.from_name(first.text) else fail first.mistake(
       "expected paper, limit, start, wall or checkpoint, but found \"{first.text}\""
@@ -76,7 +76,29 @@ fn read_wall(statement: Statement) -> Wall {
   Wall.around(corners)
 }
 
+// There's a checkpoint for each checkpoint line, in the same order.
+spec fn lists(lines: [Statement], checkpoints: [Checkpoint]) -> Bool {
+  written = lines.filter(line => line.first.text == "checkpoint")
+  checkpoints.size == written.size
+    and every index, checkpoint in checkpoints { is_read_from(checkpoint, written[index].rest) }
+}
+
+// The words are two posts and the name of a direction, and the checkpoint is the one that they
+// mean.
+spec fn is_read_from(checkpoint: Checkpoint, words: [Word]) -> Bool {
+  opaque
+
+  words.size == 3
+    and words[0].spot() returns from
+    and words[1].spot() returns to
+    and any direction: Direction {
+      direction.name == words[2].text and is_as_written(checkpoint, Segment { from, to }, direction)
+    }
+}
+
 fn read_checkpoint(statement: Statement) -> Checkpoint {
+  claim if succeeds { is_read_from(result, statement.rest) }
+
   [one_post, other_post, way] = statement.rest else fail statement.first.mistake(
     "a checkpoint needs two posts and a direction, as in 5,0 5,4 right"
   )
@@ -89,13 +111,6 @@ fn read_checkpoint(statement: Statement) -> Checkpoint {
   direction = Direction.from_name(way.text)
     else fail way.mistake("expected right, left, up or down, but found \"{way.text}\"")
 
-  // Order the posts so that the direction leads to the line's left side.
-  leftward = (to.x - from.x) * direction.y - (to.y - from.y) * direction.x
-  if leftward == 0 {
-    fail way.mistake("going {direction} runs along this checkpoint, and not across it")
-  }
-
-  Checkpoint {
-    line: if leftward > 0 { Segment { from, to } } else { Segment { from: to, to: from } },
-  }
+  Checkpoint.facing(Segment { from, to }, direction)
+    else fail way.mistake("going {direction} runs along this checkpoint, and not across it")
 }
