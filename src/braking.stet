@@ -1,6 +1,6 @@
 // Finds where braking has to begin.
 import ./lookahead { Lookahead, can_avoid_crash }
-import ./search { Solution, reachable }
+import ./search { Solution, is_reachable, reachable }
 import ./track { Counter, Track, Velocity, is_move }
 
 // A counter that's still racing has to brake if slowing down can avoid a crash, and nothing else
@@ -51,8 +51,11 @@ pub fn on_fastest_runs(track: Track, solution: Solution) -> List<Counter> {
 
 // Returns the counters that have this velocity and have to brake, on any legal run.
 pub fn at_velocity(track: Track, velocity: Velocity) -> List<Counter> {
-  claim every counter in result {
-    counter.velocity == velocity and has_to_brake(track, counter)
+  claim every counter: Counter {
+    result.has(counter)
+      == (counter.velocity == velocity
+        and is_reachable(track, counter)
+        and has_to_brake(track, counter))
   }
 
   var lookahead = Lookahead.new(track), found = List<Counter>()

@@ -13,6 +13,22 @@ pub spec fn is_finishing_run(track: Track, run: [Counter]) -> Bool {
   is_run(track, run) and track.is_finished(run[run.size - 1])
 }
 
+// A run of any length, for saying that one exists.
+pub spec data Run { counters: List<Counter> }
+
+// Whether the run ends with this counter, and hadn't finished before that.
+pub spec fn is_run_to(track: Track, run: [Counter], counter: Counter) -> Bool {
+  is_run(track, run)
+    and run[run.size - 1] == counter
+    and every turn in 0..run.size - 1 { not track.is_finished(run[turn]) }
+}
+
+pub spec fn is_reachable(track: Track, counter: Counter) -> Bool {
+  opaque
+
+  any run: Run { is_run_to(track, run.counters, counter) }
+}
+
 // Whether the move that ends on this turn crosses the checkpoint with this index, the right way.
 pub spec fn crosses_on(track: Track, run: [Counter], turn: Int, index: Int) -> Bool {
   1 <= turn < run.size
@@ -119,13 +135,26 @@ pub fn Solution.fastest_moves(self, track: Track) -> List<(Counter, Counter)> {
 
 // Returns every counter that some legal run has, however slow the run is.
 pub fn reachable(track: Track) -> Set<Counter> {
+  claim every counter: Counter { result.has(counter) == is_reachable(track, counter) }
+
   var frontier: List<Counter> = [track.starting_counter()]
   var seen = Set.of(frontier)
+  proof start_is_reachable(track)
   while not frontier.is_empty() {
+    invariant seen.has(track.starting_counter())
+    invariant every counter in frontier { seen.has(counter) }
+    invariant every counter in seen { is_reachable(track, counter) }
+    invariant every counter in seen {
+      frontier.has(counter) or track.is_finished(counter) or has_moves_of(track, seen, counter)
+    }
+
     frontier.retain(counter => not track.is_finished(counter))
+    spec racing = frontier
     frontier = expand(track, frontier, edit seen)
+    proof next_layer_is_reachable(track, racing, frontier)
   }
 
+  proof holds_all_reachable(track, seen)
   seen
 }
 

@@ -75,3 +75,46 @@ proof fn counts_only_crossings(track: Track, from: Counter, to: Counter) {
     index < track.checkpoints.size and crosses(path(from.at, to.at), track.checkpoints[index])
   }
 }
+
+proof fn start_is_reachable(track: Track) {
+  claim is_reachable(track, track.starting_counter())
+
+  reached_by(track, Run { counters: [track.starting_counter()] }, track.starting_counter())
+}
+
+proof fn reached_by(track: Track, run: Run, counter: Counter) {
+  require is_run_to(track, run.counters, counter)
+  claim is_reachable(track, counter)
+}
+
+proof fn next_layer_is_reachable(track: Track, before: [Counter], layer: [Counter]) {
+  require every from in before { is_reachable(track, from) and not track.is_finished(from) }
+  require follows(track, before, layer)
+  claim every to in layer { is_reachable(track, to) }
+
+  prove every to in layer { is_reachable(track, to) } by {
+    if before.first_where(from => is_move(track, from, to)) is some(from) {
+      prove every run: Run {
+        if is_run_to(track, run.counters, from) { is_reachable(track, to) }
+      } by {
+        reached_by(track, Run { counters: run.counters + [to] }, to)
+      }
+    }
+  }
+}
+
+proof fn holds_all_reachable(track: Track, set: Set<Counter>) {
+  require set.has(track.starting_counter())
+  require every from in set { track.is_finished(from) or has_moves_of(track, set, from) }
+  claim every counter: Counter {
+    if is_reachable(track, counter) { set.has(counter) }
+  }
+
+  prove every counter: Counter {
+    every run: Run {
+      if is_run_to(track, run.counters, counter) { set.has(counter) }
+    }
+  } by {
+    prove every turn in 0..run.counters.size { set.has(run.counters[turn]) }
+  }
+}
