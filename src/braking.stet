@@ -1,6 +1,6 @@
 // Finds where braking has to begin.
 import ./lookahead { Lookahead, can_avoid_crash }
-import ./search { Solution, is_reachable, reachable }
+import ./search { Solution, is_fastest_move, is_reachable, reachable }
 import ./track { Counter, Track, Velocity, is_move }
 
 // A counter that's still racing has to brake if slowing down can avoid a crash, and nothing else
@@ -37,12 +37,30 @@ pub fn begins_after(edit lookahead: Lookahead, from: Counter, to: Counter) -> Bo
   must_brake(edit lookahead, to) and not must_brake(edit lookahead, from)
 }
 
-// Returns the counters at which braking has to begin, on any of the fastest runs.
-pub fn on_fastest_runs(track: Track, solution: Solution) -> List<Counter> {
-  claim every counter in result { has_to_brake(track, counter) }
+// Whether one of the fastest runs has to brake at this counter, and didn't a turn before.
+pub spec fn begins_on_fastest_run(track: Track, counter: Counter) -> Bool {
+  has_to_brake(track, counter) and any before: Counter {
+    is_fastest_move(track, before, counter) and not has_to_brake(track, before)
+  }
+}
 
-  var lookahead = Lookahead.new(track), found = List<Counter>()
-  for (from, to) in solution.fastest_moves(track) {
+// Returns the counters at which braking has to begin, on any of the fastest runs.
+pub fn on_fastest_runs(solution: Solution) -> List<Counter> {
+  claim every counter: Counter {
+    result.has(counter) == begins_on_fastest_run(solution.track, counter)
+  }
+
+  var lookahead = Lookahead.new(solution.track), found = List<Counter>()
+  moves = solution.fastest_moves()
+  for done, (from, to) in moves {
+    invariant every counter: Counter {
+      found.has(counter) == any move in moves[..done] {
+        move.1 == counter
+          and has_to_brake(solution.track, counter)
+          and not has_to_brake(solution.track, move.0)
+      }
+    }
+
     if begins_after(edit lookahead, from, to) { found.push(to) }
   }
 

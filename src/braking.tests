@@ -57,7 +57,7 @@ test "a velocity's places are only those that a run can get to" {
 
 test "the fastest runs' places cover every way to tie" {
   track = course(there_and_back)
-  places = on_fastest_runs(track, search.solve(track) else panic("it can be finished"))
+  places = on_fastest_runs(search.solve(track) else panic("it can be finished"))
 
   // From 11 at speed 4, turning around takes a turn longer than it does from the other three.
   expect xs_of(places.filter(counter => counter.velocity.x == 4)) == [10, 12, 13]

@@ -53,7 +53,7 @@ fn solve(track: Track) -> Output {
   solution = search.solve(track)
     else return Output { text: "{report.par_line(none)}\n", exit_code: exit_no_finish }
 
-  Output { text: report.fastest_run(track, solution) }
+  Output { text: report.fastest_run(solution) }
 }
 
 fn mark(track: Track, runs: [runs_file.StudentRun]) -> Output {
@@ -65,7 +65,7 @@ fn draw(track: Track, velocity: Velocity?) -> Output {
   places = if velocity is some(chosen) {
     braking.at_velocity(track, chosen)
   } else if solution is some(found) {
-    braking.on_fastest_runs(track, found)
+    braking.on_fastest_runs(found)
   } else {
     []
   }

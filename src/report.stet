@@ -13,8 +13,8 @@ pub fn par_line(par: Int?) -> Text {
 }
 
 // Lists a fastest run, with a row for each turn.
-pub fn fastest_run(track: Track, solution: Solution) -> Text {
-  run = solution.run
+pub fn fastest_run(solution: Solution) -> Text {
+  (track, run) = (solution.track, solution.run)
   var lookahead = Lookahead.new(track)
   var rows: List<List<Text>> = [["turn", "position", "velocity", "speed"]]
   for turn, counter in run {

@@ -1,5 +1,5 @@
 // A breadth-first search for the fastest run.
-part proofs/search
+part proofs/search, proofs/fastest_moves
 
 import ./checkpoint { crosses }
 import ./track { Counter, Point, Track, is_legal, is_move, path }
@@ -15,6 +15,25 @@ pub spec fn is_finishing_run(track: Track, run: [Counter]) -> Bool {
 
 // A run of any length, for saying that one exists.
 pub spec data Run { counters: List<Counter> }
+
+pub spec fn is_fastest_run(track: Track, run: [Counter]) -> Bool {
+  opaque
+
+  is_finishing_run(track, run) and every other: Run {
+    if is_finishing_run(track, other.counters) { run.size <= other.counters.size }
+  }
+}
+
+// Whether one of the fastest runs makes this move.
+pub spec fn is_fastest_move(track: Track, from: Counter, to: Counter) -> Bool {
+  opaque
+
+  any run: Run {
+    is_fastest_run(track, run.counters) and any turn in 1..run.counters.size {
+      run.counters[turn - 1] == from and run.counters[turn] == to
+    }
+  }
+}
 
 // Whether the run ends with this counter, and hadn't finished before that.
 pub spec fn is_run_to(track: Track, run: [Counter], counter: Counter) -> Bool {
@@ -56,10 +75,15 @@ pub proof fn no_checkpoint_is_skipped(track: Track, run: [Counter]) {
 }
 
 pub type Solution {
+  pub readonly track: Track,
   // One of the fastest runs.
   pub readonly run: List<Counter>,
   layers: List<List<Counter>>,
 }
+  claim is_fastest_run(@track, @run)
+  claim @layers.size == @run.size
+    and is_layered(@track, @layers)
+    and misses_nothing(@track, @layers)
 
 pub fn Solution.par(self) -> Int { @run.size - 1 }
 
@@ -67,12 +91,16 @@ pub fn Solution.par(self) -> Int { @run.size - 1 }
 pub fn solve(track: Track) -> Solution? {
   // The run is legal, finishes, and takes exactly par.
   claim if result is some(solution) {
-    is_finishing_run(track, solution.run) and solution.par() == solution.run.size - 1
+    solution.track == track
+      and is_finishing_run(track, solution.run)
+      and solution.par() == solution.run.size - 1
   }
 
   // No legal run beats par, and there's a par if any run finishes.
-  claim every run: List<Counter> {
-    if is_finishing_run(track, run) { result is some(solution) and solution.par() <= run.size - 1 }
+  claim every run: Run {
+    if is_finishing_run(track, run.counters) {
+      result is some(solution) and solution.par() <= run.counters.size - 1
+    }
   }
 
   start = track.starting_counter()
@@ -81,7 +109,8 @@ pub fn solve(track: Track) -> Solution? {
   var layers: List<List<Counter>> = [[start]], seen = Set.of([start])
   spec var earlier = Set<Counter>()
   loop {
-    invariant is_layered(track, layers)
+    invariant is_layered(track, layers) and misses_nothing(track, layers)
+    invariant every counter in seen { is_found_by(layers, counter, layers.size - 1) }
     invariant every counter in earlier { not track.is_finished(counter) }
     invariant every counter in seen { earlier.has(counter) or layers[layers.size - 1].has(counter) }
     invariant leads_into(track, earlier, seen)
@@ -90,12 +119,13 @@ pub fn solve(track: Track) -> Solution? {
     frontier = layers[layers.size - 1]
     if frontier.first_where(counter => track.is_finished(counter)) is some(finisher) {
       run = run_to(track, layers, finisher)
-      return Solution { run, layers }
+      prove is_fastest_run(track, run)
+      return Solution { track, run, layers }
     }
 
     if frontier.is_empty() {
-      prove every run: List<Counter> { not is_finishing_run(track, run) } by {
-        cannot_finish(track, seen, run)
+      prove every run: Run { not is_finishing_run(track, run.counters) } by {
+        cannot_finish(track, seen, run.counters)
       }
 
       return none
@@ -104,30 +134,54 @@ pub fn solve(track: Track) -> Solution? {
     spec earlier = seen
     next = expand(track, frontier, edit seen)
     proof holds_longer_runs(track, earlier, seen, layers.size)
+    proof still_misses_nothing(track, layers, next, seen)
     layers.push(next)
   }
 }
 
 // Returns each move that's part of any fastest run, as the counter before it and after it.
-pub fn Solution.fastest_moves(self, track: Track) -> List<(Counter, Counter)> {
+pub fn Solution.fastest_moves(self) -> List<(Counter, Counter)> {
+  claim every move: (Counter, Counter) {
+    result.has(move) == is_fastest_move(@track, move.0, move.1)
+  }
+
   var moves = List<(Counter, Counter)>()
-  var on_par = Set.of(@layers[@par()].filter(counter => track.is_finished(counter)))
+  var on_par = Set.of(@layers[@par()].filter(counter => @track.is_finished(counter)))
+  proof finishers_are_on_par(self)
   for turn in reverse 0..@par() {
-    // Most of a layer is nowhere near a fastest run, and this saves working out its moves.
-    origins =
-      Set.of(on_par.map(to => Point { x: to.at.x - to.velocity.x, y: to.at.y - to.velocity.y }))
-    var earlier = Set<Counter>()
-    for from in @layers[turn] {
-      if not origins.has(from.at) { continue }
-      for to in track.moves(from) {
-        if on_par.has(to) {
-          moves.push((from, to))
-          earlier.add(from)
-        }
-      }
+    invariant every counter: Counter { on_par.has(counter) == is_on_par(@track, counter, turn) }
+    invariant every move: (Counter, Counter) {
+      moves.has(move) == any later in turn..@par() { is_made_on_par(@track, move.0, move.1, later) }
     }
 
-    on_par = earlier
+    leading = moves_into(@track, @layers[turn], on_par)
+    proof moves_are_on_par(self, turn)
+    on_par = Set.of(leading.map(move => move.0))
+    moves.append(leading)
+  }
+
+  proof made_on_some_turn(self)
+  moves
+}
+
+// Returns each legal move from a counter in `layer` to one in `targets`.
+fn moves_into(track: Track, layer: [Counter], targets: Set<Counter>) -> List<(Counter, Counter)> {
+  claim every move: (Counter, Counter) {
+    result.has(move)
+      == (layer.has(move.0) and is_move(track, move.0, move.1) and targets.has(move.1))
+  }
+
+  // Most of a layer is nowhere near a fastest run, and this saves working out its moves.
+  origins = Set.of(targets.map(to => (to.at.x - to.velocity.x, to.at.y - to.velocity.y)))
+  var moves = List<(Counter, Counter)>()
+  for done, from in layer {
+    invariant every move: (Counter, Counter) {
+      moves.has(move)
+        == (layer[..done].has(move.0) and is_move(track, move.0, move.1) and targets.has(move.1))
+    }
+
+    if not origins.has((from.at.x, from.at.y)) { continue }
+    moves.append(track.moves(from).filter(to => targets.has(to)).map(to => (from, to)))
   }
 
   moves

@@ -48,7 +48,7 @@ test "the finishing move has to be clear past the line too" {
 test "the fastest moves are those of every run that ties for par, and no others" {
   // In three turns, only 1, 2, 4 and 1, 3, 4 and 1, 3, 5 and 1, 3, 6 get to the line.
   track = strip(9, [rightward(4)])
-  moves = (solve(track) else panic("it can be finished")).fastest_moves(track)
+  moves = (solve(track) else panic("it can be finished")).fastest_moves()
   expect Set.of(moves.map(((from, to)) => (Int(from.at.x), Int(to.at.x))))
     == Set.of([(0, 1), (1, 2), (1, 3), (2, 4), (3, 4), (3, 5), (3, 6)])
 }

@@ -26,10 +26,10 @@ spec fn leads_into(track: Track, before: Set<Counter>, after: Set<Counter>) -> B
 
 // The set has each of the first `count` counters of every run.
 spec fn holds_runs(track: Track, set: Set<Counter>, count: Int) -> Bool {
-  every run: List<Counter> {
-    if is_run(track, run) {
-      every turn in 0..run.size {
-        if turn < count { set.has(run[turn]) }
+  every run: Run {
+    if is_run(track, run.counters) {
+      every turn in 0..run.counters.size {
+        if turn < count { set.has(run.counters[turn]) }
       }
     }
   }
