@@ -45,6 +45,9 @@ SPEC.md leaves these open. Each has the answer that the program uses today.
 - A run that doesn't begin at the start isn't marked, but the others are. A line that can't be read
   stops the whole command.
 - A run that stops short or breaks a rule is also told if a crash had become certain before that.
-- The safe move that's suggested is the one nearest to the student's own.
+- The safe move that's suggested is the one that ends nearest to the student's own, counting squares
+  across plus squares up or down. A tie is settled by the change that the move makes to the
+  velocity, in this order: none, right, up, left, down, up and right, up and left, down and left,
+  down and right.
 - If fastest runs begin braking at one place from several speeds, its disk shows the lowest.
 - `mark` and `draw` work on a track that can't be finished, and say that it can't.

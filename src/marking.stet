@@ -1,7 +1,7 @@
 // Marks a student's run: how it ended, and where it went wrong.
 import ./lookahead { Lookahead, can_avoid_crash }
 import ./search { is_run }
-import ./track { Counter, Fault, Point, Track, is_move, may_move }
+import ./track { Counter, Fault, Point, Track, changes, is_move, may_move }
 
 pub data Mark {
   // The counter at the start and after each move, up to the finish or the first illegal move.
@@ -13,14 +13,14 @@ pub data Mark {
 pub type Ending = finished | unfinished | illegal(Fault, to: Point)
 
 // The first move after which a crash could no longer be avoided, which may be the crash itself.
-// Moves are numbered from 1. Going to `instead` would have been safe.
+// Moves are numbered from 1. `instead` is the nearest point that would have been safe.
 pub data Blunder { move: Size, instead: Point }
 
 // `moves` has where the student's counter was after each turn.
 pub fn mark(edit lookahead: Lookahead, moves: [Point]) -> Mark {
   claim lookahead.track == old lookahead.track
   claim is_replay(lookahead.track, moves, result.run, result.ending)
-  claim is_first_blunder(lookahead.track, result)
+  claim is_first_blunder(lookahead.track, moves, result)
 
   (run, ending) = replay(lookahead.track, moves)
   for move in 1..run.size {
@@ -55,7 +55,7 @@ spec fn is_replay(track: Track, moves: [Point], run: [Counter], ending: Ending) 
 }
 
 // A crash could be avoided after each earlier move, but not after this one, and the advice is good.
-spec fn is_first_blunder(track: Track, mark: Mark) -> Bool {
+spec fn is_first_blunder(track: Track, moves: [Point], mark: Mark) -> Bool {
   run = mark.run
   crashed = mark.ending is :illegal(:hits_wall | :leaves_paper, _)
   blunder = mark.blunder
@@ -68,12 +68,46 @@ spec fn is_first_blunder(track: Track, mark: Mark) -> Bool {
     } else {
       not can_avoid_crash(track, run[blunder.move])
     })
-    and is_safe_point(track, run[blunder.move - 1], blunder.instead)
+    and moves.get(blunder.move - 1) is some(chosen)
+    and is_nearest_safe_point(track, run[blunder.move - 1], chosen, blunder.instead)
 }
 
-spec fn is_safe_point(track: Track, from: Counter, to: Point) -> Bool {
-  any next: Counter {
-    next.at == to and is_move(track, from, next) and can_avoid_crash(track, next)
+// Going to `point` is safe, and every other safe move is farther from `chosen`, or loses the tie.
+spec fn is_nearest_safe_point(track: Track, from: Counter, chosen: Point, point: Point) -> Bool {
+  opaque
+
+  any best: Counter {
+    best.at == point and is_safe_move(track, from, best) and every other: Counter {
+      if is_safe_move(track, from, other) and other.at != point {
+        distance(point, chosen) < distance(other.at, chosen)
+          or (distance(point, chosen) == distance(other.at, chosen)
+            and place_in_tie(from, best) < place_in_tie(from, other))
+      }
+    }
+  }
+}
+
+spec fn is_safe_move(track: Track, from: Counter, to: Counter) -> Bool {
+  is_move(track, from, to) and can_avoid_crash(track, to)
+}
+
+// The squares across, plus the squares up or down.
+spec fn distance(a: Point, b: Point) -> Int {
+  max(a.x, b.x) - min(a.x, b.x) + max(a.y, b.y) - min(a.y, b.y)
+}
+
+// Keeping the velocity wins, then a change in one part of it, and then a change in both.
+spec fn place_in_tie(from: Counter, to: Counter) -> Int {
+  match (to.velocity.x - from.velocity.x, to.velocity.y - from.velocity.y) {
+    (0, 0) => 1
+    (1, 0) => 2
+    (0, 1) => 3
+    (-1, 0) => 4
+    (0, -1) => 5
+    (1, 1) => 6
+    (-1, 1) => 7
+    (-1, -1) => 8
+    else => 9
   }
 }
 
@@ -93,10 +127,22 @@ fn replay(track: Track, moves: [Point]) -> (List<Counter>, Ending) {
 // Of the points that a safe counter can safely go to, returns the nearest to the student's choice.
 fn nearest_safe_point(edit lookahead: Lookahead, from: Counter, chosen: Point) -> Point {
   claim lookahead.track == old lookahead.track
-  claim is_safe_point(lookahead.track, from, result)
+  claim is_nearest_safe_point(lookahead.track, from, chosen, result)
 
   safe = lookahead.safe_moves(from)
-  nearest = safe.min_by(next => (next.at.x - chosen.x).abs() + (next.at.y - chosen.y).abs())
-    else panic("a counter that's safe and still racing has a safe move")
+  nearest = safe.min_by(next => {
+    squares = (next.at.x - chosen.x).abs() + (next.at.y - chosen.y).abs()
+    (squares, change_index(from, next))
+  }) else panic("a counter that's safe and still racing has a safe move")
+
   nearest.at
+}
+
+// Where the change of velocity that a legal move makes is in `changes`.
+fn change_index(from: Counter, to: Counter) -> Int {
+  claim result + 1 == place_in_tie(from, to)
+
+  change = (to.velocity.x - from.velocity.x, to.velocity.y - from.velocity.y)
+  changes.find_where(((across, up)) => (Int(across), Int(up)) == change)
+    else panic("a legal move makes one of the nine changes")
 }

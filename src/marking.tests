@@ -45,3 +45,22 @@ test "breaking a rule isn't a crash" {
 test "a run with no moves is unfinished" {
   expect marked([]).ending == :unfinished and marked([]).blunder == none
 }
+
+// The advice for a counter that's at rest at 5,5, and then crashes by moving to `to`.
+fn advice(walls: Str, to: Point) -> Point? {
+  file = "paper 9,9\nlimit 2\nstart 5,5\ncheckpoint 0,9 1,9 up\n{walls}"
+  var lookahead = Lookahead.new(track_file.parse(file))
+  mark(edit lookahead, [to]).blunder?.instead
+}
+
+test "the nearest safe move is suggested, and the gentlest change wins a tie" {
+  // 5,5 and 6,6 and 6,4 are each one square from 6,5.
+  expect advice("wall 6,5 7,5", Point { x: 6, y: 5 }) == Point { x: 5, y: 5 }
+
+  // 6,5 and 5,6 are each one square from 6,6, and right comes before up.
+  expect advice("wall 6,6 7,7", Point { x: 6, y: 6 }) == Point { x: 6, y: 5 }
+  expect advice("wall 6,6 6,5", Point { x: 6, y: 6 }) == Point { x: 5, y: 6 }
+
+  // 5,5 and 6,4 and 4,6 are each two squares from 6,6.
+  expect advice("wall 6,6 6,5\nwall 6,6 5,6", Point { x: 6, y: 6 }) == Point { x: 5, y: 5 }
+}

@@ -254,8 +254,8 @@ fn touches_none(move: Segment, edges: [Segment]) -> Bool {
 }
 
 // The nine ways to change a velocity. The gentlest come first, so that of several fastest runs, the
-// search prefers one that doesn't swerve.
-const changes: [(i8, i8); 9] = [
+// search prefers one that doesn't swerve. Marking settles a tie in this order too.
+pub const changes: [(i8, i8); 9] = [
   (0, 0),
   (1, 0),
   (0, 1),

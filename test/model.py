@@ -15,6 +15,7 @@ from fractions import Fraction
 
 DIRECTIONS = {"right": (1, 0), "left": (-1, 0), "up": (0, 1), "down": (0, -1)}
 CHANGES = [(x, y) for x in (-1, 0, 1) for y in (-1, 0, 1)]
+TIE_ORDER = [(0, 0), (1, 0), (0, 1), (-1, 0), (0, -1), (1, 1), (-1, 1), (-1, -1), (1, -1)]
 State = collections.namedtuple("State", "at velocity passed")
 covered = collections.Counter()
 
@@ -173,12 +174,19 @@ def random_run(race, rng):
     return points, states, "didn't finish"
 
 
+def nearest_safe_point(race, state, chosen):
+    distances = {s: sum(map(abs, minus(s.at, chosen))) for s in race.moves[state] if s in race.safe}
+    nearest = [s for s in distances if distances[s] == min(distances.values())]
+    covered["a tie for the nearest safe move"] += len(nearest) > 1
+    return min(nearest, key=lambda s: TIE_ORDER.index(minus(s.velocity, state.velocity))).at
+
+
 def check_mark(race, rng):
     runs = [random_run(race, rng) for _ in range(20)]
     with open("runs", "w") as file:
         file.writelines(f"Sam: {' '.join(map(written, points))}\n" for points, _, _ in runs)
     paragraphs = par("mark", "track", "runs").stdout.split("\n\n")[1:]
-    for (_, states, ending), text in zip(runs, paragraphs, strict=True):
+    for (points, states, ending), text in zip(runs, paragraphs, strict=True):
         covered[ending] += 1
         assert text.startswith(f"Sam: {ending}"), text
         if ending == "finished":
@@ -192,9 +200,8 @@ def check_mark(race, rng):
         covered["doomed before the last move"] += doomed is not None and doomed < len(states) - 1
         assert re.findall(r"After move (\d+), to (\S+),", text) == ([(str(doomed), written(states[doomed].at))] if doomed else [])
         blunder = doomed or (len(states) if ending == "crashed" else None)
-        advice = re.findall(r"On move (\d+), going to (\d+),(\d+) ", text)
-        assert [int(move) for move, _, _ in advice] == ([blunder] if blunder else []), text
-        assert all(race.step(states[blunder - 1], (int(x), int(y))) in race.safe for _, x, y in advice)
+        advice = [(str(blunder), written(nearest_safe_point(race, states[blunder - 1], points[blunder])))] if blunder else []
+        assert re.findall(r"On move (\d+), going to (\S+) ", text) == advice, text
 
 
 def check_disks(states, *options):
@@ -235,4 +242,4 @@ for seed in range(int(os.environ.get("TRACKS", 200))):
         raise
 
 print(dict(covered))
-assert len(covered) == 9 and min(covered.values()) >= 3, "the random tracks missed a kind of case"
+assert len(covered) == 10 and min(covered.values()) >= 3, "the random tracks missed a kind of case"
