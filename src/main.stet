@@ -8,7 +8,7 @@ import ./picture
 import ./report
 import ./runs_file
 import ./search
-import ./track { Track, Velocity }
+import ./track { Track, Velocity, has_clear_start }
 import ./track_file
 
 // Finds the fewest turns around a race track that's drawn on graph paper.
@@ -57,6 +57,8 @@ fn solve(track: Track) -> Output {
 }
 
 fn mark(track: Track, runs: [runs_file.StudentRun]) -> Output {
+  proved require has_clear_start(track)
+
   Output { text: report.marks(track, search.solve(track)?.par(), runs) }
 }
 

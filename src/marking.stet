@@ -1,7 +1,7 @@
 // Marks a student's run: how it ended, and where it went wrong.
-import ./lookahead { Lookahead, can_avoid_crash }
+import ./lookahead { Lookahead, can_avoid_crash, only_dead_ends_follow, start_is_safe }
 import ./search { is_run }
-import ./track { Counter, Fault, Point, Track, changes, is_move, may_move }
+import ./track { Counter, Fault, Point, Track, changes, has_clear_start, is_move, may_move }
 
 pub data Mark {
   // The counter at the start and after each move, up to the finish or the first illegal move.
@@ -18,10 +18,13 @@ pub data Blunder { move: Size, instead: Point }
 
 // `moves` has where the student's counter was after each turn.
 pub fn mark(edit lookahead: Lookahead, moves: [Point]) -> Mark {
+  proved require has_clear_start(lookahead.track)
+  claim never panics
   claim lookahead.track == old lookahead.track
   claim is_replay(lookahead.track, moves, result.run, result.ending)
   claim is_first_blunder(lookahead.track, moves, result)
 
+  proof start_is_safe(lookahead.track)
   (run, ending) = replay(lookahead.track, moves)
   for move in 1..run.size {
     if not lookahead.is_safe(run[move]) {
@@ -126,10 +129,13 @@ fn replay(track: Track, moves: [Point]) -> (List<Counter>, Ending) {
 
 // Of the points that a safe counter can safely go to, returns the nearest to the student's choice.
 fn nearest_safe_point(edit lookahead: Lookahead, from: Counter, chosen: Point) -> Point {
+  proved require can_avoid_crash(lookahead.track, from) and not lookahead.track.is_finished(from)
+  claim never panics
   claim lookahead.track == old lookahead.track
   claim is_nearest_safe_point(lookahead.track, from, chosen, result)
 
   safe = lookahead.safe_moves(from)
+  prove if safe.is_empty() { false } by { only_dead_ends_follow(lookahead.track, from) }
   nearest = safe.min_by(next => {
     squares = (next.at.x - chosen.x).abs() + (next.at.y - chosen.y).abs()
     (squares, change_index(from, next))

@@ -6,7 +6,7 @@ import ./lookahead { Lookahead }
 import ./marking { Mark, mark }
 import ./runs_file { StudentRun }
 import ./search { Solution }
-import ./track { Track, Velocity }
+import ./track { Track, Velocity, has_clear_start }
 
 pub fn par_line(par: Int?) -> Text {
   if par is some(count) { "Par is {turns(count)}." } else { "No legal run finishes this track." }
@@ -48,6 +48,8 @@ fn turns(count: Int) -> Text { count.with_noun("turn", "turns") }
 
 // Marks each student's run, in a paragraph of its own.
 pub fn marks(track: Track, par: Int?, runs: [StudentRun]) -> Text {
+  proved require has_clear_start(track)
+
   var lookahead = Lookahead.new(track), text = "{par_line(par)}\n"
   for run in runs {
     text.add("\n{printf.replace_control_chars(run.name)}: ")

@@ -79,6 +79,11 @@ pub spec fn stays_clear(track: Track, move: Segment) -> Bool {
   }
 }
 
+// Whether a counter may stand still at the start, as it may on any track that's read from a file.
+pub spec fn has_clear_start(track: Track) -> Bool {
+  may_move(track, track.starting_counter(), track.start)
+}
+
 // Whether each counter in the list comes from the one before it by a legal move.
 pub spec fn is_legal(track: Track, run: [Counter]) -> Bool {
   every turn in 1..run.size { is_move(track, run[turn - 1], run[turn]) }

@@ -2,13 +2,13 @@
 import ./checkpoint { Checkpoint, Direction, is_as_written }
 import ./geometry { Segment }
 import ./notation { Mistake, Statement, Word, statements }
-import ./track { Point, Track, Wall, path }
+import ./track { Point, Track, Wall, has_clear_start, path }
 
 type Keyword = paper | limit | start | wall | checkpoint
 
 pub fn parse(file: Str) -> Track {
   claim if succeeds {
-    statements(file) returns all and lists(all, result.checkpoints)
+    statements(file) returns all and lists(all, result.checkpoints) and has_clear_start(result)
   }
 
   lines = statements(file)

@@ -1,4 +1,4 @@
-// Why the search for a way out may stop, and may give up on a counter.
+// Why the search for a way out may stop or give up on a counter, and why a race begins safely.
 part of lookahead
 
 proof fn found_way_out(track: Track, future: Future) {
@@ -6,7 +6,7 @@ proof fn found_way_out(track: Track, future: Future) {
   claim can_avoid_crash(track, future.counters[0])
 }
 
-proof fn only_dead_ends_follow(track: Track, counter: Counter) {
+pub proof fn only_dead_ends_follow(track: Track, counter: Counter) {
   require not track.is_finished(counter)
   require every next: Counter {
     if is_move(track, counter, next) { not can_avoid_crash(track, next) }
@@ -26,4 +26,13 @@ proof fn only_dead_ends_follow(track: Track, counter: Counter) {
       found_way_out(track, Future { counters: way[1..] })
     }
   }
+}
+
+pub proof fn start_is_safe(track: Track) {
+  require has_clear_start(track)
+  claim can_avoid_crash(track, track.starting_counter())
+
+  start = track.starting_counter()
+  prove is_move(track, start, start)
+  found_way_out(track, Future { counters: [start, start] })
 }
