@@ -59,7 +59,7 @@ fn solve(track: Track) -> Output {
 fn mark(track: Track, runs: [runs_file.StudentRun]) -> Output {
   proved require has_clear_start(track)
 
-  Output { text: report.marks(track, search.solve(track)?.par(), runs) }
+  Output { text: report.marks(track, search.par_of(track), runs) }
 }
 
 fn draw(track: Track, velocity: Velocity?) -> Output {

@@ -5,7 +5,7 @@ import ./braking
 import ./lookahead { Lookahead }
 import ./marking { Mark, mark }
 import ./runs_file { StudentRun }
-import ./search { Solution }
+import ./search { Run, Solution, is_finishing_run, is_par, is_run }
 import ./track { Track, Velocity, has_clear_start }
 
 pub fn par_line(par: Int?) -> Text {
@@ -48,7 +48,8 @@ fn turns(count: Int) -> Text { count.with_noun("turn", "turns") }
 
 // Marks each student's run, in a paragraph of its own.
 pub fn marks(track: Track, par: Int?, runs: [StudentRun]) -> Text {
-  proved require has_clear_start(track)
+  proved require has_clear_start(track) and is_par(track, par)
+  claim never panics
 
   var lookahead = Lookahead.new(track), text = "{par_line(par)}\n"
   for run in runs {
@@ -76,13 +77,30 @@ pub fn marks(track: Track, par: Int?, runs: [StudentRun]) -> Text {
   text
 }
 
-fn describe_ending(track: Track, par: Int?, result: Mark) -> Text {
-  moves = result.run.size - 1
-  last = result.run[moves]
+fn describe_ending(track: Track, par: Int?, marked: Mark) -> Text {
+  proved require is_par(track, par) and is_run(track, marked.run)
+  proved require if marked.ending is :finished { is_finishing_run(track, marked.run) }
+
+  // The number that's printed is how many more turns the student took than a fastest run does.
+  spec taken = marked.run.size - 1
+  claim if marked.ending is :finished {
+    par is some(best)
+      and taken >= best
+      and result
+        == if taken == best {
+          "finished in {turns(taken)}, on par."
+        } else {
+          "finished in {turns(taken)}, {taken - best} over par."
+        }
+  }
+
+  moves = marked.run.size - 1
+  last = marked.run[moves]
   progress =
     "with {last.passed} of {track.checkpoints.size.with_noun("checkpoint", "checkpoints")} passed"
-  match result.ending {
+  match marked.ending {
     :finished => {
+      prove is_finishing_run(track, Run { counters: marked.run }.counters)
       over = moves - (par else panic("a track that somebody has finished has a par"))
       "finished in {turns(moves)}, {if over == 0 { "on par" } else { "{over} over par" }}."
     }

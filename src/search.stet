@@ -139,6 +139,22 @@ pub fn solve(track: Track) -> Solution? {
   }
 }
 
+// Whether a fastest run takes this many turns, or if it's none, whether no run finishes.
+pub spec fn is_par(track: Track, par: Int?) -> Bool {
+  turns = par else return every run: Run { not is_finishing_run(track, run.counters) }
+  any run: Run {
+    is_fastest_run(track, run.counters) and run.counters.size - 1 == turns
+  }
+}
+
+pub fn par_of(track: Track) -> Int? {
+  claim is_par(track, result)
+
+  solution = try solve(track)
+  prove is_fastest_run(track, Run { counters: solution.run }.counters)
+  solution.par()
+}
+
 // Returns each move that's part of any fastest run, as the counter before it and after it.
 pub fn Solution.fastest_moves(self) -> List<(Counter, Counter)> {
   claim every move: (Counter, Counter) {
