@@ -50,6 +50,8 @@ fn run(command: Command) -> Output {
 }
 
 fn solve(track: Track) -> Output {
+  claim never panics
+
   solution = search.solve(track)
     else return Output { text: "{report.par_line(none)}\n", exit_code: exit_no_finish }
 
@@ -58,6 +60,7 @@ fn solve(track: Track) -> Output {
 
 fn mark(track: Track, runs: [runs_file.StudentRun]) -> Output {
   proved require has_clear_start(track)
+  claim never panics
 
   Output { text: report.marks(track, search.par_of(track), runs) }
 }

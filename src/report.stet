@@ -40,7 +40,7 @@ pub fn fastest_run(solution: Solution) -> Text {
   "{par_line(solution.par())}\n\n{unicode.format_table(rows, [:right, :right, :right, :right])}"
 }
 
-fn checkpoint_name(track: Track, index: Int) -> Text {
+fn checkpoint_name(track: Track, index: Size) -> Text {
   if index == track.checkpoints.size - 1 { "finish" } else { "checkpoint {index + 1}" }
 }
 

@@ -6,6 +6,8 @@ import ./track { Point }
 pub data StudentRun { name: Text, points: List<Point> }
 
 pub fn parse(file: Str) -> List<StudentRun> {
+  claim never panics
+
   statements(file).map(statement => read_run(statement))
 }
 

@@ -11,6 +11,8 @@ pub fn parse(file: Str) -> Track {
     statements(file) returns all and lists(all, result.checkpoints) and has_clear_start(result)
   }
 
+  claim never panics
+
   lines = statements(file)
   var settings = Map<Keyword, Word>(), walls = List<Wall>(), checkpoints = List<Checkpoint>()
   for done, statement in lines {
