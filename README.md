@@ -57,12 +57,20 @@ and that run, with an orange disk wherever it begins on any run that ties for pa
 
 ## Exit codes and sizes
 The exit code is 1 if `solve` finds that no run finishes, 2 for a mistake in a file or the command
-line, 3 if the output couldn't be written, and otherwise 0.
+line, 3 if the output couldn't be written, 4 if the track is too large to search, and otherwise 0.
 
 The search keeps every position and velocity that it reaches in memory. The example takes a tenth of
 a second. Three laps of an A3 sheet (84 by 60, limit 10, 400 corners) take about 4 s and 350 MB, and
-one lap of 200 by 150 with limit 20 takes 12 s and 1 GB. `--velocity` takes two or three times as
-long. A long race on much larger paper will run out of memory.
+one lap of 200 by 150 with limit 20 takes 12 s and 1 GB. A long race needs more, and so does a track that can't be
+finished, since every possibility has to be tried. `--velocity` always tries them all, so it takes
+two or three times as long on those laps, and on large open paper it can need too much memory even
+for a race of three turns. An outer wall or a lower limit makes a search smaller.
+
+A search stops with a message and exit code 4, and prints no answer, before it fills about 85% of
+the computer's memory. That can take several minutes. To stop sooner, or to leave more for other
+programs, set a lower limit, as in `STET_MEMORY=2G tmp/par solve big.track`. Under `ulimit -v`, the
+limit is only about a third of what that allows. If memory runs out anyway, as when other programs
+are using it, `par` ends with "stopped: Memory" and exit code 102, or the system kills it.
 
 ## What's proved, and what's tested
 These are proved for every track, whenever the program gives an answer:

@@ -1,6 +1,7 @@
 // The command line. Only this module reads files or prints.
 import cli
 import io
+import runtime
 import system
 import ./braking
 import ./notation { Mistake }
@@ -27,13 +28,26 @@ Drawing is cli.Cli { velocity as "--velocity X,Y" }
 const exit_no_finish: u8 = 1
 const exit_bad_input: u8 = 2
 const exit_output_lost: u8 = 3
+const exit_too_large: u8 = 4
+
+// A search was measured to need up to 110 bytes for each counter. The rest is for other programs.
+const bytes_per_counter = 130
 
 data Output { text: Text, exit_code: u8 = 0 }
 type BadInput { message: Text }
 
 fn main() -> u8 {
   command = cli.read<Command>("par") catch e { return cli.report(e) }
-  output = run(command) catch e { return complain(exit_bad_input, e.message) }
+  output = run(command, room_for_counters()) catch e {
+    return match e {
+      BadInput(bad) => complain(exit_bad_input, bad.message)
+      search.TooLarge(_) => complain(
+        exit_too_large,
+        "there isn't enough memory to search this track. Try smaller paper, an outer wall or a lower speed limit",
+      )
+    }
+  }
+
   io.with_stdout(add => add(output.text)) catch e {
     return complain(exit_output_lost, "the output is incomplete: {e.unquoted()}")
   }
@@ -41,39 +55,40 @@ fn main() -> u8 {
   output.exit_code
 }
 
-fn run(command: Command) -> Output {
+// How many counters a search may hold. Without this, it would go on until the program was killed.
+fn room_for_counters() -> Int {
+  (runtime.read(:memory_limit) else Int.max_value()) / bytes_per_counter
+}
+
+fn run(command: Command, room: Int) -> Output {
   match command {
-    :solve(track) => solve(load(track, track_file.parse))
-    :mark(track, runs) => mark(load(track, track_file.parse), load(runs, runs_file.parse))
-    :draw(track, drawing) => draw(load(track, track_file.parse), drawing.velocity)
+    :solve(track) => solve(load(track, track_file.parse), room)
+    :mark(track, runs) => mark(load(track, track_file.parse), load(runs, runs_file.parse), room)
+    :draw(track, drawing) => draw(load(track, track_file.parse), drawing.velocity, room)
   }
 }
 
-fn solve(track: Track) -> Output {
+fn solve(track: Track, room: Int) -> Output {
   claim never panics
 
-  solution = search.solve(track)
+  solution = search.solve(track, room)
     else return Output { text: "{report.par_line(none)}\n", exit_code: exit_no_finish }
 
   Output { text: report.fastest_run(solution) }
 }
 
-fn mark(track: Track, runs: [runs_file.StudentRun]) -> Output {
+fn mark(track: Track, runs: [runs_file.StudentRun], room: Int) -> Output {
   proved require has_clear_start(track)
   claim never panics
 
-  Output { text: report.marks(track, search.par_of(track), runs) }
+  Output { text: report.marks(track, search.par_of(track, room), runs) }
 }
 
-fn draw(track: Track, velocity: Velocity?) -> Output {
-  solution = search.solve(track)
-  places = if velocity is some(chosen) {
-    braking.at_velocity(track, chosen)
-  } else if solution is some(found) {
-    braking.on_fastest_runs(found)
-  } else {
-    []
-  }
+fn draw(track: Track, velocity: Velocity?, room: Int) -> Output {
+  // This search comes first, so that its memory is free again for the next.
+  var places = if velocity is some(chosen) { braking.at_velocity(track, chosen, room) } else { [] }
+  solution = search.solve(track, room)
+  if velocity is none and solution is some(found) { places = braking.on_fastest_runs(found) }
 
   captions = report.captions(track, solution?.par(), velocity, not places.is_empty())
   Output {

@@ -74,6 +74,17 @@ pub proof fn no_checkpoint_is_skipped(track: Track, run: [Counter]) {
   prove keeps_to(track, run, Schedule { turns: crossing_turns(track, run, run.size - 1) })
 }
 
+// A search gives up with this once it holds more counters than it was given room for.
+pub data TooLarge {}
+
+pub spec fn has_more_counters_than(track: Track, room: Int) -> Bool {
+  any counters: Set<Counter> { counters.size > room and are_reachable(track, counters) }
+}
+
+pub spec fn are_reachable(track: Track, counters: Set<Counter>) -> Bool {
+  every counter in counters { is_reachable(track, counter) }
+}
+
 pub type Solution {
   pub readonly track: Track,
   // One of the fastest runs.
@@ -88,9 +99,9 @@ pub type Solution {
 pub fn Solution.par(self) -> Int { @run.size - 1 }
 
 // Returns none if the track can't be finished.
-pub fn solve(track: Track) -> Solution? {
+pub fn solve(track: Track, room: Int) -> Solution? {
   // The run is legal, finishes, and takes exactly par.
-  claim if result is some(solution) {
+  claim if succeeds and result is some(solution) {
     solution.track == track
       and is_finishing_run(track, solution.run)
       and solution.par() == solution.run.size - 1
@@ -98,17 +109,22 @@ pub fn solve(track: Track) -> Solution? {
 
   // No legal run beats par, and there's a par if any run finishes.
   claim every run: Run {
-    if is_finishing_run(track, run.counters) {
+    if succeeds and is_finishing_run(track, run.counters) {
       result is some(solution) and solution.par() <= run.counters.size - 1
     }
   }
+
+  claim if fails { has_more_counters_than(track, room) }
 
   start = track.starting_counter()
 
   // Layer t has the counters that can be reached in t turns and no fewer.
   var layers: List<List<Counter>> = [[start]], seen = Set.of([start])
   spec var earlier = Set<Counter>()
+  proof start_is_reachable(track)
   loop {
+    invariant are_reachable(track, seen)
+      and every counter in layers[layers.size - 1] { seen.has(counter) }
     invariant is_layered(track, layers) and misses_nothing(track, layers)
     invariant every counter in seen { is_found_by(layers, counter, layers.size - 1) }
     invariant every counter in earlier { not track.is_finished(counter) }
@@ -132,7 +148,7 @@ pub fn solve(track: Track) -> Solution? {
     }
 
     spec earlier = seen
-    next = expand(track, frontier, edit seen)
+    next = expand(track, frontier, edit seen, room)
     proof holds_longer_runs(track, earlier, seen, layers.size)
     proof still_misses_nothing(track, layers, next, seen)
     layers.push(next)
@@ -147,10 +163,10 @@ pub spec fn is_par(track: Track, par: Int?) -> Bool {
   }
 }
 
-pub fn par_of(track: Track) -> Int? {
-  claim is_par(track, result)
+pub fn par_of(track: Track, room: Int) -> Int? {
+  claim if succeeds { is_par(track, result) } else { has_more_counters_than(track, room) }
 
-  solution = try solve(track)
+  solution = try solve(track, room)
   prove is_fastest_run(track, Run { counters: solution.run }.counters)
   solution.par()
 }
@@ -204,8 +220,12 @@ fn moves_into(track: Track, layer: [Counter], targets: Set<Counter>) -> List<(Co
 }
 
 // Returns every counter that some legal run has, however slow the run is.
-pub fn reachable(track: Track) -> Set<Counter> {
-  claim every counter: Counter { result.has(counter) == is_reachable(track, counter) }
+pub fn reachable(track: Track, room: Int) -> Set<Counter> {
+  claim if succeeds {
+    every counter: Counter { result.has(counter) == is_reachable(track, counter) }
+  }
+
+  claim if fails { has_more_counters_than(track, room) }
 
   var frontier: List<Counter> = [track.starting_counter()]
   var seen = Set.of(frontier)
@@ -213,15 +233,13 @@ pub fn reachable(track: Track) -> Set<Counter> {
   while not frontier.is_empty() {
     invariant seen.has(track.starting_counter())
     invariant every counter in frontier { seen.has(counter) }
-    invariant every counter in seen { is_reachable(track, counter) }
+    invariant are_reachable(track, seen)
     invariant every counter in seen {
       frontier.has(counter) or track.is_finished(counter) or has_moves_of(track, seen, counter)
     }
 
     frontier.retain(counter => not track.is_finished(counter))
-    spec racing = frontier
-    frontier = expand(track, frontier, edit seen)
-    proof next_layer_is_reachable(track, racing, frontier)
+    frontier = expand(track, frontier, edit seen, room)
   }
 
   proof holds_all_reachable(track, seen)
@@ -229,16 +247,26 @@ pub fn reachable(track: Track) -> Set<Counter> {
 }
 
 // Returns the new counters that are one move on from the frontier, and adds them to `seen`.
-fn expand(track: Track, frontier: [Counter], edit seen: Set<Counter>) -> List<Counter> {
-  claim follows(track, frontier, result)
-  claim every counter: Counter {
-    seen.has(counter) == ((old seen).has(counter) or result.has(counter))
+fn expand(track: Track, frontier: [Counter], edit seen: Set<Counter>, room: Int) -> List<Counter> {
+  proved require every from in frontier { seen.has(from) and not track.is_finished(from) }
+  proved require are_reachable(track, seen)
+  claim if succeeds {
+    follows(track, frontier, result)
+      and (every counter: Counter {
+        seen.has(counter) == ((old seen).has(counter) or result.has(counter))
+      })
+      and every from in frontier { has_moves_of(track, seen, from) }
   }
 
-  claim every from in frontier { has_moves_of(track, seen, from) }
+  claim are_reachable(track, seen)
+  claim if fails { has_more_counters_than(track, room) }
 
   var found = List<Counter>()
   for done, from in frontier {
+    invariant are_reachable(track, seen)
+
+    if seen.size > room { fail TooLarge {} }
+    proof moves_are_reachable(track, from)
     moves = track.moves(from)
     for tried, next in moves {
       invariant follows(track, frontier, found)

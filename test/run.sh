@@ -31,6 +31,23 @@ expect_text out 'After move 6, to 33,4, a crash could no longer be avoided.'
 expect_exit 2 "$PROGRAM" solve missing
 expect_text err 'no such file or folder'
 
+# A search that's too large ends with one line, and no answer. The timeout bounds its memory if not.
+expect_too_large() {
+  expect_exit 4 env STET_MEMORY=100M timeout 20 "$PROGRAM" "$@"
+  expect_text err "par: there isn't enough memory to search this track."
+  [ ! -s out ] && [ "$(wc -l < err)" -eq 1 ] || { echo "$*: printed more: $(cat out err)"; exit 1; }
+}
+
+printf 'paper 1000,1000\nlimit 30\nstart 500,500\ncheckpoint 505,495 505,505 right\n' > short
+printf 'paper 400,400\nlimit 30\nstart 5,5\ncheckpoint 395,390 395,400 right\n' > long
+echo 'Ada: 5,5 6,6' > runs
+expect_too_large draw short --velocity 2,0
+expect_too_large solve long
+expect_too_large mark long runs
+expect_too_large draw long
+expect_exit 0 env STET_MEMORY=100M "$PROGRAM" solve short
+expect_text out 'Par is 3 turns.'
+
 if [ -w /dev/full ]; then
   expect_exit 3 sh -c '"$0" draw "$1" > /dev/full' "$PROGRAM" "$examples/kidney.track"
   expect_text err 'par: the output is incomplete'

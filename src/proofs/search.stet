@@ -87,19 +87,20 @@ proof fn reached_by(track: Track, run: Run, counter: Counter) {
   claim is_reachable(track, counter)
 }
 
-proof fn next_layer_is_reachable(track: Track, before: [Counter], layer: [Counter]) {
-  require every from in before { is_reachable(track, from) and not track.is_finished(from) }
-  require follows(track, before, layer)
-  claim every to in layer { is_reachable(track, to) }
+proof fn moves_are_reachable(track: Track, from: Counter) {
+  require is_reachable(track, from) and not track.is_finished(from)
+  claim every to: Counter {
+    if is_move(track, from, to) { is_reachable(track, to) }
+  }
 
-  prove every to in layer { is_reachable(track, to) } by {
-    if before.first_where(from => is_move(track, from, to)) is some(from) {
-      prove every run: Run {
-        if is_run_to(track, run.counters, from) { is_reachable(track, to) }
-      } by {
-        reached_by(track, Run { counters: run.counters + [to] }, to)
+  prove every to: Counter {
+    every run: Run {
+      if is_move(track, from, to) and is_run_to(track, run.counters, from) {
+        is_reachable(track, to)
       }
     }
+  } by {
+    reached_by(track, Run { counters: run.counters + [to] }, to)
   }
 }
 
