@@ -62,9 +62,10 @@ line, 3 if the output couldn't be written, 4 if the track is too large to search
 The search keeps every position and velocity that it reaches in memory. The example takes a tenth of
 a second. Three laps of an A3 sheet (84 by 60, limit 10, 400 corners) take about 4 s and 350 MB, and
 one lap of 200 by 150 with limit 20 takes 12 s and 1 GB. A long race needs more, and so does a track that can't be
-finished, since every possibility has to be tried. `--velocity` always tries them all, so it takes
-two or three times as long on those laps, and on large open paper it can need too much memory even
-for a race of three turns. An outer wall or a lower limit makes a search smaller.
+finished, since every possibility has to be tried, unless a checkpoint is wholly beyond one edge of
+the paper. `--velocity` always tries them all, so it takes two or three times as long on those laps,
+and on large open paper it can need too much memory even for a race of three turns. An outer wall or
+a lower limit makes a search smaller.
 
 A search stops with a message and exit code 4, and prints no answer, before it fills about 85% of
 the computer's memory. That can take several minutes. To stop sooner, or to leave more for other

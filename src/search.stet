@@ -2,6 +2,7 @@
 part proofs/search, proofs/fastest_moves
 
 import ./checkpoint { crosses }
+import ./geometry { touches }
 import ./track { Counter, Point, Track, is_legal, is_move, path }
 
 // A run lists the counter at the start and after each turn.
@@ -116,6 +117,9 @@ pub fn solve(track: Track, room: Int) -> Solution? {
 
   claim if fails { has_more_counters_than(track, room) }
 
+  // This is an easy slip to make, and the search would have to try every possibility to find it
+  // out.
+  if has_checkpoint_off_paper(track) { return none }
   start = track.starting_counter()
 
   // Layer t has the counters that can be reached in t turns and no fewer.
@@ -153,6 +157,17 @@ pub fn solve(track: Track, room: Int) -> Solution? {
     proof still_misses_nothing(track, layers, next, seen)
     layers.push(next)
   }
+}
+
+fn has_checkpoint_off_paper(track: Track) -> Bool {
+  claim every run: Run {
+    if result and is_finishing_run(track, run.counters) { false }
+  } by {
+    checkpoints_are_on_paper(track, run.counters)
+  }
+
+  track.is_on_paper(track.start.x, track.start.y)
+    and track.checkpoints.any(checkpoint => not checkpoint.line.bounds().overlaps(track.paper()))
 }
 
 // Whether a fastest run takes this many turns, or if it's none, whether no run finishes.

@@ -39,6 +39,12 @@ test "a track can't be finished if a wall cuts off a checkpoint" {
   expect par(Track { ..strip(9, [rightward(15)]), walls: [fence] }) == none
 }
 
+test "a checkpoint that's off the paper needs no search, but one on its edge can be crossed" {
+  expect par_of(strip(9, [rightward(31)]), 0) == none
+  expect par_of(strip(9, [rightward(31), rightward(4)]), 0) == none
+  expect par(strip(9, [rightward(30)])) == 8
+}
+
 test "the finishing move has to be clear past the line too" {
   // The fifth move would cross the line at 12 on its way from 10 to 15.
   fence = Wall.around([point(13, 0).spot(), point(13, 2).spot()])

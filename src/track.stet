@@ -143,6 +143,11 @@ pub fn Track.is_on_paper(self, x: Int, y: Int) -> Bool {
   0 <= x <= @top_right.x and 0 <= y <= @top_right.y
 }
 
+// The part of the plane that a counter can be in.
+pub fn Track.paper(self) -> Area {
+  Area { left: 0, right: @top_right.x * 100, bottom: 0, top: @top_right.y * 100 }
+}
+
 pub fn Track.touches_wall(self, move: Segment) -> Bool {
   claim result == not stays_clear(self, move)
 

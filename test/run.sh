@@ -48,6 +48,10 @@ expect_too_large draw long
 expect_exit 0 env STET_MEMORY=100M "$PROGRAM" solve short
 expect_text out 'Par is 3 turns.'
 
+printf 'paper 400,400\nlimit 30\nstart 5,5\ncheckpoint 500,0 500,400 right\n' > beyond
+expect_exit 1 env STET_MEMORY=100M timeout 20 "$PROGRAM" solve beyond
+expect_text out 'No legal run finishes this track.'
+
 if [ -w /dev/full ]; then
   expect_exit 3 sh -c '"$0" draw "$1" > /dev/full' "$PROGRAM" "$examples/kidney.track"
   expect_text err 'par: the output is incomplete'

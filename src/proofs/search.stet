@@ -119,3 +119,18 @@ proof fn holds_all_reachable(track: Track, set: Set<Counter>) {
     prove every turn in 0..run.counters.size { set.has(run.counters[turn]) }
   }
 }
+
+proof fn checkpoints_are_on_paper(track: Track, run: [Counter]) {
+  require is_finishing_run(track, run) and track.is_on_paper(track.start.x, track.start.y)
+  claim every checkpoint in track.checkpoints { checkpoint.line.bounds().overlaps(track.paper()) }
+
+  prove every turn in 0..run.size { track.is_on_paper(run[turn].at.x, run[turn].at.y) }
+
+  turns = crossing_turns(track, run, run.size - 1)
+  prove every index, checkpoint in track.checkpoints {
+    checkpoint.line.bounds().overlaps(track.paper())
+  } by {
+    turn = turns[index]
+    prove touches(path(run[turn - 1].at, run[turn].at), checkpoint.line)
+  }
+}
