@@ -218,7 +218,17 @@ def check_disks(states, *options):
     assert drawn == expected, (options, drawn, expected)
 
 
+def check_drawn_run(race):
+    shapes = xml.fromstring(par("draw", "track").stdout)
+    dots = [(int(dot.get("cx")) // 100, -int(dot.get("cy")) // 100) for dot in shapes if dot.get("r") == "15"]
+    [line] = [path.get("d") for path in shapes if path.get("stroke") == "#1565c0" and path.get("d")]
+    assert line.startswith("M" + " L".join(f"{x * 100},{-y * 100}" for x, y in dots) + " M"), (line, dots)
+    assert dots[0] == race.start.at and len(dots) == (race.par or 0) + 1, dots
+    assert race.par is None or race.finished(functools.reduce(race.step, dots[1:], race.start)), dots
+
+
 def check_draw(race, rng):
+    check_drawn_run(race)
     check_disks(
         after
         for state, turn in race.turns.items() if race.par and turn < race.par and not race.must_brake(state)
