@@ -106,8 +106,6 @@ pub fn passed_after(checkpoints: [Checkpoint], passed: Size, move: Segment) -> S
 
   var count = passed
   while count < checkpoints.size {
-    invariant count == passed or crosses(move, checkpoints[count - 1])
-
     next = checkpoints[count]
     if not next.is_crossed_by(move) { break }
     if count > passed and not comes_first(move, checkpoints[count - 1], next) { break }

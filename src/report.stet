@@ -100,7 +100,6 @@ fn describe_ending(track: Track, par: Int?, marked: Mark) -> Text {
     "with {last.passed} of {track.checkpoints.size.with_noun("checkpoint", "checkpoints")} passed"
   match marked.ending {
     :finished => {
-      prove is_finishing_run(track, Run { counters: marked.run }.counters)
       over = moves - (par else panic("a track that somebody has finished has a par"))
       "finished in {turns(moves)}, {if over == 0 { "on par" } else { "{over} over par" }}."
     }

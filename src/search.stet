@@ -127,10 +127,10 @@ pub fn solve(track: Track, room: Int) -> Solution? {
   spec var earlier = Set<Counter>()
   proof start_is_reachable(track)
   loop {
+    // The layers have only what a run can reach, and have it as soon as any run does.
+    invariant is_layered(track, layers) and misses_nothing(track, layers)
     invariant are_reachable(track, seen)
       and every counter in layers[layers.size - 1] { seen.has(counter) }
-    invariant is_layered(track, layers) and misses_nothing(track, layers)
-    invariant every counter in seen { is_found_by(layers, counter, layers.size - 1) }
     invariant every counter in earlier { not track.is_finished(counter) }
     invariant every counter in seen { earlier.has(counter) or layers[layers.size - 1].has(counter) }
     invariant leads_into(track, earlier, seen)
@@ -182,7 +182,6 @@ pub fn par_of(track: Track, room: Int) -> Int? {
   claim if succeeds { is_par(track, result) } else { has_more_counters_than(track, room) }
 
   solution = try solve(track, room)
-  prove is_fastest_run(track, Run { counters: solution.run }.counters)
   solution.par()
 }
 
@@ -278,19 +277,16 @@ fn expand(track: Track, frontier: [Counter], edit seen: Set<Counter>, room: Int)
 
   var found = List<Counter>()
   for done, from in frontier {
-    invariant are_reachable(track, seen)
-
     if seen.size > room { fail TooLarge {} }
     proof moves_are_reachable(track, from)
     moves = track.moves(from)
-    for tried, next in moves {
+    for next in moves {
       invariant follows(track, frontier, found)
       invariant every counter: Counter {
         seen.has(counter) == ((old seen).has(counter) or found.has(counter))
       }
 
       invariant every i in 0..done { has_moves_of(track, seen, frontier[i]) }
-      invariant every i in 0..tried { seen.has(moves[i]) }
 
       if seen.add(next) { found.push(next) }
     }

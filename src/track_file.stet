@@ -15,9 +15,7 @@ pub fn parse(file: Str) -> Track {
 
   lines = statements(file)
   var settings = Map<Keyword, Word>(), walls = List<Wall>(), checkpoints = List<Checkpoint>()
-  for done, statement in lines {
-    invariant lists(lines[..done], checkpoints)
-
+  for statement in lines {
     first = statement.first
     keyword = Keyword.from_name(first.text) else fail first.mistake(
       "expected paper, limit, start, wall or checkpoint, but found \"{first.text}\""

@@ -65,7 +65,6 @@ proof fn faces_as_written(line: Segment, posts: Segment, direction: Direction) {
 
   prove every move: Segment { share_a_point(move, line) == share_a_point(move, posts) } by {
     either_way_round(move, line, posts)
-    either_way_round(move, posts, line)
   }
 }
 
@@ -126,6 +125,8 @@ proof fn ahead_of_right_side(
   rightward = posts.from.x * (whole - share) + posts.to.x * share - spot.x * whole
   upward = posts.from.y * (whole - share) + posts.to.y * share - spot.y * whole
   (across, up) = (line.to.x - line.from.x, line.to.y - line.from.y)
+
+  // The line's own point has side 0, so the spot's side comes from the step between them.
   prove line.side(spot) * whole == up * rightward - across * upward by { cases line == posts }
   is_negative(line.side(spot), whole, up, rightward, across, upward)
 }

@@ -82,8 +82,6 @@ spec fn spliced(track: Track, first: [Counter], second: [Counter], turn: Int) ->
 proof fn takes_par(solution: Solution, run: Run) {
   claim is_fastest_run(solution.track, run.counters)
     == (is_finishing_run(solution.track, run.counters) and run.counters.size == solution.run.size)
-
-  prove is_finishing_run(solution.track, Run { counters: solution.run }.counters)
 }
 
 // A fastest run has each counter as early as any run can, or else there'd be a faster one.
@@ -128,7 +126,6 @@ proof fn finishers_are_on_par(solution: Solution) {
         and track.is_finished(run.counters[par])
     }
   } by {
-    takes_par(solution, run)
     is_never_late(solution, run, par)
   }
 }
@@ -185,15 +182,6 @@ proof fn goes_on(solution: Solution, from: Counter, turn: Int) {
   require 0 <= turn < solution.par()
   claim is_on_par(solution.track, from, turn)
     == any to: Counter { is_made_on_par(solution.track, from, to, turn) }
-
-  prove every run: Run {
-    if is_fastest_run(solution.track, run.counters) and run.counters.get(turn) == from {
-      run.counters.size > turn + 1
-        and is_made_on_par(solution.track, from, run.counters[turn + 1], turn)
-    }
-  } by {
-    takes_par(solution, run)
-  }
 }
 
 proof fn made_on_some_turn(solution: Solution) {
@@ -208,7 +196,5 @@ proof fn made_on_some_turn(solution: Solution) {
         is_made_on_par(solution.track, run.counters[turn - 1], run.counters[turn], turn - 1)
       }
     }
-  } by {
-    takes_par(solution, run)
   }
 }

@@ -18,7 +18,6 @@ pub proof fn only_dead_ends_follow(track: Track, counter: Counter) {
     if is_way_out(track, future.counters) and future.counters[0] == counter { false }
   } by {
     way = future.counters
-    prove way.size > 1 and is_move(track, counter, way[1])
     if way[way.size - 1] == counter {
       // A loop that starts here is also a loop that starts one move later.
       found_way_out(track, Future { counters: way[1..] + [way[1]] })

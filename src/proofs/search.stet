@@ -110,14 +110,6 @@ proof fn holds_all_reachable(track: Track, set: Set<Counter>) {
   claim every counter: Counter {
     if is_reachable(track, counter) { set.has(counter) }
   }
-
-  prove every counter: Counter {
-    every run: Run {
-      if is_run_to(track, run.counters, counter) { set.has(counter) }
-    }
-  } by {
-    prove every turn in 0..run.counters.size { set.has(run.counters[turn]) }
-  }
 }
 
 proof fn checkpoints_are_on_paper(track: Track, run: [Counter]) {
