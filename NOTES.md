@@ -28,13 +28,16 @@ SPEC.md leaves these open. Each has the answer that the program uses today.
 5. A student is told that a crash could no longer be avoided only if that's so, and the move that's
    named is the first such move.
 6. A place is drawn as a braking place only if slowing down there avoids a crash and nothing else
-   does.
+   does. None is left out, on any of the fastest runs or at the chosen velocity.
+7. A suggested move is legal and safe. "Over par" is the student's turns less par.
+8. A search that runs out of room gives no answer. It never calls the track impossible.
 
 ## Other rules
 - If several runs tie for par, the one that's printed is the same each time.
 - A checkpoint's direction only says which side of its line is behind it: the side from which going
   straight in that direction leads to the line. Any move from that side counts, so a slanted
-  checkpoint that's marked `right` can be crossed by a move that heads down and a little to the left.
+  checkpoint that's marked `right` can be crossed by a move that heads down and a little to the
+  left.
 - Crossing a checkpoint backward or out of turn is legal, and changes nothing.
 - A wall is only its outline. Walls may overlap, cross themselves or run off the paper.
 - A start that's on a wall or off the paper is a mistake in the track. So is a checkpoint whose
@@ -50,4 +53,5 @@ SPEC.md leaves these open. Each has the answer that the program uses today.
   velocity, in this order: none, right, up, left, down, up and right, up and left, down and left,
   down and right.
 - If fastest runs begin braking at one place from several speeds, its disk shows the lowest.
+- A checkpoint that's off the paper isn't a mistake in the file. It makes the track impossible.
 - `mark` and `draw` work on a track that can't be finished, and say that it can't.

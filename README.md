@@ -60,12 +60,12 @@ The exit code is 1 if `solve` finds that no run finishes, 2 for a mistake in a f
 line, 3 if the output couldn't be written, 4 if the track is too large to search, and otherwise 0.
 
 The search keeps every position and velocity that it reaches in memory. The example takes a tenth of
-a second. Three laps of an A3 sheet (84 by 60, limit 10, 400 corners) take about 4 s and 350 MB, and
-one lap of 200 by 150 with limit 20 takes 12 s and 1 GB. A long race needs more, and so does a track that can't be
-finished, since every possibility has to be tried, unless a checkpoint is wholly beyond one edge of
-the paper. `--velocity` always tries them all, so it takes two or three times as long on those laps,
-and on large open paper it can need too much memory even for a race of three turns. An outer wall or
-a lower limit makes a search smaller.
+a second. Three laps of an A3 sheet (84 by 60, limit 10, 400 corners) take about 4 s and 300 MB, and
+one lap of 200 by 150 with limit 20 takes 12 s and 1 GB. A long race needs more, and so does a track
+that can't be finished, since every possibility has to be tried, unless a checkpoint is wholly
+beyond one edge of the paper. `--velocity` always tries them all, so it takes two or three times as
+long on those laps, and on large open paper it can need too much memory even for a race of three
+turns. An outer wall or a lower limit makes a search smaller.
 
 A search stops with a message and exit code 4, and prints no answer, before it fills about 85% of
 the computer's memory. That can take several minutes. To stop sooner, or to leave more for other
@@ -78,18 +78,27 @@ These are proved for every track, whenever the program gives an answer:
 - No legal run beats par, and a track is only called impossible if no run finishes it.
 - The fastest run that's found is legal, finishes, and takes exactly par.
 - A move counts as touching a wall exactly when the two have a point in common.
-- A move counts exactly the checkpoints that it crosses in order and in their direction.
+- A move counts exactly the checkpoints that it crosses in order and in their direction, and no run
+  finishes without crossing them all in order. A track has a checkpoint for each `checkpoint` line
+  of its file, in the same order, and "behind" it is the side from which going `right`, `left`, `up`
+  or `down`, as that line says, leads to it.
 - Marking follows a student's own moves to the finish or the first illegal one, and gives the true
-  reason. The move that it blames is the first after which a crash couldn't be avoided, and the move
-  that it suggests is legal and safe.
-- Wherever braking is found to be needed, slowing down can avoid a crash and nothing else can.
+  reason. The move that it blames is the first after which a crash couldn't be avoided. There's
+  always a move to suggest then, and it's the nearest safe one, as NOTES.md measures that.
+- The words "on par" or "2 over par" give the student's turns less par, which is never negative.
+- The braking places that are found are exactly those where a fastest run has to begin braking. With
+  `--velocity`, they're exactly those where a run can arrive at that velocity and has to brake.
+- A search only gives up if the track has more positions and velocities than it was given room for.
+- Making sense of a file's text, and working out what `solve` and `mark` print, never panic.
 
-These are only tested:
-- Reading the files, which includes turning a checkpoint's direction into a side of its line.
-- The short definitions that the proofs share with the code: starting at rest, having finished,
-  speed, and a line's left side.
-- The wording of the reports, and the picture.
-- That the disks are on the runs that they're said to be on, and that none is left out.
-- That the searches end, and that marking always finds a safe move to suggest.
+The proofs start from a file's words and numbers, and stop at the answers. These are only tested:
+- Splitting a file into lines and words, and reading its numbers, walls, settings and students'
+  runs.
+- Handing each answer to its report, and the reports' other wording.
+- The picture: that it has a disk at each braking place that was found, with the lowest speed, that
+  it shows the fastest run, and that drawing it doesn't panic.
+- That the searches end, and that a large one stops with exit code 4. The memory that each position
+  takes was measured by hand. Looking ahead for a crash uses some more, which isn't counted.
 
+The proofs rest on the game's rules as the `spec fn`s in src/ state them. As a check on those,
 test/model.py compares all three commands with an independent model, on 200 random tracks.

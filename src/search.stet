@@ -99,7 +99,7 @@ pub type Solution {
 
 pub fn Solution.par(self) -> Int { @run.size - 1 }
 
-// Returns none if the track can't be finished.
+// Returns none if the track can't be finished. `room` is how many counters the search may hold.
 pub fn solve(track: Track, room: Int) -> Solution? {
   // The run is legal, finishes, and takes exactly par.
   claim if succeeds and result is some(solution) {
@@ -117,8 +117,7 @@ pub fn solve(track: Track, room: Int) -> Solution? {
 
   claim if fails { has_more_counters_than(track, room) }
 
-  // This is an easy slip to make, and the search would have to try every possibility to find it
-  // out.
+  // This slip is easy to make, and the search would have to try every possibility to find it.
   if has_checkpoint_off_paper(track) { return none }
   start = track.starting_counter()
 
