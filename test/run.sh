@@ -48,6 +48,11 @@ expect_too_large draw long
 expect_exit 0 env STET_MEMORY=100M "$PROGRAM" solve short
 expect_text out 'Par is 3 turns.'
 
+# Par is found at once here. What's large is showing that nothing can save Bo, who reaches speed 30.
+awk 'BEGIN { printf "Bo:"; for (n = 0; n <= 30; n++) printf " %d,500", 101 + n * (n + 1) / 2 }' > runs
+printf 'paper 1000,1000\nlimit 30\nstart 101,500\ncheckpoint 96,495 96,505 left\n' > runway
+expect_too_large mark runway runs
+
 printf 'paper 400,400\nlimit 30\nstart 5,5\ncheckpoint 500,0 500,400 right\n' > beyond
 expect_exit 1 env STET_MEMORY=100M timeout 20 "$PROGRAM" solve beyond
 expect_text out 'No legal run finishes this track.'
