@@ -30,7 +30,8 @@ SPEC.md leaves these open. Each has the answer that the program uses today.
 6. A place is drawn as a braking place only if slowing down there avoids a crash and nothing else
    does. None is left out, on any of the fastest runs or at the chosen velocity.
 7. A suggested move is legal and safe. "Over par" is the student's turns less par.
-8. A search that runs out of room gives no answer. It never calls the track impossible.
+8. A job that needs too much memory is stopped, and gives no answer. It never calls the track
+   impossible.
 
 ## Other rules
 - If several runs tie for par, the one that's printed is the same each time.
@@ -55,3 +56,4 @@ SPEC.md leaves these open. Each has the answer that the program uses today.
 - If fastest runs begin braking at one place from several speeds, its disk shows the lowest.
 - A checkpoint that's off the paper isn't a mistake in the file. It makes the track impossible.
 - `mark` and `draw` work on a track that can't be finished, and say that it can't.
+- A file that's larger than 40% of the memory limit isn't read, and gets exit code 2.

@@ -67,8 +67,8 @@ beyond one edge of the paper. `--velocity` always tries them all, so it takes tw
 long on those laps, and on large open paper it can need too much memory even for a race of three
 turns. An outer wall or a lower limit makes a search smaller.
 
-A search stops with a message and exit code 4, and prints no answer, before it fills about 85% of
-the computer's memory. That can take several minutes. To stop sooner, or to leave more for other
+`par` stops with a message and exit code 4, and prints no answer, once it's using 80% of the
+computer's memory. That can take several minutes. To stop sooner, or to leave more for other
 programs, set a lower limit, as in `STET_MEMORY=2G tmp/par solve big.track`. Under `ulimit -v`, the
 limit is only about a third of what that allows. If memory runs out anyway, as when other programs
 are using it, `par` ends with "stopped: Memory" and exit code 102, or the system kills it.
@@ -88,7 +88,6 @@ These are proved for every track, whenever the program gives an answer:
 - The words "on par" or "2 over par" give the student's turns less par, which is never negative.
 - The braking places that are found are exactly those where a fastest run has to begin braking. With
   `--velocity`, they're exactly those where a run can arrive at that velocity and has to brake.
-- A search only gives up if the track has more positions and velocities than it was given room for.
 - Making sense of a file's text, and working out what `solve` and `mark` print, never panic.
 
 The proofs start from a file's words and numbers, and stop at the answers. These are only tested:
@@ -97,8 +96,7 @@ The proofs start from a file's words and numbers, and stop at the answers. These
 - Handing each answer to its report, and the reports' other wording.
 - The picture: that it has a disk at each braking place that was found, with the lowest speed, that
   it shows the fastest run, and that drawing it doesn't panic.
-- That the searches end, and that a large one stops with exit code 4. The memory that each position
-  takes was measured by hand. Looking ahead for a crash uses some more, which isn't counted.
+- That the searches end, and that `par` keeps within its memory limit or stops with exit code 4.
 
 The proofs rest on the game's rules as the `spec fn`s in src/ state them. As a check on those,
 test/model.py compares all three commands with an independent model, on 200 random tracks.

@@ -2,7 +2,9 @@
 import cli
 import io
 import runtime
+import serving
 import system
+import tasks
 import ./braking
 import ./notation { Mistake }
 import ./picture
@@ -30,21 +32,20 @@ const exit_bad_input: u8 = 2
 const exit_output_lost: u8 = 3
 const exit_too_large: u8 = 4
 
-// A search was measured to need up to 110 bytes for each counter. The rest is for other programs.
-const bytes_per_counter = 130
+const too_large = "there isn't enough memory to search this track. Try smaller paper, an outer wall or a lower speed limit"
+
+// The rest is for other programs, and for what this one adds between two checks.
+const percent_of_memory = 80
 
 data Output { text: Text, exit_code: u8 = 0 }
 type BadInput { message: Text }
 
 fn main() -> u8 {
   command = cli.read<Command>("par") catch e { return cli.report(e) }
-  output = run(command, room_for_counters()) catch e {
+  output = tasks.cancel_when(() => run(command, Int.max_value()), watch_memory) catch e {
     return match e {
       BadInput(bad) => complain(exit_bad_input, bad.message)
-      search.TooLarge(_) => complain(
-        exit_too_large,
-        "there isn't enough memory to search this track. Try smaller paper, an outer wall or a lower speed limit",
-      )
+      search.TooLarge(_) => complain(exit_too_large, too_large)
     }
   }
 
@@ -55,16 +56,35 @@ fn main() -> u8 {
   output.exit_code
 }
 
-// How many counters a search may hold. Without this, it would go on until the program was killed.
-fn room_for_counters() -> Int {
-  (runtime.read(:memory_limit) else Int.max_value()) / bytes_per_counter
+fn max_bytes() -> Int {
+  (runtime.read(:memory_limit) else Int.max_value()) / 100 * percent_of_memory
 }
 
+// Ends the program if it's using too much memory. Without this, it would grow until it was killed.
+// `tasks.isolated` could stop it too, but would print a stack trace.
+fn watch_memory() {
+  while tasks.sleep(1ms) == :woke {
+    if runtime.read(:resident) is some(bytes) and bytes > max_bytes() {
+      tasks.quit(complain(exit_too_large, too_large))
+    }
+  }
+}
+
+// All the work is done inside `serving.yielding`, so that `watch_memory` gets its turns.
 fn run(command: Command, room: Int) -> Output {
   match command {
-    :solve(track) => solve(load(track, track_file.parse), room)
-    :mark(track, runs) => mark(load(track, track_file.parse), load(runs, runs_file.parse), room)
-    :draw(track, drawing) => draw(load(track, track_file.parse), drawing.velocity, room)
+    :solve(file) => {
+      track = load(file, track_file.parse)
+      serving.yielding(() => solve(track, room))
+    }
+    :mark(file, students) => {
+      (track, runs) = (load(file, track_file.parse), load(students, runs_file.parse))
+      serving.yielding(() => mark(track, runs, room))
+    }
+    :draw(file, drawing) => {
+      track = load(file, track_file.parse)
+      serving.yielding(() => draw(track, drawing.velocity, room))
+    }
   }
 }
 
@@ -96,9 +116,13 @@ fn draw(track: Track, velocity: Velocity?, room: Int) -> Output {
   }
 }
 
-fn load<T: Owned>(file: cli.File, parse: fn(Str) -> T fails Mistake) -> T {
-  text = io.read_text(file.path()) catch e { fail BadInput { message: "{e.unquoted()}" } }
-  parse(text) catch mistake {
+fn load<T: Owned>(file: cli.File, parse: pure fn(Str) -> T fails Mistake) -> T {
+  // Memory isn't watched during a read, and its buffer may be twice the size of the text.
+  text = io.read_text(file.path(), max_bytes() / 2) catch e {
+    fail BadInput { message: "{e.unquoted()}" }
+  }
+
+  serving.yielding(() => parse(text)) catch mistake {
     place = if mistake.line is some(line) { "{file.text()}:{line}" } else { "{file.text()}" }
     fail BadInput { message: "{place}: {mistake.message}" }
   }

@@ -53,6 +53,11 @@ awk 'BEGIN { printf "Bo:"; for (n = 0; n <= 30; n++) printf " %d,500", 101 + n *
 printf 'paper 1000,1000\nlimit 30\nstart 101,500\ncheckpoint 96,495 96,505 left\n' > runway
 expect_too_large mark runway runs
 
+# A huge file that's named by mistake isn't read into memory.
+dd if=/dev/null of=video bs=1048576 seek=200 2> err
+expect_exit 2 env STET_MEMORY=100M "$PROGRAM" solve video
+expect_text err "par: video: it's too large"
+
 printf 'paper 400,400\nlimit 30\nstart 5,5\ncheckpoint 500,0 500,400 right\n' > beyond
 expect_exit 1 env STET_MEMORY=100M timeout 20 "$PROGRAM" solve beyond
 expect_text out 'No legal run finishes this track.'
