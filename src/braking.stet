@@ -1,6 +1,6 @@
 // Finds where braking has to begin.
 import ./lookahead { Lookahead, can_avoid_crash }
-import ./search { Solution, has_more_counters_than, is_fastest_move, is_reachable, reachable }
+import ./search { Solution, is_fastest_move, is_reachable, reachable }
 import ./track { Counter, Track, Velocity, is_move }
 
 // A counter that's still racing has to brake if slowing down can avoid a crash, and nothing else
@@ -68,20 +68,16 @@ pub fn on_fastest_runs(solution: Solution) -> List<Counter> {
 }
 
 // Returns the counters that have this velocity and have to brake, on any legal run.
-pub fn at_velocity(track: Track, velocity: Velocity, room: Int) -> List<Counter> {
-  claim if succeeds {
-    every counter: Counter {
-      result.has(counter)
-        == (counter.velocity == velocity
-          and is_reachable(track, counter)
-          and has_to_brake(track, counter))
-    }
+pub fn at_velocity(track: Track, velocity: Velocity) -> List<Counter> {
+  claim every counter: Counter {
+    result.has(counter)
+      == (counter.velocity == velocity
+        and is_reachable(track, counter)
+        and has_to_brake(track, counter))
   }
 
-  claim if fails { has_more_counters_than(track, room) }
-
   var lookahead = Lookahead.new(track), found = List<Counter>()
-  for counter in reachable(track, room) {
+  for counter in reachable(track) {
     if counter.velocity == velocity and must_brake(edit lookahead, counter) { found.push(counter) }
   }
 

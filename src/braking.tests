@@ -11,8 +11,6 @@ fn course(more: Str) -> Track { track_file.parse("paper 30,10\nlimit 4\nstart 0,
 // Up to a wall at x = 20, and back.
 const there_and_back = "wall 20,0 20,10\ncheckpoint 18,0 18,10 right\ncheckpoint 1,0 1,10 left"
 
-const room = 100_000
-
 fn braking_xs(track: Track, speed: SquaresPerTurn) -> List<Int> {
   var lookahead = Lookahead.new(track), xs = List<Int>()
   for x in 0..20 {
@@ -49,17 +47,17 @@ fn xs_of(counters: [Counter]) -> List<Int> {
 
 test "a velocity's places are only those that a run can get to" {
   track = course(there_and_back)
-  expect xs_of(at_velocity(track, Velocity { x: 4, y: 0 }, room)) == [10, 11, 12, 13]
-  expect at_velocity(track, Velocity { x: 5, y: 0 }, room).is_empty()
+  expect xs_of(at_velocity(track, Velocity { x: 4, y: 0 })) == [10, 11, 12, 13]
+  expect at_velocity(track, Velocity { x: 5, y: 0 }).is_empty()
 
   // Nothing gets behind this fence, and there's no room in front of it to reach speed 4 and stop.
-  expect at_velocity(course("{there_and_back}\nwall 12,0 12,10"), Velocity { x: 4, y: 0 }, room)
+  expect at_velocity(course("{there_and_back}\nwall 12,0 12,10"), Velocity { x: 4, y: 0 })
     .is_empty()
 }
 
 test "the fastest runs' places cover every way to tie" {
   track = course(there_and_back)
-  places = on_fastest_runs(search.solve(track, room) else panic("it can be finished"))
+  places = on_fastest_runs(search.solve(track) else panic("it can be finished"))
 
   // From 11 at speed 4, turning around takes a turn longer than it does from the other three.
   expect xs_of(places.filter(counter => counter.velocity.x == 4)) == [10, 12, 13]

@@ -42,11 +42,8 @@ type BadInput { message: Text }
 
 fn main() -> u8 {
   command = cli.read<Command>("par") catch e { return cli.report(e) }
-  output = tasks.cancel_when(() => run(command, Int.max_value()), watch_memory) catch e {
-    return match e {
-      BadInput(bad) => complain(exit_bad_input, bad.message)
-      search.TooLarge(_) => complain(exit_too_large, too_large)
-    }
+  output = tasks.cancel_when(() => run(command), watch_memory) catch bad {
+    return complain(exit_bad_input, bad.message)
   }
 
   io.with_stdout(add => add(output.text)) catch e {
@@ -71,43 +68,43 @@ fn watch_memory() {
 }
 
 // All the work is done inside `serving.yielding`, so that `watch_memory` gets its turns.
-fn run(command: Command, room: Int) -> Output {
+fn run(command: Command) -> Output {
   match command {
     :solve(file) => {
       track = load(file, track_file.parse)
-      serving.yielding(() => solve(track, room))
+      serving.yielding(() => solve(track))
     }
     :mark(file, students) => {
       (track, runs) = (load(file, track_file.parse), load(students, runs_file.parse))
-      serving.yielding(() => mark(track, runs, room))
+      serving.yielding(() => mark(track, runs))
     }
     :draw(file, drawing) => {
       track = load(file, track_file.parse)
-      serving.yielding(() => draw(track, drawing.velocity, room))
+      serving.yielding(() => draw(track, drawing.velocity))
     }
   }
 }
 
-fn solve(track: Track, room: Int) -> Output {
+fn solve(track: Track) -> Output {
   claim never panics
 
-  solution = search.solve(track, room)
+  solution = search.solve(track)
     else return Output { text: "{report.par_line(none)}\n", exit_code: exit_no_finish }
 
   Output { text: report.fastest_run(solution) }
 }
 
-fn mark(track: Track, runs: [runs_file.StudentRun], room: Int) -> Output {
+fn mark(track: Track, runs: [runs_file.StudentRun]) -> Output {
   proved require has_clear_start(track)
   claim never panics
 
-  Output { text: report.marks(track, search.par_of(track, room), runs) }
+  Output { text: report.marks(track, search.par_of(track), runs) }
 }
 
-fn draw(track: Track, velocity: Velocity?, room: Int) -> Output {
+fn draw(track: Track, velocity: Velocity?) -> Output {
   // This search comes first, so that its memory is free again for the next.
-  var places = if velocity is some(chosen) { braking.at_velocity(track, chosen, room) } else { [] }
-  solution = search.solve(track, room)
+  var places = if velocity is some(chosen) { braking.at_velocity(track, chosen) } else { [] }
+  solution = search.solve(track)
   if velocity is none and solution is some(found) { places = braking.on_fastest_runs(found) }
 
   captions = report.captions(track, solution?.par(), velocity, not places.is_empty())

@@ -75,13 +75,6 @@ pub proof fn no_checkpoint_is_skipped(track: Track, run: [Counter]) {
   prove keeps_to(track, run, Schedule { turns: crossing_turns(track, run, run.size - 1) })
 }
 
-// A search gives up with this once it holds more counters than it was given room for.
-pub data TooLarge {}
-
-pub spec fn has_more_counters_than(track: Track, room: Int) -> Bool {
-  any counters: Set<Counter> { counters.size > room and are_reachable(track, counters) }
-}
-
 pub spec fn are_reachable(track: Track, counters: Set<Counter>) -> Bool {
   every counter in counters { is_reachable(track, counter) }
 }
@@ -99,10 +92,10 @@ pub type Solution {
 
 pub fn Solution.par(self) -> Int { @run.size - 1 }
 
-// Returns none if the track can't be finished. `room` is how many counters the search may hold.
-pub fn solve(track: Track, room: Int) -> Solution? {
+// Returns none if the track can't be finished.
+pub fn solve(track: Track) -> Solution? {
   // The run is legal, finishes, and takes exactly par.
-  claim if succeeds and result is some(solution) {
+  claim if result is some(solution) {
     solution.track == track
       and is_finishing_run(track, solution.run)
       and solution.par() == solution.run.size - 1
@@ -110,12 +103,10 @@ pub fn solve(track: Track, room: Int) -> Solution? {
 
   // No legal run beats par, and there's a par if any run finishes.
   claim every run: Run {
-    if succeeds and is_finishing_run(track, run.counters) {
+    if is_finishing_run(track, run.counters) {
       result is some(solution) and solution.par() <= run.counters.size - 1
     }
   }
-
-  claim if fails { has_more_counters_than(track, room) }
 
   // This slip is easy to make, and the search would have to try every possibility to find it.
   if has_checkpoint_off_paper(track) { return none }
@@ -151,7 +142,7 @@ pub fn solve(track: Track, room: Int) -> Solution? {
     }
 
     spec earlier = seen
-    next = expand(track, frontier, edit seen, room)
+    next = expand(track, frontier, edit seen)
     proof holds_longer_runs(track, earlier, seen, layers.size)
     proof still_misses_nothing(track, layers, next, seen)
     layers.push(next)
@@ -177,10 +168,10 @@ pub spec fn is_par(track: Track, par: Int?) -> Bool {
   }
 }
 
-pub fn par_of(track: Track, room: Int) -> Int? {
-  claim if succeeds { is_par(track, result) } else { has_more_counters_than(track, room) }
+pub fn par_of(track: Track) -> Int? {
+  claim is_par(track, result)
 
-  solution = try solve(track, room)
+  solution = try solve(track)
   solution.par()
 }
 
@@ -233,12 +224,8 @@ fn moves_into(track: Track, layer: [Counter], targets: Set<Counter>) -> List<(Co
 }
 
 // Returns every counter that some legal run has, however slow the run is.
-pub fn reachable(track: Track, room: Int) -> Set<Counter> {
-  claim if succeeds {
-    every counter: Counter { result.has(counter) == is_reachable(track, counter) }
-  }
-
-  claim if fails { has_more_counters_than(track, room) }
+pub fn reachable(track: Track) -> Set<Counter> {
+  claim every counter: Counter { result.has(counter) == is_reachable(track, counter) }
 
   var frontier: List<Counter> = [track.starting_counter()]
   var seen = Set.of(frontier)
@@ -252,7 +239,7 @@ pub fn reachable(track: Track, room: Int) -> Set<Counter> {
     }
 
     frontier.retain(counter => not track.is_finished(counter))
-    frontier = expand(track, frontier, edit seen, room)
+    frontier = expand(track, frontier, edit seen)
   }
 
   proof holds_all_reachable(track, seen)
@@ -260,23 +247,19 @@ pub fn reachable(track: Track, room: Int) -> Set<Counter> {
 }
 
 // Returns the new counters that are one move on from the frontier, and adds them to `seen`.
-fn expand(track: Track, frontier: [Counter], edit seen: Set<Counter>, room: Int) -> List<Counter> {
+fn expand(track: Track, frontier: [Counter], edit seen: Set<Counter>) -> List<Counter> {
   proved require every from in frontier { seen.has(from) and not track.is_finished(from) }
   proved require are_reachable(track, seen)
-  claim if succeeds {
-    follows(track, frontier, result)
-      and (every counter: Counter {
-        seen.has(counter) == ((old seen).has(counter) or result.has(counter))
-      })
-      and every from in frontier { has_moves_of(track, seen, from) }
-  }
+  claim follows(track, frontier, result)
+    and (every counter: Counter {
+      seen.has(counter) == ((old seen).has(counter) or result.has(counter))
+    })
+    and every from in frontier { has_moves_of(track, seen, from) }
 
   claim are_reachable(track, seen)
-  claim if fails { has_more_counters_than(track, room) }
 
   var found = List<Counter>()
   for done, from in frontier {
-    if seen.size > room { fail TooLarge {} }
     proof moves_are_reachable(track, from)
     moves = track.moves(from)
     for next in moves {

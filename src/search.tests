@@ -9,68 +9,56 @@ fn strip(speed_limit: Int, checkpoints: [Checkpoint]) -> Track {
   Track { top_right: point(30, 2), speed_limit, start: point(0, 1), walls: [], checkpoints }
 }
 
-const room = 100_000
-
-fn par(track: Track) -> Int? { solve(track, room)?.par() }
-
 test "a straight is taken by speeding up on every turn" {
-  solution = solve(strip(9, [rightward(15)]), room) else panic("it can be finished")
+  solution = solve(strip(9, [rightward(15)])) else panic("it can be finished")
   expect solution.run.map(counter => Int(counter.at.x)) == [0, 1, 3, 6, 10, 15]
   expect solution.run.all(counter => counter.at.y == 1)
-  expect par(strip(9, [rightward(16)])) == 6
+  expect par_of(strip(9, [rightward(16)])) == 6
 }
 
 test "the speed limit slows a run down" {
-  expect par(strip(2, [rightward(15)])) == 8
-  expect par(strip(1, [rightward(15)])) == 15
+  expect par_of(strip(2, [rightward(15)])) == 8
+  expect par_of(strip(1, [rightward(15)])) == 15
 }
 
 test "checkpoints that are close together cost no extra turns" {
-  expect par(strip(9, [rightward(11), rightward(12), rightward(15)])) == 5
+  expect par_of(strip(9, [rightward(11), rightward(12), rightward(15)])) == 5
 }
 
 test "a run turns back for a checkpoint that faces the other way" {
   // It goes to 1, 3, 4, 4 and 3.
-  expect par(strip(9, [leftward(3)])) == 5
+  expect par_of(strip(9, [leftward(3)])) == 5
 }
 
 test "a track can't be finished if a wall cuts off a checkpoint" {
   fence = Wall.around([point(8, 0).spot(), point(8, 2).spot()])
-  expect par(Track { ..strip(9, [rightward(15)]), walls: [fence] }) == none
+  expect par_of(Track { ..strip(9, [rightward(15)]), walls: [fence] }) == none
 }
 
 test "a checkpoint that's off the paper needs no search, but one on its edge can be crossed" {
-  expect par_of(strip(9, [rightward(31)]), 0) == none
-  expect par_of(strip(9, [rightward(31), rightward(4)]), 0) == none
-  expect par(strip(9, [rightward(30)])) == 8
+  for track in [strip(9, [rightward(31)]), strip(9, [rightward(31), rightward(4)])] {
+    expect has_checkpoint_off_paper(track) and par_of(track) == none
+  }
+
+  expect par_of(strip(9, [rightward(30)])) == 8
 }
 
 test "the finishing move has to be clear past the line too" {
   // The fifth move would cross the line at 12 on its way from 10 to 15.
   fence = Wall.around([point(13, 0).spot(), point(13, 2).spot()])
-  solution = solve(Track { ..strip(9, [rightward(12)]), walls: [fence] }, room)
-    else panic("it can be finished")
+  solution =
+    solve(Track { ..strip(9, [rightward(12)]), walls: [fence] }) else panic("it can be finished")
   expect solution.run.last()?.at.x == 12
 }
 
 test "the fastest moves are those of every run that ties for par, and no others" {
   // In three turns, only 1, 2, 4 and 1, 3, 4 and 1, 3, 5 and 1, 3, 6 get to the line.
   track = strip(9, [rightward(4)])
-  moves = (solve(track, room) else panic("it can be finished")).fastest_moves()
+  moves = (solve(track) else panic("it can be finished")).fastest_moves()
   expect Set.of(moves.map(((from, to)) => (Int(from.at.x), Int(to.at.x))))
     == Set.of([(0, 1), (1, 2), (1, 3), (2, 4), (3, 4), (3, 5), (3, 6)])
 }
 
 test "nothing is reachable after the finish" {
-  expect reachable(strip(2, [rightward(4)]), room).map(counter => Int(counter.at.x)).max() == 5
-}
-
-test "a search gives up when it's out of room, and never calls that an impossible track" {
-  track = strip(9, [rightward(15)])
-  expect solve(track, 20) fails TooLarge {}
-  expect reachable(track, 20) fails TooLarge {}
-
-  // Room for every counter is enough.
-  count = reachable(track, room).size
-  expect par_of(track, count) == 5 and reachable(track, count).size == count
+  expect reachable(strip(2, [rightward(4)])).map(counter => Int(counter.at.x)).max() == 5
 }
