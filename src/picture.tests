@@ -38,3 +38,25 @@ test "a braking place has one disk, with the lowest of its speeds" {
 }
 
 expect drawn([]).contains(">a &lt; b</text>")
+
+// Where a checkpoint's name is centered, on paper of 20 by 10 that has these lines.
+fn name_spot(lines: Str, name: Str) -> (Int, Int) {
+  track = track_file.parse("paper 20,10\nlimit 3\nstart 1,2\n{lines}")
+  picture = draw(track, [track.starting_counter()], [], [])
+  [tag] = picture.lines().filter(line => line.contains("#2e7d32") and line.contains(">{name}<"))
+    else panic("the name should be drawn once")
+  [x, baseline, ..] =
+    tag.split('"').filter_map(part => part.to_int()) else panic("a name should have a place")
+  (x, 18 - baseline)
+}
+
+test "the names on the two sides of a hairpin are each in their own lane" {
+  hairpin = "wall 0,5 15,5\ncheckpoint 10,0 10,5 right\ncheckpoint 10,5 10,10 left"
+  expect 0 < name_spot(hairpin, "1").1 < 500
+  expect 500 < name_spot(hairpin, "F").1 < 1000
+}
+
+test "a name is on the paper, even if the posts are at its edges or beyond them" {
+  (x, y) = name_spot("checkpoint {each("0,5 20,5 up", "10,-3 10,13 right")}", "F")
+  expect 0 < x < 2000 and 0 < y < 1000
+}
