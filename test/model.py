@@ -6,6 +6,7 @@ of the race, and finds the safe ones by striking out the others until nothing ch
 """
 import collections
 import functools
+import math
 import os
 import random
 import re
@@ -227,8 +228,57 @@ def check_drawn_run(race):
     assert race.par is None or race.finished(functools.reduce(race.step, dots[1:], race.start)), dots
 
 
+def ends_on_paper(race, a, b):
+    """The ends of the part of ab that's on the paper, in hundredths. It's empty if no part is."""
+    width, height = quarters(race.size)
+    corners = [(0, 0), (width, 0), (width, height), (0, height)]
+    times = [0, 1] + [crossing_time(a, b, corners[i - 1], corners[i]) for i in range(4)]
+    spots = [(a[0] + t * (b[0] - a[0]), a[1] + t * (b[1] - a[1])) for t in times if t is not None]
+    spots = sorted((x * 25, y * 25) for x, y in spots if 0 <= x <= width and 0 <= y <= height)
+    return spots[:1] + spots[-1:]
+
+
+def check_drawn_checkpoints(race):
+    """A reader can see where each checkpoint is on the paper, which it is and how to cross it."""
+    def corners(shape): return [(int(x), -int(y)) for x, y in re.findall(r"(-?\d+),(-?\d+)", shape.get("d"))]
+
+    shapes = xml.fromstring(par("draw", "track").stdout)
+    lines = [corners(shape) for shape in shapes if shape.get("stroke") == "#2e7d32"]
+    filled = [shape for shape in shapes if shape.get("fill") == "#2e7d32"]
+    arrows = [corners(shape)[i:i + 3] for shape in filled if shape.get("d") for i in (0, 3)]
+    labels = [(shape.text, (int(shape.get("x")), 18 - int(shape.get("y")))) for shape in filled if shape.text]
+    names = {name: spot for text, spot in labels for name in text.split(",")}
+
+    # Nothing is lost under another name, among the axes' numbers or the captions, or off the picture.
+    assert len({spot for _, spot in labels}) == len(labels), labels
+    assert all(0 < spot[i] < 100 * race.size[i] for spot in names.values() for i in (0, 1)), f"off the paper: {names}"
+    assert all(0 <= end[i] <= 100 * race.size[i] for line in lines for end in line for i in (0, 1)), f"off the paper: {lines}"
+
+    for number, (a, b, way) in enumerate(race.checkpoints, 1):
+        name = str(number) if number < len(race.checkpoints) else "F"
+        ends = ends_on_paper(race, a, b)
+        assert (name in names) == bool(ends), (name, names)
+        if not ends:
+            continue
+
+        covered["a checkpoint that's partly off the paper"] += ends != sorted((x * 25, y * 25) for x, y in (a, b))
+        assert any(all(min(math.dist(end, drawn) for drawn in line) < 1 for end in ends) for line in lines), (name, lines)
+        for end in ends:
+            tips = [tip for one, tip, other in arrows if math.dist(plus(one, other), plus(end, end)) < 2]
+            assert any(cross(minus(b, a), minus(tip, end)) * cross(minus(b, a), DIRECTIONS[way]) > 0 for tip in tips), name
+
+        # The name is beside the line, and between its ends if there's room.
+        line, to_name = minus(ends[1], ends[0]), minus(names[name], ends[0])
+        length = math.hypot(*line)
+        if length >= 200:
+            assert abs(cross(line, to_name)) / length < 125 and 0 < dot(line, to_name) / length < length, (name, names)
+        else:
+            assert math.hypot(*to_name) < 225, (name, names)
+
+
 def check_draw(race, rng):
     check_drawn_run(race)
+    check_drawn_checkpoints(race)
     check_disks(
         after
         for state, turn in race.turns.items() if race.par and turn < race.par and not race.must_brake(state)
@@ -252,4 +302,4 @@ for seed in range(int(os.environ.get("TRACKS", 200))):
         raise
 
 print(dict(covered))
-assert len(covered) == 10 and min(covered.values()) >= 3, "the random tracks missed a kind of case"
+assert len(covered) == 11 and min(covered.values()) >= 3, "the random tracks missed a kind of case"
