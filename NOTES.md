@@ -57,3 +57,5 @@ SPEC.md leaves these open. Each has the answer that the program uses today.
 - A checkpoint that's off the paper isn't a mistake in the file. It makes the track impossible.
 - `mark` and `draw` work on a track that can't be finished, and say that it can't.
 - A file that's larger than 40% of the memory limit isn't read, and gets exit code 2.
+- The picture shows only the part of a checkpoint that's on the paper. Its number is in the square
+  just behind the middle of that part, and numbers that share a square are listed together.

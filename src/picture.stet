@@ -2,7 +2,7 @@
 // each y is negated.
 import markup
 import ./checkpoint { Checkpoint }
-import ./geometry { Segment, Spot }
+import ./geometry { Area, Hundredths, Segment, Spot }
 import ./track { Counter, Point, Track, Wall }
 
 const units_per_pixel = 5
@@ -36,7 +36,10 @@ pub fn draw(track: Track, run: [Counter], braking: [Counter], captions: [Text]) 
     <clipPath id="paper"><path d="{paper_outline(track)}"/></clipPath>
     <g clip-path="url(#paper)">
     {track.walls.map(wall => shading(track, wall))}{grid(track)}{track.walls.map(outline)}</g>
-    {axes(track)}{checkpoints(track)}{run_line(run)}{braking_disks(braking, run)}{lines}</svg>
+    {axes(track)}{checkpoint_lines(track)}{run_line(run)}{braking_disks(braking, run)}
+    <g stroke="#ffffff" stroke-width="14" paint-order="stroke">
+    {checkpoint_names(track)}</g>
+    {lines}</svg>
 
     """
   picture.xml()
@@ -110,25 +113,71 @@ fn label(x: Int, y: Int, text: Str, color: Str) -> Html {
     """
 }
 
-// Each line has an arrowhead at each post, and beyond one of them its number, or F for the finish.
-// That keeps them clear of the runs. A line that's used on several laps is drawn once.
-fn checkpoints(track: Track) -> List<Html> {
-  var names = Map<Checkpoint, List<Text>>()
-  for index, checkpoint in track.checkpoints {
-    name = if index == track.checkpoints.size - 1 { "F" } else { "{index + 1}" }
-    names.get_or_insert(checkpoint, []).push(name)
-  }
-
-  names.map((checkpoint, numbers) => checkpoint_line(checkpoint.line, numbers.join(",")))
+// Draws the part of each line that's on the paper, with an arrowhead at each end. A line that's
+// used on several laps is drawn once.
+fn checkpoint_lines(track: Track) -> List<Html> {
+  Set.of(track.checkpoints).filter_map(checkpoint => {
+    checkpoint_line(checkpoint.line, try part_inside(checkpoint.line, track.paper()))
+  })
 }
 
-fn checkpoint_line(line: Segment, name: Str) -> Html {
-  (x, y) = offset(line.from, line, -50 - 15 * name.size, 0)
+fn checkpoint_line(line: Segment, shown: Segment) -> Html {
+  Segment { from, to } = shown
   """
-    <path d="M{coordinates(line.from)} L{coordinates(line.to)}" stroke="#2e7d32" stroke-width="10"/>
-    <path d="{arrowhead(line.from, line)} {arrowhead(line.to, line)}" fill="#2e7d32"/>
-    {label(x, y, name, "#2e7d32")}
+    <path d="M{coordinates(from)} L{coordinates(to)}" stroke="#2e7d32" stroke-width="10"/>
+    <path d="{arrowhead(from, line)} {arrowhead(to, line)}" fill="#2e7d32"/>
+
     """
+}
+
+// A checkpoint's number, or F for the finish, is in the square just behind the middle of its line.
+// The center of a square is clear of the dots and the disks.
+fn checkpoint_names(track: Track) -> List<Html> {
+  var names = Map<(Int, Int), List<Text>>()
+  for index, checkpoint in track.checkpoints {
+    Segment { from, to } = part_inside(checkpoint.line, track.paper()) else continue
+    middle = Spot { x: (from.x + to.x) / 2, y: (from.y + to.y) / 2 }
+    (x, y) = offset(middle, checkpoint.line, 0, -50)
+    place = (square_center(x, track.top_right.x), square_center(y, track.top_right.y))
+    name = if index == track.checkpoints.size - 1 { "F" } else { "{index + 1}" }
+    names.get_or_insert(place, []).push(name)
+  }
+
+  names.map(((x, y), numbers) => label(x, y, numbers.join(","), "#2e7d32"))
+}
+
+// The center of the nearest square, in a row or a column of this many.
+fn square_center(position: Int, squares: Int) -> Int {
+  (position / 100).clamp(0, squares - 1) * 100 + 50
+}
+
+// Returns the part of a line that's inside an area, to the nearest unit, or none if no part is.
+fn part_inside(line: Segment, area: Area) -> Segment? {
+  if not line.bounds().overlaps(area) { return none }
+
+  // The part runs between these shares of the line's length.
+  var first = 0.0, last = 1.0
+  Segment { from, to } = line
+  for (start, end, low, high) in [
+    (from.x, to.x, area.left, area.right),
+    (from.y, to.y, area.bottom, area.top),
+  ] {
+    if start == end { continue }
+    (one, other) = (F64(low - start) / F64(end - start), F64(high - start) / F64(end - start))
+    first = max(first, min(one, other))
+    last = min(last, max(one, other))
+  }
+
+  if first > last { return none }
+  Segment { from: spot_along(line, first), to: spot_along(line, last) }
+}
+
+fn spot_along(line: Segment, share: F64) -> Spot {
+  Spot { x: between(line.from.x, line.to.x, share), y: between(line.from.y, line.to.y, share) }
+}
+
+fn between(start: Hundredths, end: Hundredths, share: F64) -> Hundredths {
+  start + ((F64(end - start) * share).round().to_int() else panic("a share is from 0 to 1"))
 }
 
 fn arrowhead(post: Spot, line: Segment) -> Text {

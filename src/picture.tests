@@ -60,3 +60,11 @@ test "a name is on the paper, even if the posts are at its edges or beyond them"
   (x, y) = name_spot("checkpoint {each("0,5 20,5 up", "10,-3 10,13 right")}", "F")
   expect 0 < x < 2000 and 0 < y < 1000
 }
+
+test "any checkpoint can be drawn, and is named if it meets the paper's edge" (far: Spot, x: u8) {
+  line = Segment { from: far, to: Spot { x, y: 0 } }
+  if line.from == line.to { return }  // A track's file can't have this.
+  checkpoint = Checkpoint { line: each(line, Segment { from: line.to, to: line.from }) }
+  picture = draw(Track { ..ring(), checkpoints: [checkpoint] }, [counter(2, 4, 0)], [], [])
+  expect picture.count(">F</text>") == 1
+}

@@ -242,7 +242,7 @@ def check_drawn_checkpoints(race):
     """A reader can see where each checkpoint is on the paper, which it is and how to cross it."""
     def corners(shape): return [(int(x), -int(y)) for x, y in re.findall(r"(-?\d+),(-?\d+)", shape.get("d"))]
 
-    shapes = xml.fromstring(par("draw", "track").stdout)
+    shapes = list(xml.fromstring(par("draw", "track").stdout).iter())
     lines = [corners(shape) for shape in shapes if shape.get("stroke") == "#2e7d32"]
     filled = [shape for shape in shapes if shape.get("fill") == "#2e7d32"]
     arrows = [corners(shape)[i:i + 3] for shape in filled if shape.get("d") for i in (0, 3)]
