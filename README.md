@@ -77,6 +77,8 @@ are using it, `par` ends with "stopped: Memory" and exit code 102, or the system
 These are proved for every track, whenever the program gives an answer:
 - No legal run beats par, and a track is only called impossible if no run finishes it.
 - The fastest run that's found is legal, finishes, and takes exactly par.
+- A track has a wall for each `wall` line of its file, which joins that line's corners. Its paper,
+  speed limit and start are what their lines say.
 - A move counts as touching a wall exactly when the two have a point in common.
 - A move counts exactly the checkpoints that it crosses in order and in their direction, and no run
   finishes without crossing them all in order. A track has a checkpoint for each `checkpoint` line
@@ -91,8 +93,7 @@ These are proved for every track, whenever the program gives an answer:
 - Making sense of a file's text, and working out what `solve` and `mark` print, never panic.
 
 The proofs start from a file's words and numbers, and stop at the answers. These are only tested:
-- Splitting a file into lines and words, and reading its numbers, walls, settings and students'
-  runs.
+- Splitting a file into lines and words, and reading its numbers and students' runs.
 - Handing each answer to its report, and the reports' other wording.
 - The picture: that it has a disk at each braking place that was found, with the lowest speed, that
   it shows the fastest run, and that drawing it doesn't panic.

@@ -8,14 +8,29 @@ type Keyword = paper | limit | start | wall | checkpoint
 
 pub fn parse(file: Str) -> Track {
   claim if succeeds {
-    statements(file) returns all and lists(all, result.checkpoints) and has_clear_start(result)
+    statements(file) returns all
+      and lists_walls(all, result.walls)
+      and lists_checkpoints(all, result.checkpoints)
+      and has_settings(all, result)
+      and has_clear_start(result)
   }
 
   claim never panics
 
   lines = statements(file)
   var settings = Map<Keyword, Word>(), walls = List<Wall>(), checkpoints = List<Checkpoint>()
-  for statement in lines {
+  for done, statement in lines {
+    invariant every line in lines[..done] {
+      every word in line.rest {
+        match line.first.text {
+          "paper" => settings.get(:paper) == word
+          "limit" => settings.get(:limit) == word
+          "start" => settings.get(:start) == word
+          else => true
+        }
+      }
+    }
+
     first = statement.first
     keyword = Keyword.from_name(first.text) else fail first.mistake(
       "expected paper, limit, start, wall or checkpoint, but found \"{first.text}\""
@@ -49,6 +64,20 @@ pub fn parse(file: Str) -> Track {
   track
 }
 
+// The paper, the speed limit and the start are what any line about them says.
+spec fn has_settings(lines: [Statement], track: Track) -> Bool {
+  every line in lines {
+    every word in line.rest {
+      match line.first.text {
+        "paper" => word.point() returns corner and corner == track.top_right
+        "limit" => word.text.to_int() == track.speed_limit
+        "start" => word.point() returns start and start == track.start
+        else => true
+      }
+    }
+  }
+}
+
 fn missing(keyword: Keyword) -> Mistake {
   Mistake { line: none, message: "there's no {keyword} line" }
 }
@@ -67,7 +96,26 @@ fn read_limit(word: Word) -> Int {
   fail word.mistake("the speed limit has to be a whole number, and at least 1")
 }
 
+// There's a wall for each wall line, and no other.
+spec fn lists_walls(lines: [Statement], walls: [Wall]) -> Bool {
+  written = lines.filter(line => line.first.text == "wall")
+  walls.size == written.size and every index, wall in walls { joins(wall, written[index].rest) }
+}
+
+// The wall has an edge from each of these corners to the next, and from the last to the first.
+spec fn joins(wall: Wall, corners: [Word]) -> Bool {
+  opaque
+
+  wall.edges.size == corners.size and every i, edge in wall.edges {
+    corners[i].spot() returns from
+      and edge.from == from
+      and edge.to == wall.edges[if i == corners.size - 1 { 0 } else { i + 1 }].from
+  }
+}
+
 fn read_wall(statement: Statement) -> Wall {
+  claim if succeeds { joins(result, statement.rest) }
+
   corners = statement.rest.map(word => word.spot())
   if corners.size < 2 {
     fail statement.first.mistake("a wall needs at least two corners")
@@ -77,7 +125,7 @@ fn read_wall(statement: Statement) -> Wall {
 }
 
 // There's a checkpoint for each checkpoint line, in the same order.
-spec fn lists(lines: [Statement], checkpoints: [Checkpoint]) -> Bool {
+spec fn lists_checkpoints(lines: [Statement], checkpoints: [Checkpoint]) -> Bool {
   written = lines.filter(line => line.first.text == "checkpoint")
   checkpoints.size == written.size
     and every index, checkpoint in checkpoints { is_read_from(checkpoint, written[index].rest) }
