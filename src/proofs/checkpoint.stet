@@ -127,7 +127,7 @@ proof fn ahead_of_right_side(
   (across, up) = (line.to.x - line.from.x, line.to.y - line.from.y)
 
   // The line's own point has side 0, so the spot's side comes from the step between them.
-  prove line.side(spot) * whole == up * rightward - across * upward by { cases line == posts }
+  prove line.side(spot) * whole == up * rightward - across * upward
   is_negative(line.side(spot), whole, up, rightward, across, upward)
 }
 
