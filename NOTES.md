@@ -6,14 +6,21 @@ SPEC.md leaves these open. Each has the answer that the program uses today.
 - **Is a diagonal change "one square"?** Yes, as in the usual pencil game. The two parts of the
   velocity may each change by one, so there are nine choices on a turn.
 - **How is speed measured?** In the same way: it's the larger of the squares moved across and the
-  squares moved up or down. A move of 4 across and 3 up has speed 4, and not 5.
+  squares moved up or down. A move of 4 across and 3 up has speed 4, and not 5. So going from 4,4
+  to 3,4 isn't braking, and a counter that has to do that to miss a wall gets no disk. Measuring
+  along the move would give it one.
 - **When does braking "have to" begin?** Where a crash can still be avoided, but only by lowering
   the speed on the very next move. That depends on the velocity as well as the place, so the
   picture shows it for the fastest runs, or for a velocity that the teacher chooses.
+- **Whose braking does `--velocity` show?** Any run's, even one that has missed a checkpoint. So
+  there may be disks just before the finish, where a counter that's about to finish needn't brake.
 - **Must a counter be able to stop after the finish?** No. The finishing move has to be clear of the
   walls to its end, and then the race is over.
 - **Does landing on a checkpoint count?** Yes, from behind it. Setting off from it doesn't, so a
   start line can also be the finish line.
+- **What's the "right direction" for a slanted checkpoint?** Any move from behind it, which is the
+  side from which going straight in its direction leads to the line. So one that's marked `right`
+  can be crossed by a move that heads down and to the left.
 - **What if one move reaches two checkpoints at the same instant?** Only the first counts, since the
   second wasn't crossed after it.
 - **What bounds a track that has no outer wall?** A track gives the size of its paper, and leaving
@@ -35,14 +42,12 @@ SPEC.md leaves these open. Each has the answer that the program uses today.
 
 ## Other rules
 - If several runs tie for par, the one that's printed is the same each time.
-- A checkpoint's direction only says which side of its line is behind it: the side from which going
-  straight in that direction leads to the line. Any move from that side counts, so a slanted
-  checkpoint that's marked `right` can be crossed by a move that heads down and a little to the
-  left.
 - Crossing a checkpoint backward or out of turn is legal, and changes nothing.
 - A wall is only its outline. Walls may overlap, cross themselves or run off the paper.
 - A start that's on a wall or off the paper is a mistake in the track. So is a checkpoint whose
   direction runs along its line.
+- In both files, lines end with LF or CR LF, and `#` always begins a comment. So a name can't have
+  a `#`, and a run that's named `#1` is skipped without a word.
 - Marking ignores any points after the finish or the first illegal move.
 - A move that changes the velocity too much or goes over the limit has broken a rule, and isn't a
   crash, even if it also touches a wall.

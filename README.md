@@ -58,6 +58,7 @@ and that run, with an orange disk wherever it begins on any run that ties for pa
 ## Exit codes and sizes
 The exit code is 1 if `solve` finds that no run finishes, 2 for a mistake in a file or the command
 line, 3 if the output couldn't be written, 4 if the track is too large to search, and otherwise 0.
+If its reader goes away, as with `| head`, it ends quietly with 141.
 
 The search keeps every position and velocity that it reaches in memory. The example takes a tenth of
 a second. Three laps of an A3 sheet (84 by 60, limit 10, 400 corners) take about 4 s and 300 MB, and
@@ -96,7 +97,7 @@ The proofs start from a file's words and numbers, and stop at the answers. These
 - Splitting a file into lines and words, and reading its numbers and students' runs.
 - Handing each answer to its report, and the reports' other wording.
 - The picture: that it has a disk at each braking place that was found, with the lowest speed, that
-  it shows the fastest run, and that drawing it doesn't panic.
+  it shows the fastest run and the checkpoints, and that drawing it doesn't panic.
 - That the searches end, and that `par` keeps within its memory limit or stops with exit code 4.
 
 The proofs rest on the game's rules as the `spec fn`s in src/ state them. As a check on those,
