@@ -1,30 +1,7 @@
 # Notes
 
 ## Open questions
-SPEC.md leaves these open. Each has the answer that the program uses today.
-
-- **Is a diagonal change "one square"?** Yes, as in the usual pencil game. The two parts of the
-  velocity may each change by one, so there are nine choices on a turn.
-- **How is speed measured?** In the same way: it's the larger of the squares moved across and the
-  squares moved up or down. A move of 4 across and 3 up has speed 4, and not 5. So going from 4,4
-  to 3,4 isn't braking, and a counter that has to do that to miss a wall gets no disk. Measuring
-  along the move would give it one.
-- **When does braking "have to" begin?** Where a crash can still be avoided, but only by lowering
-  the speed on the very next move. That depends on the velocity as well as the place, so the
-  picture shows it for the fastest runs, or for a velocity that the teacher chooses.
-- **Whose braking does `--velocity` show?** Any run's, even one that has missed a checkpoint. So
-  there may be disks just before the finish, where a counter that's about to finish needn't brake.
-- **Must a counter be able to stop after the finish?** No. The finishing move has to be clear of the
-  walls to its end, and then the race is over.
-- **Does landing on a checkpoint count?** Yes, from behind it. Setting off from it doesn't, so a
-  start line can also be the finish line.
-- **What's the "right direction" for a slanted checkpoint?** Any move from behind it, which is the
-  side from which going straight in its direction leads to the line. So one that's marked `right`
-  can be crossed by a move that heads down and to the left.
-- **What if one move reaches two checkpoints at the same instant?** Only the first counts, since the
-  second wasn't crossed after it.
-- **What bounds a track that has no outer wall?** A track gives the size of its paper, and leaving
-  the paper is a crash.
+None.
 
 ## Rules that must always hold
 1. No legal run beats the stated par, and a track is only called impossible if no run finishes it.
@@ -34,20 +11,44 @@ SPEC.md leaves these open. Each has the answer that the program uses today.
 4. Checkpoints count only in order and in the right direction, even when one move crosses several.
 5. A student is told that a crash could no longer be avoided only if that's so, and the move that's
    named is the first such move.
-6. A place is drawn as a braking place only if slowing down there avoids a crash and nothing else
-   does. None is left out, on any of the fastest runs or at the chosen velocity.
+6. A place is noted or drawn for braking only if a shorter move avoids a crash there and nothing
+   else does. None is left out, on any of the fastest runs or at the chosen velocity.
 7. A suggested move is legal and safe. "Over par" is the student's turns less par.
 8. A job that needs too much memory is stopped, and gives no answer. It never calls the track
    impossible.
+9. `mark` never exits with 0 without reporting on at least one run.
 
 ## Other rules
+- A diagonal change is "one square". The two parts of the velocity may each change by one, so there
+  are nine choices on a turn.
+- Speed is the larger of the squares moved across and the squares moved up or down, in the limit,
+  the table, the marks and the number on a disk. A move of 4 across and 3 up has speed 4, and not 5.
+- Braking is any move that's shorter than the last one. Length is measured along the move, and is
+  compared exactly. So 4,4 to 3,4 is braking, but 3,2 to 2,3 and 4,4 to 3,5 aren't.
+- A counter has to brake where a crash can still be avoided, but only by braking on the very next
+  move. That begins where it's needed and wasn't a turn before. It depends on the velocity as well
+  as the place, so the picture shows it for the fastest runs, or for a velocity that's chosen.
+- `--velocity` shows any run's braking, even one that has missed a checkpoint. So there may be disks
+  just before the finish, where a counter that's about to finish needn't brake.
+- A counter needn't be able to stop after the finish. The finishing move has to be clear of the
+  walls to its end, and then the race is over.
+- Landing on a checkpoint from behind it counts. Setting off from it doesn't, so a start line can
+  also be the finish line.
+- A slanted checkpoint counts any move from behind it, which is the side from which going straight
+  in its direction leads to the line. So one that's marked `right` can be crossed by a move that
+  heads down and to the left.
+- If one move reaches two checkpoints at the same instant, only the first counts.
+- A track gives the size of its paper, and leaving the paper is a crash, so it needs no outer wall.
+- Very large open paper needn't work. A job on it may be stopped for memory.
 - If several runs tie for par, the one that's printed is the same each time.
 - Crossing a checkpoint backward or out of turn is legal, and changes nothing.
 - A wall is only its outline. Walls may overlap, cross themselves or run off the paper.
 - A start that's on a wall or off the paper is a mistake in the track. So is a checkpoint whose
   direction runs along its line.
 - In both files, lines end with LF or CR LF, and `#` always begins a comment. So a name can't have
-  a `#`, and a run that's named `#1` is skipped without a word.
+  a `#`, and a run that's named `#1` is put aside without a word, if the file has other runs.
+- A runs file with no run in it, even an empty one, is a mistake: `mark` prints nothing on standard
+  output, and exits with 2. A mistake in the track is reported ahead of it.
 - Marking ignores any points after the finish or the first illegal move.
 - A move that changes the velocity too much or goes over the limit has broken a rule, and isn't a
   crash, even if it also touches a wall.
