@@ -50,10 +50,18 @@ Each run is a name, a colon, the start, and then where the counter was after eac
 A crash can be avoided as long as the counter can still stop, finish, or circle forever.
 
 ## Braking
-A counter has to brake if lowering its speed on the next move avoids a crash, and nothing else does.
-`solve` notes where that begins on the run that it prints. `draw` prints an SVG picture of the track
-and that run, with an orange disk wherever it begins on any run that ties for par. With
-`--velocity`, the disks show everywhere that a counter with that velocity has to brake, on any run.
+A counter has to brake if a move that's shorter than its last one avoids a crash, and nothing else
+does. A move's length is measured along it, as by a ruler, and is compared exactly.
+
+Speed is only the larger part of a move, so a counter can brake while its speed stays the same.
+Going from velocity 4,4 to 3,4 is braking, since the move shrinks from about 5.7 squares to 5, but
+the speed is 4 both times. Going from 3,2 to 2,3 isn't, since the length is the same. The limit, the
+table, the marks and the number on a disk all use speed.
+
+`solve` notes where braking has to begin on the run that it prints: where it's needed, and wasn't a
+turn before. `draw` prints an SVG picture of the track and that run, with an orange disk wherever it
+begins on any run that ties for par. With `--velocity`, the disks show everywhere that a counter
+with that velocity has to brake, on any run.
 
 ## Exit codes and sizes
 The exit code is 1 if `solve` finds that no run finishes, 2 for a mistake in a file or the command

@@ -3,22 +3,25 @@ import ./lookahead { Lookahead, can_avoid_crash }
 import ./search { Solution, is_fastest_move, is_reachable, reachable }
 import ./track { Counter, Track, Velocity, is_move }
 
-// A counter that's still racing has to brake if slowing down can avoid a crash, and nothing else
-// can.
+// A counter that's still racing has to brake if a move that's shorter than its last one can avoid a
+// crash, and nothing else can.
 pub spec fn has_to_brake(track: Track, counter: Counter) -> Bool {
   opaque
 
-  speed = counter.velocity.speed()
+  last = squared_length(counter.velocity)
   not track.is_finished(counter)
     and (any next: Counter {
       is_move(track, counter, next) and can_avoid_crash(track, next)
     })
     and every next: Counter {
-      if is_move(track, counter, next) and next.velocity.speed() >= speed {
+      if is_move(track, counter, next) and squared_length(next.velocity) >= last {
         not can_avoid_crash(track, next)
       }
     }
 }
+
+// By Pythagoras. Of two moves, the shorter has the smaller square.
+spec fn squared_length(move: Velocity) -> Int { move.x * move.x + move.y * move.y }
 
 fn must_brake(edit lookahead: Lookahead, counter: Counter) -> Bool {
   claim result == has_to_brake(lookahead.track, counter)
@@ -26,7 +29,7 @@ fn must_brake(edit lookahead: Lookahead, counter: Counter) -> Bool {
 
   if lookahead.track.is_finished(counter) { return false }
   safe = lookahead.safe_moves(counter)
-  not safe.is_empty() and safe.all(next => next.velocity.speed() < counter.velocity.speed())
+  not safe.is_empty() and safe.all(next => next.velocity.is_shorter_than(counter.velocity))
 }
 
 // Whether a move ends where braking has to begin: it's needed after the move, and wasn't before.

@@ -39,6 +39,82 @@ test "solve prints par and a fastest run" with scenarios {
   })
 }
 
+test "solve notes braking that leaves the speed as it was" with scenarios {
+  with_tool(() => {
+    write_file("fence", "paper 8,11\nlimit 2\nstart 0,0\nwall 0,8 7,8\ncheckpoint 0,11 8,11 up\n")
+    stdout = """
+      Par is 6 turns.
+
+      turn  position  velocity  speed
+         0       0,0       0,0      0  start
+         1       1,1       1,1      1
+         2       3,3       2,2      2
+         3       5,5       2,2      2
+         4       7,7       2,2      2  braking has to begin
+         5       8,9       1,2      2
+         6      8,11       0,2      2  finish
+
+      """
+    expect run_command("solve fence") == CommandResult { stdout }
+  })
+}
+
+test "solve notes braking in the smaller part of a move" with scenarios {
+  with_tool(() => {
+    write_file("fence", "paper 4,5\nlimit 2\nstart 0,0\nwall 0,2 3,2\ncheckpoint 0,5 4,5 up\n")
+    stdout = """
+      Par is 4 turns.
+
+      turn  position  velocity  speed
+         0       0,0       0,0      0  start
+         1       1,0       1,0      1
+         2       3,1       2,1      2
+         3       4,3       1,2      2  braking has to begin
+         4       4,5       0,2      2  finish
+
+      """
+    expect run_command("solve fence") == CommandResult { stdout }
+  })
+}
+
+test "solve notes no braking if a move of the same length is safe" with scenarios {
+  with_tool(() => {
+    write_file("fence", "paper 8,7\nlimit 4\nstart 0,0\nwall 0,4 5,4\ncheckpoint 0,7 8,7 up\n")
+    stdout = """
+      Par is 4 turns.
+
+      turn  position  velocity  speed
+         0       0,0       0,0      0  start
+         1       1,1       1,1      1
+         2       3,2       2,1      2
+         3       6,4       3,2      3
+         4       8,7       2,3      3  finish
+
+      """
+    expect run_command("solve fence") == CommandResult { stdout }
+  })
+}
+
+test "solve notes braking only where it begins" with scenarios {
+  with_tool(() => {
+    write_file("fence", "paper 4,9\nlimit 4\nstart 0,0\nwall 0,8 2,8\ncheckpoint 0,8 0,9 left\n")
+    stdout = """
+      Par is 6 turns.
+
+      turn  position  velocity  speed
+         0       0,0       0,0      0  start
+         1       1,1       1,1      1
+         2       2,3       1,2      2
+         3       3,6       1,3      3  braking has to begin
+         4       3,8       0,2      2
+         5       2,9      -1,1      1
+         6       0,9      -2,0      2  finish
+
+      """
+    expect run_command("solve fence") == CommandResult { stdout }
+  })
+}
+
 test "solve says so if no run finishes" with scenarios {
   with_tool(() => {
     write_file("blocked", "{strip}\nwall 8,0 8,2")
@@ -115,9 +191,11 @@ test "mark still marks runs on a track that can't be finished" with scenarios {
 test "draw prints a picture, whose captions say what it shows" with scenarios {
   with_tool(() => {
     write_file("blocked", "{strip}\nwall 8,0 8,2")
+    write_file("roomy", "paper 30,10\nlimit 4\nstart 0,5\ncheckpoint 6,4 6,6 right")
     (arguments, caption, has_disks) = each(
       ("kidney", "Orange: where one of the fastest runs has to begin braking", true),
-      ("strip", "None of the fastest runs ever has to brake", false),
+      ("strip", "Orange: where one of the fastest runs has to begin braking", true),
+      ("roomy", "None of the fastest runs ever has to brake", false),
       ("blocked", "No legal run finishes this track. The speed limit is 4.", false),
       ("blocked --velocity -2,0", "Orange: where a counter with velocity -2,0 has to brake", true),
       ("strip --velocity 9,0", "nowhere that a counter with velocity 9,0 has to brake", false),
@@ -125,6 +203,18 @@ test "draw prints a picture, whose captions say what it shows" with scenarios {
     result = run_command("draw {arguments}")
     expect result.exit_code == 0 and result.stdout.starts_with("<svg ")
     expect result.stdout.contains(caption) and result.stdout.contains(`"braking"`) == has_disks
+  })
+}
+
+test "the example has its notes and disks wherever a shorter move is needed" with scenarios {
+  with_tool(() => {
+    rows = run_command("solve kidney").stdout
+    noted = rows.lines().filter(row => row.ends_with("braking has to begin"))
+    expect noted.map(row => row.trim().cut(' ').0.to_int()) == [6, 10, 19]
+
+    for (options, disks) in [("", 95), (" --velocity 3,3", 21), (" --velocity 4,0", 45)] {
+      expect run_command("draw kidney{options}").stdout.count(`"braking"`) == disks
+    }
   })
 }
 

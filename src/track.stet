@@ -126,6 +126,11 @@ pub fn Velocity.speed(self) -> Int {
   max(@x.abs(), @y.abs())
 }
 
+// Compares two moves' lengths, as a ruler would measure them. Using the squares keeps it exact.
+pub fn Velocity.is_shorter_than(self, other: Velocity) -> Bool {
+  @x * @x + @y * @y < other.x * other.x + other.y * other.y
+}
+
 pub fn Track.starting_counter(self) -> Counter {
   claim result.at == @start and result.velocity.speed() == 0 and result.passed == 0
 

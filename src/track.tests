@@ -29,6 +29,22 @@ test "the speed limit is on the larger part of the velocity" {
   expect sheet().fault(counter(12, 9, 0, -4), point(12, 4)) == :too_fast
 }
 
+fn velocity(x: SquaresPerTurn, y: SquaresPerTurn) -> Velocity { Velocity { x, y } }
+
+test "a move's length is measured along it, and compared exactly" {
+  expect velocity(3, 4).is_shorter_than(velocity(4, 4))
+  expect velocity(-3, -1).is_shorter_than(velocity(-3, -2))
+  expect not velocity(2, 3).is_shorter_than(velocity(3, 2))
+  expect not velocity(3, 5).is_shorter_than(velocity(4, 4))
+  expect not velocity(0, 0).is_shorter_than(velocity(0, 0))
+
+  // These have the same number of squares across plus squares up.
+  expect velocity(4, 4).is_shorter_than(velocity(3, 5))
+
+  // The longest moves that there are differ by less than a millionth of a square.
+  expect velocity(2_000_000, 0).is_shorter_than(velocity(2_000_000, 1))
+}
+
 test "a move can't jump a wall, land on one or graze a corner" {
   expect sheet().fault(counter(7, 5, 3, 0), point(10, 5)) == :hits_wall
   expect sheet().fault(counter(7, 5, 1, 0), point(8, 5)) == :hits_wall

@@ -12,6 +12,7 @@ import random
 import re
 import subprocess
 import xml.etree.ElementTree as xml
+from decimal import Decimal
 from fractions import Fraction
 
 DIRECTIONS = {"right": (1, 0), "left": (-1, 0), "up": (0, 1), "down": (0, -1)}
@@ -26,6 +27,7 @@ def minus(a, b): return (a[0] - b[0], a[1] - b[1])
 def cross(a, b): return a[0] * b[1] - a[1] * b[0]
 def dot(a, b): return a[0] * b[0] + a[1] * b[1]
 def speed(velocity): return max(map(abs, velocity))
+def ruler(velocity): return Decimal(dot(velocity, velocity)).sqrt()
 def written(point): return f"{point[0]:g},{point[1]:g}"
 
 # Walls and posts are held in quarters of a square.
@@ -121,8 +123,8 @@ class Race:
             self.safe -= doomed
 
     def must_brake(self, state):
-        speeds = [speed(s.velocity) for s in self.moves[state] if s in self.safe]
-        return bool(speeds) and max(speeds) < speed(state.velocity)
+        lengths = [ruler(s.velocity) for s in self.moves[state] if s in self.safe]
+        return bool(lengths) and max(lengths) < ruler(state.velocity)
 
     @functools.cache
     def can_finish(self, state, turns):
@@ -205,10 +207,13 @@ def check_mark(race, rng):
         assert re.findall(r"On move (\d+), going to (\S+) ", text) == advice, text
 
 
-def check_disks(states, *options):
+def check_disks(race, states, *options):
     expected = {}
     for state in states:
         expected[state.at] = min(expected.get(state.at, 99), speed(state.velocity))
+        covered["braking that keeps the speed"] += any(
+            speed(s.velocity) == speed(state.velocity) for s in race.moves[state] if s in race.safe
+        )
     shapes = list(xml.fromstring(par("draw", "track", *options).stdout))
     drawn = {
         (int(disk.get("cx")) // 100, -int(disk.get("cy")) // 100): int(label.text)
@@ -279,13 +284,13 @@ def check_drawn_checkpoints(race):
 def check_draw(race, rng):
     check_drawn_run(race)
     check_drawn_checkpoints(race)
-    check_disks(
+    check_disks(race, (
         after
         for state, turn in race.turns.items() if race.par and turn < race.par and not race.must_brake(state)
         for after in race.moves[state] if race.must_brake(after) and race.can_finish(after, race.par - turn - 1)
-    )
+    ))
     velocity = rng.choice(list(race.turns)).velocity
-    check_disks((s for s in race.turns if s.velocity == velocity and race.must_brake(s)), "--velocity", written(velocity))
+    check_disks(race, (s for s in race.turns if s.velocity == velocity and race.must_brake(s)), "--velocity", written(velocity))
 
 
 for seed in range(int(os.environ.get("TRACKS", 200))):
@@ -302,4 +307,4 @@ for seed in range(int(os.environ.get("TRACKS", 200))):
         raise
 
 print(dict(covered))
-assert len(covered) == 11 and min(covered.values()) >= 3, "the random tracks missed a kind of case"
+assert len(covered) == 12 and min(covered.values()) >= 3, "the random tracks missed a kind of case"
