@@ -40,6 +40,9 @@ Each run is a name, a colon, the start, and then where the counter was after eac
 
     Bo: 12,4 13,4 15,4 18,4 22,4 27,4 33,4 38,4 42,4
 
+A name can't have a `#`, since that always begins a comment. Put one at the start of each of a run's
+lines to leave it out. A file with no runs in it is a mistake.
+
 `mark` says how far over par each run was, or what went wrong:
 
     Bo: crashed on move 8, with 0 of 4 checkpoints passed.

@@ -12,6 +12,8 @@ const strip = """
   checkpoint 14,0 14,2 right
   """
 
+const fence = "paper 8,11\nlimit 2\nstart 0,0\nwall 0,8 7,8\ncheckpoint 0,11 8,11 up\n"
+
 fn with_tool(scene: fn()) {
   scenarios.run(
     main,
@@ -41,7 +43,7 @@ test "solve prints par and a fastest run" with scenarios {
 
 test "solve notes braking that leaves the speed as it was" with scenarios {
   with_tool(() => {
-    write_file("fence", "paper 8,11\nlimit 2\nstart 0,0\nwall 0,8 7,8\ncheckpoint 0,11 8,11 up\n")
+    write_file("fence", fence)
     stdout = """
       Par is 6 turns.
 
@@ -185,6 +187,37 @@ test "mark still marks runs on a track that can't be finished" with scenarios {
 
       """
     expect run_command("mark blocked runs") == CommandResult { stdout }
+  })
+}
+
+test "mark refuses a file with no runs" with scenarios {
+  with_tool(() => {
+    write_file(
+      "class.runs",
+      each("#1: 0,0 1,1 3,3\n#2: 0,0 1,0\n", "# Period 3\rAda: 0,0 1,1\rBo: 0,0 1,0\r", ""),
+    )
+    write_file("fence", each(fence, "{fence}wall 0,8 8,8"))  // The second can't be finished.
+    stderr =
+      "par: class.runs: there are no runs (# begins a comment, and lines end with LF or CR LF)\n"
+    expect run_command("mark fence class.runs") == CommandResult { exit_code: 2, stderr }
+  })
+}
+
+test "a mistake in the track is reported ahead of a file with no runs" with scenarios {
+  with_tool(() => {
+    write_file("bad", "{strip}\nwall 8,0")
+    write_file("runs", "")
+    expect run_command("mark bad runs")
+      == CommandResult { exit_code: 2, stderr: "par: bad:7: a wall needs at least two corners\n" }
+  })
+}
+
+test "a # puts one run aside, and the rest are reported on" with scenarios {
+  with_tool(() => {
+    write_file("fence", fence)
+    write_file("runs", "#Ada: 0,0 1,1\nBo: 1,1 3,3\n")
+    stdout = "Par is 6 turns.\n\nBo: not marked, since the run doesn't begin at the start, 0,0.\n"
+    expect run_command("mark fence runs") == CommandResult { stdout }
   })
 }
 

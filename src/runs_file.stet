@@ -1,14 +1,19 @@
 // Reads students' runs from their file. README.md describes the format.
-import ./notation { Statement, statements }
+import ./notation { Mistake, Statement, statements }
 import ./track { Point }
 
 // `points` has where the counter started, and where it was after each turn.
 pub data StudentRun { name: Text, points: List<Point> }
 
+const no_runs = "there are no runs (# begins a comment, and lines end with LF or CR LF)"
+
 pub fn parse(file: Str) -> List<StudentRun> {
+  claim if succeeds { not result.is_empty() }
   claim never panics
 
-  statements(file).map(statement => read_run(statement))
+  runs = statements(file).map(statement => read_run(statement))
+  if runs.is_empty() { fail Mistake { line: none, message: no_runs } }
+  runs
 }
 
 fn read_run(statement: Statement) -> StudentRun {

@@ -13,8 +13,13 @@ test "reads a name and its points, over several lines" {
   ]
 }
 
+test "a file with no run in it is a mistake" {
+  expect complaint(each("", "\u{feff}", "\n \t\r\n", "# Class 7\n  # Ada: 1,1\n"))
+    == "0: there are no runs (# begins a comment, and lines end with LF or CR LF)"
+}
+
 test complaint {
-  ""                    => "no mistake"
+  "Ada:"                => "no mistake"
   "Ada: 1,1\n2,1"       => "2: expected a name, a colon and a space, and then the run's points"
   "Ada 1,1\n  Bo: 1,1"  => "1: expected a name, a colon and a space, and then the run's points"
   ": 1,1"               => "1: expected a name before the colon"
