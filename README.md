@@ -100,13 +100,15 @@ These are proved for every track, whenever the program gives an answer:
   reason. The move that it blames is the first after which a crash couldn't be avoided. There's
   always a move to suggest then, and it's the nearest safe one, as NOTES.md measures that.
 - The words "on par" or "2 over par" give the student's turns less par, which is never negative.
+- `mark` only makes a report if it has read at least one run, and the report names every such run.
 - The braking places that are found are exactly those where a fastest run has to begin braking. With
   `--velocity`, they're exactly those where a run can arrive at that velocity and has to brake.
+  So a counter that's safe without shrinking either part of its move is never said to have to brake.
 - Making sense of a file's text, and working out what `solve` and `mark` print, never panic.
 
 The proofs start from a file's words and numbers, and stop at the answers. These are only tested:
 - Splitting a file into lines and words, and reading its numbers and students' runs.
-- Handing each answer to its report, and the reports' other wording.
+- Handing each answer to its report, the reports' other wording, printing them, and the exit codes.
 - The picture: that it has a disk at each braking place that was found, with the lowest speed, that
   it shows the fastest run and the checkpoints, and that drawing it doesn't panic.
 - That the searches end, and that `par` keeps within its memory limit or stops with exit code 4.

@@ -23,9 +23,44 @@ pub spec fn has_to_brake(track: Track, counter: Counter) -> Bool {
 // By Pythagoras. Of two moves, the shorter has the smaller square.
 spec fn squared_length(move: Velocity) -> Int { move.x * move.x + move.y * move.y }
 
+spec fn is_safe_move(track: Track, from: Counter, to: Counter) -> Bool {
+  is_move(track, from, to) and can_avoid_crash(track, to)
+}
+
+// Neither part of the move shrinks.
+spec fn keeps_up(last: Velocity, next: Velocity) -> Bool {
+  next.x.abs() >= last.x.abs() and next.y.abs() >= last.y.abs()
+}
+
+// One part of the move shrinks, and the other doesn't grow.
+spec fn eases_off(last: Velocity, next: Velocity) -> Bool {
+  keeps_up(next, last) and not keeps_up(last, next)
+}
+
 fn must_brake(edit lookahead: Lookahead, counter: Counter) -> Bool {
   claim result == has_to_brake(lookahead.track, counter)
   claim lookahead.track == old lookahead.track
+
+  // These two don't rest on how a length is measured. Nobody is told to brake who could carry on.
+  spec track = (old lookahead).track
+  claim every next: Counter {
+    if is_safe_move(track, counter, next) and keeps_up(counter.velocity, next.velocity) {
+      not result
+    }
+  }
+
+  // And a counter that can only be saved by easing off is told so.
+  claim if not track.is_finished(counter)
+      and (any next: Counter { is_safe_move(track, counter, next) })
+      and every next: Counter {
+        if is_safe_move(track, counter, next) { eases_off(counter.velocity, next.velocity) }
+      } {
+    result
+  }
+
+  prove every next: Velocity {
+    if eases_off(counter.velocity, next) { squared_length(next) < squared_length(counter.velocity) }
+  }
 
   if lookahead.track.is_finished(counter) { return false }
   safe = lookahead.safe_moves(counter)

@@ -76,6 +76,8 @@ fn run(command: Command) -> Output {
     }
     :mark(file, students) => {
       (track, runs) = (load(file, track_file.parse), load(students, runs_file.parse))
+      prove has_clear_start(track)
+      prove not runs.is_empty()
       serving.yielding(() => mark(track, runs))
     }
     :draw(file, drawing) => {
@@ -96,6 +98,7 @@ fn solve(track: Track) -> Output {
 
 fn mark(track: Track, runs: [runs_file.StudentRun]) -> Output {
   proved require has_clear_start(track)
+  proved require not runs.is_empty()
   claim never panics
 
   Output { text: report.marks(track, search.par_of(track), runs) }

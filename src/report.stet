@@ -49,6 +49,10 @@ fn turns(count: Int) -> Text { count.with_noun("turn", "turns") }
 // Marks each student's run, in a paragraph of its own.
 pub fn marks(track: Track, par: Int?, runs: [StudentRun]) -> Text {
   proved require has_clear_start(track) and is_par(track, par)
+  claim every run in runs {
+    result.contains("\n{printf.replace_control_chars(run.name)}: ")
+  }
+
   claim never panics
 
   var lookahead = Lookahead.new(track), text = "{par_line(par)}\n"
