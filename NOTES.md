@@ -16,7 +16,12 @@ None.
 7. A suggested move is legal and safe. "Over par" is the student's turns less par.
 8. A job that needs too much memory is stopped, and gives no answer. It never calls the track
    impossible.
-9. `mark` never exits with 0 without reporting on at least one run.
+9. `mark` and `coach` never exit with 0 without reporting on at least one run.
+10. A move is blamed for exactly the turns that it lost, so a finished run's losses add up to its
+    turns over par.
+11. A better move is legal and loses nothing. A best finish, put after the student's moves up to
+    there, finishes in the turns stated, and nothing from there is faster.
+12. A student's picture and `coach` agree.
 
 ## Other rules
 - A diagonal change is "one square". The two parts of the velocity may each change by one, so there
@@ -47,8 +52,8 @@ None.
   direction runs along its line.
 - In both files, lines end with LF or CR LF, and `#` always begins a comment. So a name can't have
   a `#`, and a run that's named `#1` is put aside without a word, if the file has other runs.
-- A runs file with no run in it, even an empty one, is a mistake: `mark` prints nothing on standard
-  output, and exits with 2. A mistake in the track is reported ahead of it.
+- A runs file with no run in it, even an empty one, is a mistake: `mark`, `coach` and `draw --runs`
+  print nothing on standard output, and exit with 2. A mistake in the track is reported ahead of it.
 - Marking ignores any points after the finish or the first illegal move.
 - A move that changes the velocity too much or goes over the limit has broken a rule, and isn't a
   crash, even if it also touches a wall.
@@ -65,3 +70,22 @@ None.
 - A file that's larger than 40% of the memory limit isn't read, and gets exit code 2.
 - The picture shows only the part of a checkpoint that's on the paper. Its number is in the square
   just behind the middle of that part, and numbers that share a square are listed together.
+- A run's best finish is its moves so far, plus the fewest turns in which it could still finish. A
+  move loses the turns that it adds to that, and spoils the run if it's illegal or leaves no way to
+  finish. So a counter that can only circle forever is safe for `mark`, but spoiled for `coach`.
+- The better move is the legal one that loses nothing and ends nearest to the student's own, with
+  nearness and ties as for a safe move. A best finish begins with it after a spoiling move, and each
+  of its other moves is the first, in the order for ties, that loses nothing.
+- `coach` judges no move after the one that spoils a run. But the run's first line is `mark`'s, so it
+  may tell of a later crash, and the picture goes on to that crash.
+- In the class's totals, a move counts toward the checkpoint that was next when it began. A spoiling
+  move loses no turns, and a run that only stops short isn't spoiled.
+- On a track that can't be finished, `coach` prints just what `mark` does, and a student's picture
+  has their moves but no cross.
+- `--runs` and `--name` need each other, and can't go with `--velocity`. The name has to be that of
+  exactly one run, with the same capitals. As in the file, extra spaces in it don't count.
+- A student's picture adds up the turns lost by moves that end at one point. The cross is at the end
+  of the spoiling move, even beyond a wall. Any move that leaves the paper is drawn only to the edge,
+  and its cross is there.
+- A student's picture always has the track and its start, even if the run isn't marked. Its key lists
+  only what's drawn, and it grows wider to fit a long name.
