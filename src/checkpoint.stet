@@ -115,7 +115,7 @@ pub fn passed_after(checkpoints: [Checkpoint], passed: Size, move: Segment) -> S
   count
 }
 
-fn Checkpoint.is_crossed_by(self, move: Segment) -> Bool {
+pub fn Checkpoint.is_crossed_by(self, move: Segment) -> Bool {
   claim result == crosses(move, self)
 
   @line.side(move.from) < 0 <= @line.side(move.to) and touches(move, @line)

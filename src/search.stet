@@ -149,7 +149,7 @@ pub fn solve(track: Track) -> Solution? {
   }
 }
 
-fn has_checkpoint_off_paper(track: Track) -> Bool {
+pub fn has_checkpoint_off_paper(track: Track) -> Bool {
   claim every run: Run {
     if result and is_finishing_run(track, run.counters) { false }
   } by {

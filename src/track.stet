@@ -238,6 +238,32 @@ pub fn Track.moves(self, counter: Counter) -> List<Counter> {
   moves
 }
 
+// Returns every counter that a legal move could turn into this one, among a few that it couldn't.
+pub fn Track.possible_origins(self, to: Counter) -> List<Counter> {
+  at = Point {
+    x: Squares.of(to.at.x - to.velocity.x) else return [],
+    y: Squares.of(to.at.y - to.velocity.y) else return [],
+  }
+
+  // The move may have counted any of the latest checkpoints that it crosses.
+  var fewest = to.passed
+  while @checkpoints.get(fewest - 1) is some(latest) and latest.is_crossed_by(path(at, to.at)) {
+    fewest -= 1
+  }
+
+  var origins = List<Counter>()
+  for (across, up) in changes {
+    velocity = Velocity {
+      x: SquaresPerTurn.of(to.velocity.x - across) else continue,
+      y: SquaresPerTurn.of(to.velocity.y - up) else continue,
+    }
+
+    for passed in fewest..=to.passed { origins.push(Counter { at, velocity, passed }) }
+  }
+
+  origins
+}
+
 // Returns the only edges that a move inside this area could touch.
 fn Track.edges_near(self, area: Area) -> List<Segment> {
   claim every move: Segment {

@@ -63,3 +63,8 @@ test "a move sets the velocity, and counts checkpoints" {
   expect after == Counter { ..counter(6, 1, 3, -1), passed: 1 }
   expect sheet().is_finished(after) and not sheet().is_finished(sheet().starting_counter())
 }
+
+test "a move can be traced back, whether or not it counted a checkpoint" {
+  from = Counter { ..counter(3, 2, 2, 0), passed: each(0, 1) }
+  for to in sheet().moves(from) { expect sheet().possible_origins(to).has(from) }
+}
