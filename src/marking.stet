@@ -10,6 +10,9 @@ pub data Mark {
   blunder: Blunder?,
 }
 
+// A student's run as far as it's legal, and why it stops there.
+pub data Replay { run: List<Counter>, ending: Ending }
+
 pub type Ending = finished | unfinished | illegal(Fault, to: Point)
 
 // The first move after which a crash could no longer be avoided, which may be the crash itself.
@@ -25,7 +28,7 @@ pub fn mark(edit lookahead: Lookahead, moves: [Point]) -> Mark {
   claim is_first_blunder(lookahead.track, moves, result)
 
   proof start_is_safe(lookahead.track)
-  (run, ending) = replay(lookahead.track, moves)
+  Replay { run, ending } = replay(lookahead.track, moves)
   for move in 1..run.size {
     if not lookahead.is_safe(run[move]) {
       instead = nearest_safe_point(edit lookahead, run[move - 1], run[move].at)
@@ -114,15 +117,18 @@ spec fn place_in_tie(from: Counter, to: Counter) -> Int {
   }
 }
 
-fn replay(track: Track, moves: [Point]) -> (List<Counter>, Ending) {
-  claim is_replay(track, moves, result.0, result.1)
+pub fn replay(track: Track, moves: [Point]) -> Replay {
+  claim is_replay(track, moves, result.run, result.ending)
 
   var run: List<Counter> = [track.starting_counter()]
   loop {
     counter = run[run.size - 1]
-    if track.is_finished(counter) { return (run, :finished) }
-    to = moves.get(run.size - 1) else return (run, :unfinished)
-    if track.fault(counter, to) is some(fault) { return (run, :illegal(fault, to)) }
+    if track.is_finished(counter) { return Replay { run, ending: :finished } }
+    to = moves.get(run.size - 1) else return Replay { run, ending: :unfinished }
+    if track.fault(counter, to) is some(fault) {
+      return Replay { run, ending: :illegal(fault, to) }
+    }
+
     run.push(track.moved(counter, to))
   }
 }
@@ -136,12 +142,23 @@ fn nearest_safe_point(edit lookahead: Lookahead, from: Counter, chosen: Point) -
 
   safe = lookahead.safe_moves(from)
   prove if safe.is_empty() { false } by { only_dead_ends_follow(lookahead.track, from) }
-  nearest = safe.min_by(next => {
+  best =
+    nearest(from, safe, chosen) else panic("a counter that's safe and still racing has a safe move")
+
+  best.at
+}
+
+// Of some legal moves, returns the one that ends nearest to the student's choice.
+pub fn nearest(from: Counter, moves: [Counter], chosen: Point) -> Counter? {
+  moves.min_by(next => {
     squares = (next.at.x - chosen.x).abs() + (next.at.y - chosen.y).abs()
     (squares, change_index(from, next))
-  }) else panic("a counter that's safe and still racing has a safe move")
+  })
+}
 
-  nearest.at
+// Of some legal moves, returns the first in the order for ties.
+pub fn gentlest(from: Counter, moves: [Counter]) -> Counter? {
+  moves.min_by(next => change_index(from, next))
 }
 
 // Where the change of velocity that a legal move makes is in `changes`.
