@@ -16,9 +16,10 @@ import ./track_file
 
 // Finds the fewest turns around a race track that's drawn on graph paper.
 type Command =
-  | solve(track: cli.File)                 // print par and a fastest run
-  | mark(track: cli.File, runs: cli.File)  // mark students' runs
-  | draw(track: cli.File, Drawing)         // print an SVG picture of where braking has to begin
+  | solve(track: cli.File)                  // print par and a fastest run
+  | mark(track: cli.File, runs: cli.File)   // mark students' runs
+  | coach(track: cli.File, runs: cli.File)  // show which moves cost students turns
+  | draw(track: cli.File, Drawing)          // print an SVG picture of where braking has to begin
 
 data Drawing {
   velocity: Velocity?,  // show where any run has to brake at this velocity, such as 4,0
@@ -80,6 +81,10 @@ fn run(command: Command) -> Output {
       prove not runs.is_empty()
       serving.yielding(() => mark(track, runs))
     }
+    :coach(file, students) => {
+      (track, runs) = (load(file, track_file.parse), load(students, runs_file.parse))
+      serving.yielding(() => coach(track, runs))
+    }
     :draw(file, drawing) => {
       track = load(file, track_file.parse)
       serving.yielding(() => draw(track, drawing.velocity))
@@ -102,6 +107,13 @@ fn mark(track: Track, runs: [runs_file.StudentRun]) -> Output {
   claim never panics
 
   Output { text: report.marks(track, search.par_of(track), runs) }
+}
+
+fn coach(track: Track, runs: [runs_file.StudentRun]) -> Output {
+  proved require has_clear_start(track)
+  proved require not runs.is_empty()
+
+  Output { text: report.lessons(track, runs) }
 }
 
 fn draw(track: Track, velocity: Velocity?) -> Output {

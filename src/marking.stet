@@ -1,5 +1,6 @@
 // Marks a student's run: how it ended, and where it went wrong.
 import ./lookahead { Lookahead, can_avoid_crash, only_dead_ends_follow, start_is_safe }
+import ./runs_file { StudentRun }
 import ./search { is_run }
 import ./track { Counter, Fault, Point, Track, changes, has_clear_start, is_move, may_move }
 
@@ -115,6 +116,12 @@ spec fn place_in_tie(from: Counter, to: Counter) -> Int {
     (-1, -1) => 8
     else => 9
   }
+}
+
+// Returns none if the run doesn't begin at the start.
+pub fn replay_student(track: Track, student: StudentRun) -> Replay? {
+  if student.points.first() != track.start { return none }
+  replay(track, student.points[1..])
 }
 
 pub fn replay(track: Track, moves: [Point]) -> Replay {

@@ -2,11 +2,13 @@
 import printf
 import unicode
 import ./braking
+import ./chart { Chart }
+import ./coaching { Advice, Misstep, Spoiler, advise }
 import ./lookahead { Lookahead }
-import ./marking { Mark, mark }
+import ./marking { Ending, Replay, mark, replay_student }
 import ./runs_file { StudentRun }
 import ./search { Run, Solution, is_finishing_run, is_par, is_run }
-import ./track { Track, Velocity, has_clear_start }
+import ./track { Counter, Fault, Point, Track, Velocity, has_clear_start }
 
 pub fn par_line(par: Int?) -> Text {
   if par is some(count) { "Par is {turns(count)}." } else { "No legal run finishes this track." }
@@ -59,12 +61,17 @@ pub fn marks(track: Track, par: Int?, runs: [StudentRun]) -> Text {
   for run in runs {
     text.add("\n{printf.replace_control_chars(run.name)}: ")
     if run.points.first() != track.start {
-      text.add("not marked, since the run doesn't begin at the start, {track.start}.\n")
+      text.add("{not_marked(track)}\n")
       continue
     }
 
     result = mark(edit lookahead, run.points[1..])
-    text.add("{describe_ending(track, par, result)}\n")
+    text.add("{describe_ending(track, par, result.run, result.ending)}\n")
+    if result.ending is :illegal(fault, to) {
+      from = result.run[result.run.size - 1]
+      text.add("  The move from {from.at} to {to} {describe_fault(track, from, to, fault)}.\n")
+    }
+
     if result.blunder is some(blunder) {
       if result.run.get(blunder.move) is some(doomed) {
         text.add(
@@ -81,13 +88,17 @@ pub fn marks(track: Track, par: Int?, runs: [StudentRun]) -> Text {
   text
 }
 
-fn describe_ending(track: Track, par: Int?, marked: Mark) -> Text {
-  proved require is_par(track, par) and is_run(track, marked.run)
-  proved require if marked.ending is :finished { is_finishing_run(track, marked.run) }
+fn not_marked(track: Track) -> Text {
+  "not marked, since the run doesn't begin at the start, {track.start}."
+}
+
+fn describe_ending(track: Track, par: Int?, run: [Counter], ending: Ending) -> Text {
+  proved require is_par(track, par) and is_run(track, run)
+  proved require if ending is :finished { is_finishing_run(track, run) }
 
   // The number that's printed is how many more turns the student took than a fastest run does.
-  spec taken = marked.run.size - 1
-  claim if marked.ending is :finished {
+  spec taken = run.size - 1
+  claim if ending is :finished {
     par is some(best)
       and taken >= best
       and result
@@ -98,29 +109,96 @@ fn describe_ending(track: Track, par: Int?, marked: Mark) -> Text {
         }
   }
 
-  moves = marked.run.size - 1
-  last = marked.run[moves]
+  moves = run.size - 1
+  last = run[moves]
   progress =
     "with {last.passed} of {track.checkpoints.size.with_noun("checkpoint", "checkpoints")} passed"
-  match marked.ending {
+  match ending {
     :finished => {
       over = moves - (par else panic("a track that somebody has finished has a par"))
       "finished in {turns(moves)}, {if over == 0 { "on par" } else { "{over} over par" }}."
     }
     :unfinished => "didn't finish. The run ends after {turns(moves)}, {progress}."
-    :illegal(fault, to) => {
-      velocity = Velocity.between(last.at, to)
-      (verdict, reason) = match fault {
-        :hits_wall => ("crashed", "touches a wall")
-        :leaves_paper => ("crashed", "leaves the paper")
-        :too_sharp => ("broke a rule", "changes the velocity from {last.velocity} to {velocity}")
-        :too_fast =>
-          ("broke a rule", "has speed {velocity.speed()}, and the limit is {track.speed_limit}")
-      }
-
-      "{verdict} on move {moves + 1}, {progress}.\n  The move from {last.at} to {to} {reason}."
-    }
+    :illegal(:hits_wall | :leaves_paper, _) => "crashed on move {moves + 1}, {progress}."
+    :illegal(:too_sharp | :too_fast, _) => "broke a rule on move {moves + 1}, {progress}."
   }
+}
+
+fn describe_fault(track: Track, from: Counter, to: Point, fault: Fault) -> Text {
+  velocity = Velocity.between(from.at, to)
+  match fault {
+    :hits_wall => "touches a wall"
+    :leaves_paper => "leaves the paper"
+    :too_sharp => "changes the velocity from {from.velocity} to {velocity}"
+    :too_fast => "has speed {velocity.speed()}, and the limit is {track.speed_limit}"
+  }
+}
+
+// What the class's moves toward one checkpoint cost.
+type Total { turns_lost: Int = 0, runs_spoiled: Int = 0 }
+
+// Coaches each student's run in a paragraph of its own, and then totals the class.
+pub fn lessons(track: Track, runs: [StudentRun]) -> Text {
+  proved require has_clear_start(track)
+
+  replays = runs.map(run => replay_student(track, run))
+  chart = Chart.of(track, replays.flat_map(replay => replay?.run else []))
+    else return marks(track, none, runs)
+
+  var text = "{par_line(chart.par())}\n", totals = List.filled(track.checkpoints.size, Total {})
+  for index, run in runs {
+    text.add("\n{first_line(track, chart.par(), run.name, replays[index])}\n")
+    replay = replays[index] else continue
+    advice = advise(chart, replay)
+    text.add(describe_advice(track, advice))
+    for loss in advice.losses { totals[loss.step.from.passed].turns_lost += loss.turns }
+    if advice.spoiler is some(spoiler) { totals[spoiler.step.from.passed].runs_spoiled += 1 }
+  }
+
+  text.add("\n")
+  for index, total in totals {
+    goal = if index == totals.size - 1 { "the finish" } else { "checkpoint {index + 1}" }
+    spoiled = total.runs_spoiled.with_noun("run", "runs")
+    text.add("Toward {goal}: {turns(total.turns_lost)} lost, {spoiled} spoiled.\n")
+  }
+
+  text
+}
+
+// The line that begins a student's marks. `replay` is none if the run isn't marked.
+fn first_line(track: Track, par: Int?, name: Str, replay: Replay?) -> Text {
+  verdict = if replay is some(Replay { run, ending }) {
+    describe_ending(track, par, run, ending)
+  } else {
+    not_marked(track)
+  }
+
+  "{printf.replace_control_chars(name)}: {verdict}"
+}
+
+fn describe_advice(track: Track, advice: Advice) -> Text {
+  var text = ""
+  for loss in advice.losses {
+    text.add(misstep_line(loss.step, "lost {turns(loss.turns)}"))
+  }
+
+  if advice.spoiler is some(Spoiler { step, fault }) {
+    reason = fault.map(kind => describe_fault(track, step.from, step.to, kind))
+    text.add(misstep_line(step, reason else "left no way to finish"))
+  }
+
+  if advice.best_finish is some(best) {
+    points = best.way[1..].map(counter => "{counter.at}").join(" ")
+    text.add(
+      "  Best finish after move {best.after}, for {turns(best.turns_in_all())} in all: {points}\n"
+    )
+  }
+
+  text
+}
+
+fn misstep_line(step: Misstep, harm: Str) -> Text {
+  "  Move {step.move}, to {step.to}, {harm}. Better was {step.better.at}.\n"
 }
 
 // The lines that explain a picture. `velocity` is none if it shows the fastest runs' braking
