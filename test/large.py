@@ -2,6 +2,7 @@
 """Runs each command on a detailed A3 sheet, at high speed, and at the edge of the number range."""
 import math
 import os
+import re
 import subprocess
 import xml.etree.ElementTree as xml
 
@@ -25,6 +26,36 @@ def disk_count(*arguments):
     return sum(shape.get("class") == "braking" for shape in xml.fromstring(par("draw", *arguments)))
 
 
+def coach(track, runs):
+    """Returns the paragraph for each run, and the processor time that they took."""
+    write("runs", "".join(f"Student {number}: {' '.join(points)}\n" for number, points in enumerate(runs)))
+    before = os.times().children_user
+    return par("coach", track, "runs").split("\n\n")[1:-1], os.times().children_user - before
+
+
+def check_class(track, fastest):
+    """Each student dawdles, follows a fastest run for a while, and then coasts."""
+    runs = []
+    for number in range(30):
+        points = fastest[:1] * (number % 3) + fastest[:2 + number * (len(fastest) - 5) // 30]
+        for _ in range(2):
+            (x0, y0), (x1, y1) = (map(int, point.split(",")) for point in points[-2:])
+            points.append(f"{2 * x1 - x0},{2 * y1 - y0}")
+        runs.append(points)
+
+    paragraphs, for_class = coach(track, runs)
+    _, for_one = coach(track, [fastest])
+    assert for_class < 3 * for_one, f"the class took {for_class:.1f} s, and one student {for_one:.1f} s"
+
+    # With its best finish, each run takes the turns that were promised, and loses no more.
+    finishes = [re.search(r"after move (\d+), for (\d+) turns in all: (.*)", text).groups() for text in paragraphs]
+    mended, _ = coach(track, [points[:int(move) + 1] + way.split() for points, (move, _, way) in zip(runs, finishes)])
+    for before, after, (_, promised, _) in zip(paragraphs, mended, finishes, strict=True):
+        losses = re.findall(r"lost (\d+)", after)
+        assert f"finished in {promised} turns" in after and losses == re.findall(r"lost (\d+)", before), after
+        assert sum(map(int, losses)) == int(promised) - (len(fastest) - 1), after
+
+
 # An A3 sheet of 5 mm squares, with 400 corners. slow/three_laps.sh asks for more laps.
 laps = int(os.environ.get("LAPS", 1))
 turns = {1: 31, 3: 87}[laps]
@@ -35,6 +66,7 @@ assert lines[0] == f"Par is {turns} turns."
 write("runs", f"Ada: {' '.join(line.split()[1] for line in lines[3:])}\n" * 500)
 assert par("mark", "a3", "runs").count(f"finished in {turns} turns, on par.") == 500
 assert disk_count("a3") > 0 and disk_count("a3", "--velocity", "5,0") > 0
+check_class("a3", [line.split()[1] for line in lines[3:]])
 
 # From speed n, a counter stops at n * n. So on this paper, speed 14 is safe and 15 isn't.
 write("open", "paper 224,150\nlimit 99\nstart 0,75\ncheckpoint 0,80 9,80 up\ncheckpoint 0,90 9,90 up")
@@ -53,4 +85,5 @@ checkpoint 1000000,-1000000 1000000,1000000 right""",
 write("runs", "Cy: 999990,1000000 -1000000,-1000000")
 assert par("solve", "vast").startswith("Par is 4 turns.")
 assert "from 0,0 to -1999990,-2000000." in par("mark", "vast", "runs")
+assert "Best finish after move 0, for 4 turns in all: 999991,999999 " in par("coach", "vast", "runs")
 assert disk_count("vast") == 0

@@ -45,6 +45,12 @@ def fast_student(size):
     return f"paper {side},{side}\nlimit 99\nstart 0,{y}\ncheckpoint 0,{y + 5} 9,{y + 5} up", f"Bo: {points}"
 
 
+def stray_student(size):
+    # Par is found at once. What's large is the way back for Di, who speeds away from the finish.
+    points = " ".join(f"{500 + n * (n + 1) // 2},500" for n in range(size + 1))
+    return "paper 1000,1000\nlimit 30\nstart 500,500\ncheckpoint 498,495 498,505 left", f"Di: {points}"
+
+
 def large_picture(size):
     side = 60_000 * size
     return f"paper {side},{side}\nlimit 1\nstart 0,0\ncheckpoint 1,0 1,1 right", ""
@@ -74,7 +80,7 @@ def check(job, command):
     raise AssertionError(f"{case}: this was meant to be too large")
 
 
-for command in ["solve track", "mark track runs", "draw track", "draw track --velocity 2,0"]:
+for command in ["solve track", "mark track runs", "coach track runs", "draw track", "draw track --velocity 2,0"]:
     check(open_paper, command)
 
 check(long_race, "solve track")
@@ -82,3 +88,5 @@ check(long_race, "draw track")
 check(fast_student, "mark track runs")
 check(large_picture, "draw track")
 check(large_class, "mark track runs")
+check(stray_student, "coach track runs")
+check(large_class, "coach track runs")
