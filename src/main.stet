@@ -6,6 +6,7 @@ import serving
 import system
 import tasks
 import ./braking
+import ./marking
 import ./notation { Mistake }
 import ./picture
 import ./report
@@ -23,10 +24,17 @@ type Command =
 
 data Drawing {
   velocity: Velocity?,  // show where any run has to brake at this velocity, such as 4,0
+  runs: cli.File?,      // draw a student's run from this file, in place of the braking places
+  name: cli.AnyText?,   // whose run to draw
 }
+  where (runs is none) == (name is none), "--runs and --name have to be given together",
+    runs is none or velocity is none, "--runs and --name can't be given with --velocity"
 
 Command is cli.Cli
-Drawing is cli.Cli { velocity as "--velocity X,Y" }
+
+Drawing is cli.Cli {
+  velocity as "--velocity X,Y", runs as "--runs RUNS", name as "--name NAME"
+}
 
 const exit_no_finish: u8 = 1
 const exit_bad_input: u8 = 2
@@ -87,7 +95,12 @@ fn run(command: Command) -> Output {
     }
     :draw(file, drawing) => {
       track = load(file, track_file.parse)
-      serving.yielding(() => draw(track, drawing.velocity))
+      if drawing.runs is some(students) and drawing.name is some(name) {
+        student = load(students, text => runs_file.named(runs_file.parse(text), name.text()))
+        serving.yielding(() => draw_student(track, student))
+      } else {
+        serving.yielding(() => draw(track, drawing.velocity))
+      }
     }
   }
 }
@@ -126,6 +139,12 @@ fn draw(track: Track, velocity: Velocity?) -> Output {
   Output {
     text: picture.draw(track, solution?.run else [track.starting_counter()], places, captions),
   }
+}
+
+fn draw_student(track: Track, student: runs_file.StudentRun) -> Output {
+  replay = marking.replay_student(track, student)
+  captions = report.student_captions(track, search.par_of(track), student.name, replay)
+  Output { text: picture.draw_student(track, replay, captions) }
 }
 
 fn load<T: Owned>(file: cli.File, parse: pure fn(Str) -> T fails Mistake) -> T {

@@ -488,6 +488,43 @@ test "draw refuses a velocity that isn't one" with scenarios {
   })
 }
 
+test "draw shows one student's moves, with par and the first line of their marks" with scenarios {
+  with_tool(() => {
+    write_file("runs", "Ada: 0,1 1,1 3,1\nJo &  <Al>: 0,1 1,2 3,3 9,9\n-X: 1,1 3,1")
+    result = run_command("draw strip --runs runs --name '{each("Jo & <Al>", "Jo &  <Al>")}'")
+    expect result.exit_code == 0 and result.stdout.contains(">Par is 5 turns.<")
+    expect result.stdout.contains(">Jo &amp; &lt;Al&gt;: crashed on move 2, with 0 of 3 check")
+    expect result.stdout.contains(`"student" d="M0,-100 L100,-200 L100,-200"`)
+    expect not result.stdout.contains(`"braking"`)
+
+    unmarked = run_command("draw strip --runs runs --name -X").stdout
+    expect unmarked.contains(">-X: not marked") and not unmarked.contains(`"student"`)
+  })
+}
+
+test "draw refuses a name that isn't that of exactly one run" with scenarios {
+  with_tool(() => {
+    write_file("runs", "Ann: 0,0 1,0\nBen: 0,0\nAnn: 0,0 1,1\n")
+    (name, message) = each(("Zed", "no run is"), ("ben", "no run is"), ("Ann", "2 runs are"))
+    expect run_command("draw strip --runs runs --name {name}")
+      == CommandResult { exit_code: 2, stderr: "par: runs: {message} named \"{name}\"\n" }
+  })
+}
+
+test "draw refuses --runs or --name alone, or with --velocity" with scenarios {
+  with_tool(() => {
+    write_file("runs", "Ann: 0,1 1,1")
+    (options, message) = each(
+      ("--runs runs", "have to be given together"),
+      ("--name Ann", "have to be given together"),
+      ("--name Ann --velocity 1,0", "have to be given together"),
+      ("--runs runs --name Ann --velocity 1,0", "can't be given with --velocity"),
+    )
+    expect run_command("draw strip {options}")
+      == CommandResult { exit_code: 2, stderr: "par: --runs and --name {message} (see --help)\n" }
+  })
+}
+
 test "a mistake names its file and line" with scenarios {
   with_tool(() => {
     write_file("bad", "{strip}\nwall 8,0")

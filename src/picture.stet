@@ -3,7 +3,8 @@
 import markup
 import ./checkpoint { Checkpoint }
 import ./geometry { Area, Hundredths, Segment, Spot }
-import ./track { Counter, Point, Track, Wall }
+import ./marking { Replay }
+import ./track { Counter, Point, Track, Wall, path }
 
 const units_per_pixel = 5
 const margin = 150
@@ -14,9 +15,37 @@ const min_width = 3600
 
 // Draws the track, a run on it, and a disk wherever one of the `braking` counters is.
 pub fn draw(track: Track, run: [Counter], braking: [Counter], captions: [Text]) -> Text {
+  sheet(track, "{run_line(run)}{braking_disks(braking, run)}", captions, min_width)
+}
+
+// Draws the track and a student's moves. `replay` is none if the run isn't marked.
+pub fn draw_student(track: Track, replay: Replay?, captions: [Text]) -> Text {
+  var drawing: Html = """
+    <path d="{square_around(track.start.spot())}" fill="none" stroke="#263238" stroke-width="8"/>
+
+    """
+  if replay is some(moves) { drawing.add(student_line(track, moves)) }
+
+  var width = min_width
+  for caption in captions { width = max(width, room_for(caption) + 2 * margin) }
+  sheet(track, drawing, captions, width)
+}
+
+// The reader's font isn't known, so this allows for a wide one.
+fn room_for(caption: Str) -> Int {
+  caption.char_list().sum(char => match char {
+    'm' | 'w' => 65
+    'a'..='z' | '0'..='9' | ' ' | ',' | '.' => 42
+    ' '..='~' => 70
+    else => 130
+  })
+}
+
+// The track, with a drawing on it and captions below it.
+fn sheet(track: Track, drawing: Html, captions: [Text], least_width: Int) -> Text {
   corner = track.top_right.spot()
   (left, top) = (-margin, -corner.y - margin)
-  width = max(corner.x + 2 * margin, min_width)
+  width = max(corner.x + 2 * margin, least_width)
   height = corner.y + 2 * margin + captions.size * line_height
 
   var lines = List<Html>()
@@ -36,7 +65,7 @@ pub fn draw(track: Track, run: [Counter], braking: [Counter], captions: [Text]) 
     <clipPath id="paper"><path d="{paper_outline(track)}"/></clipPath>
     <g clip-path="url(#paper)">
     {track.walls.map(wall => shading(track, wall))}{grid(track)}{track.walls.map(outline)}</g>
-    {axes(track)}{checkpoint_lines(track)}{run_line(run)}{braking_disks(braking, run)}
+    {axes(track)}{checkpoint_lines(track)}{drawing}
     <g stroke="#ffffff" stroke-width="14" paint-order="stroke">
     {checkpoint_names(track)}</g>
     {lines}</svg>
@@ -195,21 +224,25 @@ fn offset(spot: Spot, line: Segment, along: Int, leftward: Int) -> (Int, Int) {
 // The run has a dot for each turn, and a square around its start.
 fn run_line(run: [Counter]) -> Html {
   spots = run.map(counter => counter.at.spot())
-  line = "M{spots.map(coordinates).join(" L")}"
-  (x, y) = (spots[0].x, -spots[0].y)
-  square = "M{x - 40},{y - 40} L{x + 40},{y - 40} L{x + 40},{y + 40} L{x - 40},{y + 40} Z"
-  var html: Html = """
-    <path d="{line} {square}" fill="none" stroke="#1565c0" stroke-width="8"/>
-
+  shape = "{line_through(spots)} {square_around(spots[0])}"
+  """
+    <path d="{shape}" fill="none" stroke="#1565c0" stroke-width="8"/>
+    {dots(spots, 15, "#1565c0")}
     """
-  for spot in spots {
-    html.add("""
-      <circle cx="{spot.x}" cy="{-spot.y}" r="15" fill="#1565c0"/>
+}
 
-      """)
-  }
+fn line_through(spots: [Spot]) -> Text { "M{spots.map(coordinates).join(" L")}" }
 
-  html
+fn square_around(spot: Spot) -> Text {
+  (x, y) = (spot.x, -spot.y)
+  "M{x - 40},{y - 40} L{x + 40},{y - 40} L{x + 40},{y + 40} L{x - 40},{y + 40} Z"
+}
+
+fn dots(spots: [Spot], radius: Int, color: Str) -> List<Html> {
+  spots.map(spot => """
+    <circle cx="{spot.x}" cy="{-spot.y}" r="{radius}" fill="{color}"/>
+
+    """)
 }
 
 // Each disk shows the lowest speed at which braking is needed there. One that hides a dot of the
@@ -231,4 +264,22 @@ fn disk(spot: Spot, speed: Int, rim: Int) -> Html {
       stroke="#1565c0" stroke-width="{rim}"/>
     {label(spot.x, spot.y, "{speed}", "#000000")}
     """
+}
+
+// A student's moves, through the finish or the first illegal one.
+fn student_line(track: Track, replay: Replay) -> Html {
+  var spots = replay.run.map(counter => counter.at.spot())
+  if replay.ending is :illegal(_, to) {
+    spots.push(end_on_paper(track, replay.run[replay.run.size - 1].at, to))
+  }
+
+  """
+    <path class="student" d="{line_through(spots)}" fill="none" stroke="#8e24aa" stroke-width="12"/>
+    {dots(spots, 15, "#8e24aa")}
+    """
+}
+
+// Where a move ends, or else where it leaves the paper.
+fn end_on_paper(track: Track, from: Point, to: Point) -> Spot {
+  (part_inside(path(from, to), track.paper()) else panic("a move begins on the paper")).to
 }

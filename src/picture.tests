@@ -68,3 +68,11 @@ test "any checkpoint can be drawn, and is named if it meets the paper's edge" (f
   picture = draw(Track { ..ring(), checkpoints: [checkpoint] }, [counter(2, 4, 0)], [], [])
   expect picture.count(">F</text>") == 1
 }
+
+test "a student's picture is wide enough for a long name" {
+  picture = draw_student(ring(), none, [each("W", "m", "山").repeat(200)])
+  width = picture.split(' ').get(4)?.to_int() else panic("the viewBox should have a width")
+
+  // None of these letters is wider than the font's size.
+  expect width >= margin + 200 * 65
+}

@@ -227,3 +227,15 @@ pub fn captions(track: Track, par: Int?, velocity: Velocity?, has_places: Bool) 
 
   lines
 }
+
+// The lines that explain a student's picture. `replay` is none if the run isn't marked.
+pub fn student_captions(track: Track, par: Int?, name: Str, replay: Replay?) -> List<Text> {
+  var lines: List<Text> = [
+    par_line(par),
+    first_line(track, par, name, replay),
+    "Square: the start. Green: the checkpoints, with F for the finish.",
+  ]
+
+  if replay is not none { lines.push("Purple: the student's moves.") }
+  lines
+}

@@ -16,6 +16,16 @@ pub fn parse(file: Str) -> List<StudentRun> {
   runs
 }
 
+// Returns the one run that has this name. As in the file, extra spaces don't count.
+pub fn named(runs: [StudentRun], name: Str) -> StudentRun {
+  wanted = name.words().list().join(" ")
+  found = runs.filter(run => run.name == wanted)
+  if found is [only] { return only }
+
+  how_many = if found.is_empty() { "no run is" } else { "{found.size} runs are" }
+  fail Mistake { line: none, message: "{how_many} named \"{name}\"" }
+}
+
 fn read_run(statement: Statement) -> StudentRun {
   words = [statement.first] + statement.rest
   colon = words.find_where(word => word.text.ends_with(":") and word.line == statement.first.line)
