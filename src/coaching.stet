@@ -4,10 +4,10 @@ import ./marking { Replay, gentlest, nearest }
 import ./track { Counter, Fault, Point }
 
 pub data Advice {
-  losses: List<Loss>,
-  spoiler: Spoiler?,
-  // It's none if the run finished.
-  best_finish: BestFinish?,
+  losses: List<Loss> = [],
+  spoiler: Spoiler? = none,
+  // A run that finished doesn't need one.
+  best_finish: BestFinish? = none,
 }
 
 // A student's move, and the nearest one that loses nothing. Moves are numbered from 1.
@@ -40,10 +40,10 @@ pub fn advise(chart: Chart, replay: Replay) -> Advice {
   }
 
   match replay.ending {
-    :finished => Advice { losses, spoiler: none, best_finish: none }
+    :finished => Advice { losses }
     :unfinished => {
       best_finish = BestFinish { after: run.size - 1, way: way_home(chart, run[run.size - 1]) }
-      Advice { losses, spoiler: none, best_finish }
+      Advice { losses, best_finish }
     }
     :illegal(fault, to) => spoiled(chart, losses, misstep(chart, run, run.size, to), fault)
   }

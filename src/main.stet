@@ -6,6 +6,8 @@ import serving
 import system
 import tasks
 import ./braking
+import ./chart { Chart }
+import ./coaching { Advice, advise }
 import ./marking
 import ./notation { Mistake }
 import ./picture
@@ -20,7 +22,7 @@ type Command =
   | solve(track: cli.File)                  // print par and a fastest run
   | mark(track: cli.File, runs: cli.File)   // mark students' runs
   | coach(track: cli.File, runs: cli.File)  // show which moves cost students turns
-  | draw(track: cli.File, Drawing)          // print an SVG picture of where braking has to begin
+  | draw(track: cli.File, Drawing)          // print an SVG picture of braking places, or of a run
 
 data Drawing {
   velocity: Velocity?,  // show where any run has to brake at this velocity, such as 4,0
@@ -143,8 +145,15 @@ fn draw(track: Track, velocity: Velocity?) -> Output {
 
 fn draw_student(track: Track, student: runs_file.StudentRun) -> Output {
   replay = marking.replay_student(track, student)
-  captions = report.student_captions(track, search.par_of(track), student.name, replay)
-  Output { text: picture.draw_student(track, replay, captions) }
+  chart = Chart.of(track, replay?.run else [])
+  advice = if chart is some(known) and replay is some(moves) {
+    advise(known, moves)
+  } else {
+    Advice {}
+  }
+
+  captions = report.student_captions(track, chart?.par(), student.name, replay, advice)
+  Output { text: picture.draw_student(track, replay, advice, captions) }
 }
 
 fn load<T: Owned>(file: cli.File, parse: pure fn(Str) -> T fails Mistake) -> T {

@@ -502,6 +502,47 @@ test "draw shows one student's moves, with par and the first line of their marks
   })
 }
 
+// Draws a run that starts at 0,1 on the strip.
+fn picture_of(moves: Str, walls: Str = "") -> Text {
+  write_file("track", "{strip}\n{walls}")
+  write_file("runs", "Ada: 0,1 {moves}")
+  run_command("draw track --runs runs --name Ada").stdout
+}
+
+test "a student's picture adds up the losses at a point, and has each better move" with scenarios {
+  with_tool(() => {
+    picture = picture_of("0,1 0,1 1,1 3,1 6,1 10,1 14,1")
+    expect picture.count(`"loss"`) == 1 and picture.contains(`y="-82" fill="#000000">2<`)
+    expect picture.count(`"better" d="M0,-100 L100,-100" stroke-dasharray`) == 2
+    expect picture.contains("Yellow: ") and picture.contains("Dashed: ")
+    expect not ["#1565c0", "Blue: ", "spoiled"].any(absent => picture.contains(absent))
+  })
+}
+
+test "a spoiling move has its cross on the paper, and the best finish is blue" with scenarios {
+  with_tool(() => {
+    (moves, walls, cross) = each(
+      ("1,1 3,1 6,1 9,2", "wall 7,1.5 8,1.5", "M858,-242"),
+      ("1,1 3,1 6,1 10,3", "", "M758,-242"),
+      ("1,1 3,1 6,1 1000000,1", "", "M2958,-142"),
+    )
+    picture = picture_of(moves, walls)
+    expect picture.count(`"spoiled"`) == 1 and picture.contains(`"spoiled" d="` + cross)
+    expect picture.contains(`"best" d="M600,-100 L1000,`) and picture.contains("Red cross: ")
+    expect picture.contains("Blue: the best finish after move 3, for 5 turns in all.")
+  })
+}
+
+test "on a track that can't be finished, a student's picture has no advice" with scenarios {
+  with_tool(() => {
+    picture = picture_of("1,1 3,1 6,1 8,1 9,1", "wall 8,0 8,2")
+    expect picture.contains(`"student" d="M0,-100 L100,-100 L300,-100 L600,-100 L800,-100"`)
+    expect picture.contains(">No legal run finishes")
+      and picture.contains(">Ada: crashed on move 4")
+    expect picture.count("class=") == 1
+  })
+}
+
 test "draw refuses a name that isn't that of exactly one run" with scenarios {
   with_tool(() => {
     write_file("runs", "Ann: 0,0 1,0\nBen: 0,0\nAnn: 0,0 1,1\n")

@@ -2,6 +2,7 @@
 // each y is negated.
 import markup
 import ./checkpoint { Checkpoint }
+import ./coaching { Advice, BestFinish, Loss, Misstep }
 import ./geometry { Area, Hundredths, Segment, Spot }
 import ./marking { Replay }
 import ./track { Counter, Point, Track, Wall, path }
@@ -18,13 +19,23 @@ pub fn draw(track: Track, run: [Counter], braking: [Counter], captions: [Text]) 
   sheet(track, "{run_line(run)}{braking_disks(braking, run)}", captions, min_width)
 }
 
-// Draws the track and a student's moves. `replay` is none if the run isn't marked.
-pub fn draw_student(track: Track, replay: Replay?, captions: [Text]) -> Text {
+// Draws the track, a student's moves and the advice on them. `replay` is none if it isn't marked.
+pub fn draw_student(track: Track, replay: Replay?, advice: Advice, captions: [Text]) -> Text {
   var drawing: Html = """
     <path d="{square_around(track.start.spot())}" fill="none" stroke="#263238" stroke-width="8"/>
 
     """
+
+  // These often overlap. So each line is thinner than the last, and a cross is wider than a disk.
+  if advice.best_finish is some(best) { drawing.add(best_finish_line(best)) }
   if replay is some(moves) { drawing.add(student_line(track, moves)) }
+  for loss in advice.losses { drawing.add(better_line(loss.step)) }
+  if advice.spoiler?.step is some(step) {
+    drawing.add(better_line(step))
+    drawing.add(cross(end_on_paper(track, step.from.at, step.to)))
+  }
+
+  drawing.add("{loss_disks(advice.losses)}")
 
   var width = min_width
   for caption in captions { width = max(width, room_for(caption) + 2 * margin) }
@@ -282,4 +293,48 @@ fn student_line(track: Track, replay: Replay) -> Html {
 // Where a move ends, or else where it leaves the paper.
 fn end_on_paper(track: Track, from: Point, to: Point) -> Spot {
   (part_inside(path(from, to), track.paper()) else panic("a move begins on the paper")).to
+}
+
+fn best_finish_line(best: BestFinish) -> Html {
+  spots = best.way.map(counter => counter.at.spot())
+  """
+    <path class="best" d="{line_through(spots)}" fill="none" stroke="#1565c0" stroke-width="22"/>
+    {dots(spots, 21, "#1565c0")}
+    """
+}
+
+// A ring shows where the better move ends. If that's to stand still, there's no line to see, so the
+// ring is large enough to show around a disk.
+fn better_line(step: Misstep) -> Html {
+  (from, to) = (step.from.at.spot(), step.better.at.spot())
+  """
+    <g fill="none" stroke="#ff8f00" stroke-width="8">
+    <path class="better" d="{line_through([from, to])}" stroke-dasharray="16 20"/>
+    <circle cx="{to.x}" cy="{-to.y}" r="{if from == to { 48 } else { 27 }}"/></g>
+
+    """
+}
+
+fn cross(spot: Spot) -> Html {
+  (x, y) = (spot.x, -spot.y)
+  arms = "M{x - 42},{y - 42} L{x + 42},{y + 42} M{x - 42},{y + 42} L{x + 42},{y - 42}"
+  """
+    <path class="spoiled" d="{arms}" stroke="#d50000" stroke-width="14"/>
+
+    """
+}
+
+// Each disk shows the turns lost by all the moves that end there.
+fn loss_disks(losses: [Loss]) -> List<Html> {
+  var lost = Map<Point, Int>()
+  for loss in losses { lost.get_or_insert(loss.step.to, 0) += loss.turns }
+  lost.map((point, turns) => loss_disk(point.spot(), turns))
+}
+
+fn loss_disk(spot: Spot, turns: Int) -> Html {
+  """
+    <circle class="loss" cx="{spot.x}" cy="{-spot.y}" r="38" fill="#fff176"
+      stroke="#8e24aa" stroke-width="5"/>
+    {label(spot.x, spot.y, "{turns}", "#000000")}
+    """
 }

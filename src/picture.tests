@@ -70,7 +70,7 @@ test "any checkpoint can be drawn, and is named if it meets the paper's edge" (f
 }
 
 test "a student's picture is wide enough for a long name" {
-  picture = draw_student(ring(), none, [each("W", "m", "山").repeat(200)])
+  picture = draw_student(ring(), none, Advice {}, [each("W", "m", "山").repeat(200)])
   width = picture.split(' ').get(4)?.to_int() else panic("the viewBox should have a width")
 
   // None of these letters is wider than the font's size.

@@ -229,7 +229,13 @@ pub fn captions(track: Track, par: Int?, velocity: Velocity?, has_places: Bool) 
 }
 
 // The lines that explain a student's picture. `replay` is none if the run isn't marked.
-pub fn student_captions(track: Track, par: Int?, name: Str, replay: Replay?) -> List<Text> {
+pub fn student_captions(
+  track: Track,
+  par: Int?,
+  name: Str,
+  replay: Replay?,
+  advice: Advice,
+) -> List<Text> {
   var lines: List<Text> = [
     par_line(par),
     first_line(track, par, name, replay),
@@ -237,5 +243,20 @@ pub fn student_captions(track: Track, par: Int?, name: Str, replay: Replay?) -> 
   ]
 
   if replay is not none { lines.push("Purple: the student's moves.") }
+  if not advice.losses.is_empty() {
+    lines.push("Yellow: the turns lost by the moves that end there.")
+  }
+
+  if advice.spoiler is not none { lines.push("Red cross: the move that spoiled the run.") }
+  if not advice.losses.is_empty() or advice.spoiler is not none {
+    lines.push("Dashed: a better move, which ends in a ring.")
+  }
+
+  if advice.best_finish is some(best) {
+    lines.push(
+      "Blue: the best finish after move {best.after}, for {turns(best.turns_in_all())} in all."
+    )
+  }
+
   lines
 }
