@@ -1,5 +1,5 @@
 #!/usr/bin/env python3
-"""Compares all three commands with a slow model of README.md's rules, on random small tracks.
+"""Compares every command with a slow model of README.md's rules, on random small tracks.
 
 The model shares nothing with the program. It solves for crossings with fractions, lists every state
 of the race, and finds the safe ones by striking out the others until nothing changes.
@@ -19,6 +19,8 @@ DIRECTIONS = {"right": (1, 0), "left": (-1, 0), "up": (0, 1), "down": (0, -1)}
 CHANGES = [(x, y) for x in (-1, 0, 1) for y in (-1, 0, 1)]
 TIE_ORDER = [(0, 0), (1, 0), (0, 1), (-1, 0), (0, -1), (1, 1), (-1, 1), (-1, -1), (1, -1)]
 State = collections.namedtuple("State", "at velocity passed")
+Lesson = collections.namedtuple("Lesson", "losses spoiler finish")
+Misstep = collections.namedtuple("Misstep", "move before to better lost")
 covered = collections.Counter()
 
 
@@ -121,6 +123,19 @@ class Race:
         self.safe = set(queue)
         while doomed := {s for s in self.safe if not self.finished(s) and self.safe.isdisjoint(self.moves[s])}:
             self.safe -= doomed
+
+        # The fewest turns to the finish, for each state that has a way there.
+        self.left, rest = {}, set(queue)
+        layer, turns = {s for s in rest if self.finished(s)}, 0
+        while layer:
+            self.left.update(dict.fromkeys(layer, turns))
+            rest -= layer
+            layer, turns = {s for s in rest if not layer.isdisjoint(self.moves[s])}, turns + 1
+
+    def best_moves(self, state):
+        """The moves that lose nothing, in the order for ties."""
+        moves = [s for s in self.moves[state] if self.left.get(s) == self.left[state] - 1]
+        return sorted(moves, key=lambda s: TIE_ORDER.index(minus(s.velocity, state.velocity)))
 
     def must_brake(self, state):
         lengths = [ruler(s.velocity) for s in self.moves[state] if s in self.safe]
@@ -243,10 +258,11 @@ def ends_on_paper(race, a, b):
     return spots[:1] + spots[-1:]
 
 
+def corners(shape): return [(int(x), -int(y)) for x, y in re.findall(r"(-?\d+),(-?\d+)", shape.get("d"))]
+
+
 def check_drawn_checkpoints(race):
     """A reader can see where each checkpoint is on the paper, which it is and how to cross it."""
-    def corners(shape): return [(int(x), -int(y)) for x, y in re.findall(r"(-?\d+),(-?\d+)", shape.get("d"))]
-
     shapes = list(xml.fromstring(par("draw", "track").stdout).iter())
     lines = [corners(shape) for shape in shapes if shape.get("stroke") == "#2e7d32"]
     filled = [shape for shape in shapes if shape.get("fill") == "#2e7d32"]
@@ -293,6 +309,109 @@ def check_draw(race, rng):
     check_disks(race, (s for s in race.turns if s.velocity == velocity and race.must_brake(s)), "--velocity", written(velocity))
 
 
+def counted(count, noun): return f"{count} {noun}{'s' * (count != 1)}"
+
+
+def lesson_for(race, points, states):
+    """The best finish, if there is one, is the number of a move and the states from then on."""
+    losses, spoiler, last = [], None, len(states) - 1
+    for move, (before, to) in enumerate(zip(states, points[1:]), 1):
+        distances = {s: sum(map(abs, minus(s.at, to))) for s in race.best_moves(before)}
+        better = min(distances, key=distances.get)
+        covered["a tie for the better move"] += list(distances.values()).count(distances[better]) > 1
+        if move == len(states) or states[move] not in race.left:
+            spoiler, last = Misstep(move, before, to, better, None), move - 1
+            break
+        if lost := (move + race.left[states[move]]) - (move - 1 + race.left[before]):
+            losses.append(Misstep(move, before, to, better, lost))
+
+    way = [states[last]] + ([spoiler.better] if spoiler else [])
+    while not race.finished(way[-1]):
+        way.append(race.best_moves(way[-1])[0])
+    return Lesson(losses, spoiler, (last, way) if len(way) > 1 else None)
+
+
+def check_coach(race, runs, marks):
+    """Returns the lessons that `coach` was found to give. `marks` is what `mark` printed."""
+    result = par("coach", "track", "runs")
+    if race.par is None:
+        assert (result.returncode, result.stdout) == (0, marks)
+        return [Lesson([], None, None)] * len(runs)
+
+    lessons = [lesson_for(race, points, states) for points, states, _ in runs]
+    heading, *paragraphs = marks.split("\n\n")
+    lines = [heading, ""]
+    for (_, states, ending), (losses, spoiler, finish), marked in zip(runs, lessons, paragraphs, strict=True):
+        harms = [(step, f"lost {counted(step.lost, 'turn')}") for step in losses]
+        if spoiler and spoiler.move < len(states):
+            covered["a legal move that spoils a run"] += 1
+            harms.append((spoiler, "left no way to finish"))
+        elif spoiler:
+            harms.append((spoiler, re.search(r"The move from \S+ to \S+ (.*)\.", marked)[1]))
+
+        lines.append(marked.splitlines()[0])
+        lines += [f"  Move {s.move}, to {written(s.to)}, {harm}. Better was {written(s.better.at)}." for s, harm in harms]
+        if finish:
+            after, way = finish
+            rest = " ".join(written(s.at) for s in way[1:])
+            lines.append(f"  Best finish after move {after}, for {counted(after + len(way) - 1, 'turn')} in all: {rest}")
+        else:
+            assert ending == "finished" and sum(step.lost for step in losses) == len(states) - 1 - race.par
+        lines.append("")
+
+    for index in range(len(race.checkpoints)):
+        lost = sum(step.lost for lesson in lessons for step in lesson.losses if step.before.passed == index)
+        spoiled = sum(lesson.spoiler.before.passed == index for lesson in lessons if lesson.spoiler)
+        goal = f"checkpoint {index + 1}" if index + 1 < len(race.checkpoints) else "the finish"
+        lines.append(f"Toward {goal}: {counted(lost, 'turn')} lost, {counted(spoiled, 'run')} spoiled.")
+
+    assert (result.returncode, result.stdout) == (0, "\n".join(lines) + "\n"), (result.stdout, lines)
+    return lessons
+
+
+def check_student_picture(race, name, points, lesson, marks):
+    def spot(point): return (point[0] * 100, point[1] * 100)
+    def of_class(kind): return [shape for shape in shapes if shape.get("class") == kind]
+
+    def is_shown_end(drawn, p, q):
+        return math.dist(drawn, min(ends_on_paper(race, quarters(p), quarters(q)), key=lambda e: math.dist(e, spot(q)))) < 1
+
+    shapes = list(xml.fromstring(par("draw", "track", "--runs", "runs", "--name", name).stdout).iter())
+    first_line = next(line for line in marks.splitlines() if line.startswith(f"{name}: "))
+    assert {marks.splitlines()[0], first_line} <= {shape.text for shape in shapes} and not of_class("braking")
+
+    [line] = map(corners, of_class("student"))
+    assert line[:-1] == list(map(spot, points[:-1])) and is_shown_end(line[-1], points[-2:][0], points[-1]), line
+
+    lost = collections.Counter()
+    for step in lesson.losses:
+        lost[spot(step.to)] += step.lost
+    covered["losses that share a point"] += len(lost) < len(lesson.losses)
+    disks = [(disk, label) for disk, label in zip(shapes, shapes[1:]) if disk.get("class") == "loss"]
+    assert [((int(disk.get("cx")), -int(disk.get("cy"))), int(label.text)) for disk, label in disks] == list(lost.items())
+
+    spoilers = [lesson.spoiler] if lesson.spoiler else []
+    for step, arms in zip(spoilers, map(corners, of_class("spoiled")), strict=True):
+        middle = tuple(part / 2 for part in plus(arms[0], arms[1]))
+        covered["a cross at the paper's edge"] += middle != spot(step.to)
+        assert is_shown_end(middle, step.before.at, step.to), arms
+
+    dashed = [corners(shape) for shape in shapes if shape.get("stroke-dasharray")]
+    assert dashed == [[spot(step.before.at), spot(step.better.at)] for step in lesson.losses + spoilers], dashed
+    blue = [corners(shape) for shape in shapes if shape.get("stroke") == "#1565c0"]
+    assert blue == ([[spot(state.at) for state in lesson.finish[1]]] if lesson.finish else []), blue
+
+
+def check_coaching(race, rng):
+    # A small class often gets only part of the track searched, and so does one student's picture.
+    runs = [random_run(race, rng) for _ in range(rng.choice([1, 3, 20]))]
+    with open("runs", "w") as file:
+        file.writelines(f"<{n}> & Co: {' '.join(map(written, points))}\n" for n, (points, _, _) in enumerate(runs))
+    marks = par("mark", "track", "runs").stdout
+    for n, lesson in enumerate(check_coach(race, runs, marks)[:3]):
+        check_student_picture(race, f"<{n}> & Co", runs[n][0], lesson, marks)
+
+
 for seed in range(int(os.environ.get("TRACKS", 200))):
     rng = random.Random(seed)
     race = Race(rng)
@@ -302,9 +421,10 @@ for seed in range(int(os.environ.get("TRACKS", 200))):
         check_solve(race)
         check_mark(race, rng)
         check_draw(race, rng)
+        check_coaching(race, rng)
     except Exception:
         print(f"Seed {seed} made this track:\n{race.file()}")
         raise
 
 print(dict(covered))
-assert len(covered) == 12 and min(covered.values()) >= 3, "the random tracks missed a kind of case"
+assert len(covered) == 16 and min(covered.values()) >= 3, "the random tracks missed a kind of case"
