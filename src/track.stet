@@ -240,6 +240,10 @@ pub fn Track.moves(self, counter: Counter) -> List<Counter> {
 
 // Returns every counter that a legal move could turn into this one, among a few that it couldn't.
 pub fn Track.possible_origins(self, to: Counter) -> List<Counter> {
+  claim every from: Counter {
+    if is_move(self, from, to) { result.has(from) }
+  }
+
   at = Point {
     x: Squares.of(to.at.x - to.velocity.x) else return [],
     y: Squares.of(to.at.y - to.velocity.y) else return [],
@@ -251,14 +255,38 @@ pub fn Track.possible_origins(self, to: Counter) -> List<Counter> {
     fewest -= 1
   }
 
+  prove every from: Counter {
+    if is_move(self, from, to) { from.at == at and fewest <= from.passed <= to.passed }
+  }
+
   var origins = List<Counter>()
-  for (across, up) in changes {
+  for tried, (across, up) in changes {
+    invariant every from: Counter {
+      every i in 0..tried {
+        if is_move(self, from, to)
+            and from.velocity.x == to.velocity.x - changes[i].0
+            and from.velocity.y == to.velocity.y - changes[i].1 {
+          origins.has(from)
+        }
+      }
+    }
+
     velocity = Velocity {
       x: SquaresPerTurn.of(to.velocity.x - across) else continue,
       y: SquaresPerTurn.of(to.velocity.y - up) else continue,
     }
 
-    for passed in fewest..=to.passed { origins.push(Counter { at, velocity, passed }) }
+    spec before = origins
+    for passed in fewest..to.passed + 1 {
+      invariant every from in before { origins.has(from) }
+      invariant every from: Counter {
+        if from.at == at and from.velocity == velocity and fewest <= from.passed < passed {
+          origins.has(from)
+        }
+      }
+
+      origins.push(Counter { at, velocity, passed })
+    }
   }
 
   origins
