@@ -1,7 +1,13 @@
 // Works out where a student's turns went, and what would have been better.
-import ./chart { Chart }
-import ./marking { Replay, gentlest, nearest }
-import ./track { Counter, Fault, Point }
+part proofs/coaching
+
+import ./chart {
+  Chart, can_finish, can_finish_within, found_way_home, is_best_move, is_way_home, loses, needs,
+  needs_one_count, one_move_earlier, finishers_need_no_turns,
+}
+import ./marking { Replay, gentlest, is_nearer, nearest, place_in_tie }
+import ./search { Run, is_finishing_run, is_par, is_reachable, is_run, is_run_to }
+import ./track { Counter, Fault, Point, Track, is_legal, is_move }
 
 pub data Advice {
   losses: List<Loss> = [],
@@ -23,15 +29,79 @@ pub data BestFinish { after: Size, way: List<Counter> }
 
 pub fn BestFinish.turns_in_all(self) -> Int { @after + @way.size - 1 }
 
-// The chart has to cover the run.
+// Charts the track for these runs, or returns none if it can't be finished.
+pub fn chart_for(track: Track, replays: [Replay?]) -> Chart? {
+  proved require every entry in replays {
+    if entry is some(replay) { replay.is_on(track) }
+  }
+
+  claim if result is none { is_par(track, none) }
+  claim if result is some(chart) {
+    chart.track == track and every entry in replays {
+      if entry is some(replay) { covers_run(chart, replay.run) }
+    }
+  }
+
+  var wanted = List<Counter>()
+  for done, entry in replays {
+    invariant every i in 0..done {
+      if replays[i] is some(replay) {
+        every counter in replay.run { wanted.has(counter) and is_reachable(track, counter) }
+      }
+    }
+
+    replay = entry else continue
+    proof run_is_reachable(track, replay)
+    wanted.extend(replay.run)
+  }
+
+  Chart.of(track, wanted)
+}
+
+pub spec fn covers_run(chart: Chart, run: [Counter]) -> Bool {
+  every counter in run { chart.covers(counter) }
+}
+
 pub fn advise(chart: Chart, replay: Replay) -> Advice {
+  proved require replay.is_on(chart.track) and covers_run(chart, replay.run)
+
+  // The number of the last move that didn't spoil the run.
+  spec last = (result.spoiler?.step.move else replay.run.size) - 1
+  claim is_spoiler(chart.track, replay, result.spoiler)
+  claim are_losses(chart.track, replay.run, last, result.losses)
+  claim (result.best_finish is none) == (replay.ending is :finished)
+  claim if result.best_finish is some(best) {
+    best.after == last
+      and is_best_finish(chart.track, replay.run, best)
+      and (if result.spoiler is some(spoiler) { best.way.get(1) == spoiler.step.better })
+      and is_gentlest_way(chart.track, best.way, if result.spoiler is none { 0 } else { 1 })
+  }
+
+  // A finished run's losses add up to its turns over par.
+  claim if replay.ending is :finished {
+    result.spoiler is none and any par: Int {
+      is_par(chart.track, par)
+        and result.losses.sum(loss => loss.turns) == replay.run.size - 1 - par
+    }
+  }
+
   run = replay.run
-  var losses = List<Loss>(), before = chart.par()
+  par = chart.par()
+  var losses = List<Loss>(), before = par
+  proof needs_one_count(chart.track, run[0], par)
   for move in 1..run.size {
-    after = chart.turns_left(run[move])
-      else return spoiled(chart, losses, misstep(chart, run, move, run[move].at), none)
+    invariant needs(chart.track, run[move - 1], before)
+    invariant every turn in 0..move { can_finish(chart.track, run[turn]) }
+    invariant are_losses(chart.track, run, move - 1, losses)
+    invariant losses.sum(loss => loss.turns) == move - 1 + before - par
+
+    after = chart.turns_left(run[move]) else {
+      proof finished_run_is_unspoiled(chart.track, replay, move)
+      return spoiled(chart, run, losses, misstep(chart, run, move, run[move].at), none)
+    }
 
     turns = 1 + after - before
+    proof no_move_gains(chart.track, run[move - 1], run[move], before, after)
     if turns > 0 {
       losses.push(Loss { step: misstep(chart, run, move, run[move].at), turns })
     }
@@ -39,26 +109,127 @@ pub fn advise(chart: Chart, replay: Replay) -> Advice {
     before = after
   }
 
+  proof finishers_need_no_turns(chart.track)
+  proof needs_one_count(chart.track, run[run.size - 1], before)
   match replay.ending {
     :finished => Advice { losses }
     :unfinished => {
       best_finish = BestFinish { after: run.size - 1, way: way_home(chart, run[run.size - 1]) }
+      proof completes_the_run(chart.track, run, best_finish)
       Advice { losses, best_finish }
     }
-    :illegal(fault, to) => spoiled(chart, losses, misstep(chart, run, run.size, to), fault)
+    :illegal(fault, to) => spoiled(chart, run, losses, misstep(chart, run, run.size, to), fault)
   }
 }
 
-fn spoiled(chart: Chart, take losses: List<Loss>, step: Misstep, fault: Fault?) -> Advice {
-  way = [step.from] + way_home(chart, step.better)
-  Advice {
-    losses,
-    spoiler: Spoiler { step, fault },
-    best_finish: BestFinish { after: step.move - 1, way },
+// Each move up to `last` is blamed for exactly the turns that it lost, once and in order.
+pub spec fn are_losses(track: Track, run: [Counter], last: Int, losses: [Loss]) -> Bool {
+  0 <= last < run.size
+    and (every loss in losses {
+      loss.step.move <= last
+        and is_misstep(track, run, loss.step)
+        and loss.step.to == run[loss.step.move].at
+        and loss.turns > 0
+        and loses(track, loss.step.from, run[loss.step.move], loss.turns)
+    })
+    and (every index in 1..losses.size { losses[index - 1].step.move < losses[index].step.move })
+    and every move in 1..last + 1 {
+      loses(track, run[move - 1], run[move], 0) or any loss in losses { loss.step.move == move }
+    }
+}
+
+// The spoiler is the first move that's illegal or leaves no way to finish, if there is one.
+pub spec fn is_spoiler(track: Track, replay: Replay, spoiler: Spoiler?) -> Bool {
+  run = replay.run
+  Spoiler { step, fault } = spoiler
+    else return replay.ending is not :illegal(_, _)
+      and every counter in run { can_finish(track, counter) }
+
+  is_misstep(track, run, step)
+    and (every turn in 0..step.move { can_finish(track, run[turn]) })
+    and if step.move < run.size {
+      fault is none and step.to == run[step.move].at and not can_finish(track, run[step.move])
+    } else {
+      fault is some(reason) and replay.ending == :illegal(reason, step.to)
+    }
+}
+
+// The better move is legal and loses nothing, and is the nearest such move to the student's.
+pub spec fn is_misstep(track: Track, run: [Counter], step: Misstep) -> Bool {
+  1 <= step.move <= run.size and step.from == run[step.move - 1] and is_better_move(track, step)
+}
+
+pub spec fn is_better_move(track: Track, step: Misstep) -> Bool {
+  opaque
+
+  is_best_move(track, step.from, step.better) and every other: Counter {
+    if is_best_move(track, step.from, other) and other.at != step.better.at {
+      is_nearer(step.from, step.to, step.better, other)
+    }
   }
+}
+
+// Put after the student's moves, it finishes in the turns stated, and nothing from there is faster.
+pub spec fn is_best_finish(track: Track, run: [Counter], best: BestFinish) -> Bool {
+  opaque
+
+  best.after < run.size
+    and best.way.first() == run[best.after]
+    and is_finishing_run(track, run[..best.after] + best.way)
+    and best.turns_in_all() == (run[..best.after] + best.way).size - 1
+    and every other: Run {
+      if is_way_home(track, run[best.after], other.counters) {
+        best.way.size <= other.counters.size
+      }
+    }
+}
+
+// After this many of its moves, each is the first in the order for ties that loses nothing.
+pub spec fn is_gentlest_way(track: Track, way: [Counter], after: Size) -> Bool {
+  every turn in after + 1..way.size { is_gentlest_move(track, way[turn - 1], way[turn]) }
+}
+
+pub spec fn is_gentlest_move(track: Track, from: Counter, to: Counter) -> Bool {
+  opaque
+
+  is_best_move(track, from, to) and every other: Counter {
+    if is_best_move(track, from, other) { place_in_tie(from, to) <= place_in_tie(from, other) }
+  }
+}
+
+fn spoiled(
+  chart: Chart,
+  run: [Counter],
+  take losses: List<Loss>,
+  step: Misstep,
+  fault: Fault?,
+) -> Advice {
+  proved require is_run(chart.track, run)
+    and is_misstep(chart.track, run, step)
+    and chart.covers(step.better)
+  claim result.losses == old losses and result.spoiler == Spoiler { step, fault }
+  claim result.best_finish is some(best)
+    and best.after == step.move - 1
+    and is_best_finish(chart.track, run, best)
+    and best.way.get(1) == step.better
+    and is_gentlest_way(chart.track, best.way, 1)
+
+  prove is_best_move(chart.track, step.from, step.better)
+  rest = way_home(chart, step.better)
+  proof loses_nothing(chart.track, step.from, step.better, rest.size - 1)
+  best_finish = BestFinish { after: step.move - 1, way: [step.from] + rest }
+  proof completes_the_run(chart.track, run, best_finish)
+  Advice { losses, spoiler: Spoiler { step, fault }, best_finish }
 }
 
 fn misstep(chart: Chart, run: [Counter], move: Size, to: Point) -> Misstep {
+  proved require 1 <= move <= run.size and chart.covers(run[move - 1])
+  proved require can_finish(chart.track, run[move - 1])
+    and not chart.track.is_finished(run[move - 1])
+  claim result.move == move and result.to == to and is_misstep(chart.track, run, result)
+  claim chart.covers(result.better)
+  claim never panics
+
   from = run[move - 1]
   better = nearest(from, chart.best_moves(from), to)
     else panic("a counter that can still finish has a move that loses nothing")
@@ -68,10 +239,25 @@ fn misstep(chart: Chart, run: [Counter], move: Size, to: Point) -> Misstep {
 
 // Returns the counter, and what it is after each turn of a fastest way to the finish.
 fn way_home(chart: Chart, start: Counter) -> List<Counter> {
+  proved require chart.covers(start) and can_finish(chart.track, start)
+  claim is_way_home(chart.track, start, result) and needs(chart.track, start, result.size - 1)
+  claim is_gentlest_way(chart.track, result, 0)
+
+  spec turns = chart.turns_left(start) else 0
   var way: List<Counter> = [start]
   loop {
+    invariant way.size > 0
+      and way[0] == start
+      and is_legal(chart.track, way)
+      and is_gentlest_way(chart.track, way, 0)
+    invariant chart.covers(way[way.size - 1])
+      and needs(chart.track, way[way.size - 1], turns - (way.size - 1))
+
     from = way[way.size - 1]
+    proof finishers_need_no_turns(chart.track)
+    proof needs_one_count(chart.track, from, turns - (way.size - 1))
     next = gentlest(from, chart.best_moves(from)) else return way
+    prove is_gentlest_move(chart.track, from, next)
     way.push(next)
   }
 }

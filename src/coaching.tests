@@ -8,7 +8,7 @@ fn at(x: Squares, y: Squares = 0) -> Point { Point { x, y } }
 fn advice(moves: [Point], finish: Str = "9,0 9,2 right") -> Advice {
   track = track_file.parse("paper 12,2\nlimit 3\nstart 0,0\ncheckpoint {finish}")
   replayed = replay(track, moves)
-  advise(Chart.of(track, replayed.run) else panic("it can be finished"), replayed)
+  advise(chart_for(track, [replayed]) else panic("it can be finished"), replayed)
 }
 
 fn along(xs: [Squares]) -> List<Point> { xs.map(x => at(x)) }

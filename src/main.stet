@@ -6,8 +6,7 @@ import serving
 import system
 import tasks
 import ./braking
-import ./chart { Chart }
-import ./coaching { Advice, advise }
+import ./coaching { Advice, advise, chart_for }
 import ./marking
 import ./notation { Mistake }
 import ./picture
@@ -93,6 +92,8 @@ fn run(command: Command) -> Output {
     }
     :coach(file, students) => {
       (track, runs) = (load(file, track_file.parse), load(students, runs_file.parse))
+      prove has_clear_start(track)
+      prove not runs.is_empty()
       serving.yielding(() => coach(track, runs))
     }
     :draw(file, drawing) => {
@@ -145,7 +146,7 @@ fn draw(track: Track, velocity: Velocity?) -> Output {
 
 fn draw_student(track: Track, student: runs_file.StudentRun) -> Output {
   replay = marking.replay_student(track, student)
-  chart = Chart.of(track, replay?.run else [])
+  chart = chart_for(track, [replay])
   advice = if chart is some(known) and replay is some(moves) {
     advise(known, moves)
   } else {

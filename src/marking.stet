@@ -1,7 +1,7 @@
 // Marks a student's run: how it ended, and where it went wrong.
 import ./lookahead { Lookahead, can_avoid_crash, only_dead_ends_follow, start_is_safe }
 import ./runs_file { StudentRun }
-import ./search { is_run }
+import ./search { is_run, is_run_to }
 import ./track { Counter, Fault, Point, Track, changes, has_clear_start, is_move, may_move }
 
 pub data Mark {
@@ -13,6 +13,12 @@ pub data Mark {
 
 // A student's run as far as it's legal, and why it stops there.
 pub data Replay { run: List<Counter>, ending: Ending }
+
+// The run is legal and stops at the finish, if it gets there, and the ending says whether it did.
+pub spec fn Replay.is_on(self, track: Track) -> Bool {
+  last = @run.last() else return false
+  is_run_to(track, @run, last) and track.is_finished(last) == (@ending is :finished)
+}
 
 pub type Ending = finished | unfinished | illegal(Fault, to: Point)
 
@@ -86,12 +92,17 @@ spec fn is_nearest_safe_point(track: Track, from: Counter, chosen: Point, point:
   any best: Counter {
     best.at == point and is_safe_move(track, from, best) and every other: Counter {
       if is_safe_move(track, from, other) and other.at != point {
-        distance(point, chosen) < distance(other.at, chosen)
-          or (distance(point, chosen) == distance(other.at, chosen)
-            and place_in_tie(from, best) < place_in_tie(from, other))
+        is_nearer(from, chosen, best, other)
       }
     }
   }
+}
+
+// Of two moves from one counter, `best` ends nearer to `chosen`, or as near and wins the tie.
+pub spec fn is_nearer(from: Counter, chosen: Point, best: Counter, other: Counter) -> Bool {
+  distance(best.at, chosen) < distance(other.at, chosen)
+    or (distance(best.at, chosen) == distance(other.at, chosen)
+      and place_in_tie(from, best) < place_in_tie(from, other))
 }
 
 spec fn is_safe_move(track: Track, from: Counter, to: Counter) -> Bool {
@@ -104,7 +115,7 @@ spec fn distance(a: Point, b: Point) -> Int {
 }
 
 // Keeping the velocity wins, then a change in one part of it, and then a change in both.
-spec fn place_in_tie(from: Counter, to: Counter) -> Int {
+pub spec fn place_in_tie(from: Counter, to: Counter) -> Int {
   match (to.velocity.x - from.velocity.x, to.velocity.y - from.velocity.y) {
     (0, 0) => 1
     (1, 0) => 2
@@ -120,6 +131,11 @@ spec fn place_in_tie(from: Counter, to: Counter) -> Int {
 
 // Returns none if the run doesn't begin at the start.
 pub fn replay_student(track: Track, student: StudentRun) -> Replay? {
+  claim (result is none) == (student.points.first() != track.start)
+  claim if result is some(replay) {
+    replay.is_on(track) and is_replay(track, student.points[1..], replay.run, replay.ending)
+  }
+
   if student.points.first() != track.start { return none }
   replay(track, student.points[1..])
 }

@@ -2,8 +2,7 @@
 import printf
 import unicode
 import ./braking
-import ./chart { Chart }
-import ./coaching { Advice, Misstep, Spoiler, advise }
+import ./coaching { Advice, Misstep, Spoiler, advise, chart_for }
 import ./lookahead { Lookahead }
 import ./marking { Ending, Replay, mark, replay_student }
 import ./runs_file { StudentRun }
@@ -140,14 +139,17 @@ type Total { turns_lost: Int = 0, runs_spoiled: Int = 0 }
 // Coaches each student's run in a paragraph of its own, and then totals the class.
 pub fn lessons(track: Track, runs: [StudentRun]) -> Text {
   proved require has_clear_start(track)
+  claim every run in runs {
+    result.contains("\n{printf.replace_control_chars(run.name)}: ")
+  }
 
   replays = runs.map(run => replay_student(track, run))
-  chart = Chart.of(track, replays.flat_map(replay => replay?.run else []))
-    else return marks(track, none, runs)
+  chart = chart_for(track, replays) else return marks(track, none, runs)
 
   var text = "{par_line(chart.par())}\n", totals = List.filled(track.checkpoints.size, Total {})
   for index, run in runs {
-    text.add("\n{first_line(track, chart.par(), run.name, replays[index])}\n")
+    text.add("\n{printf.replace_control_chars(run.name)}: ")
+    text.add("{verdict(track, chart.par(), replays[index])}\n")
     replay = replays[index] else continue
     advice = advise(chart, replay)
     text.add(describe_advice(track, advice))
@@ -165,15 +167,13 @@ pub fn lessons(track: Track, runs: [StudentRun]) -> Text {
   text
 }
 
-// The line that begins a student's marks. `replay` is none if the run isn't marked.
-fn first_line(track: Track, par: Int?, name: Str, replay: Replay?) -> Text {
-  verdict = if replay is some(Replay { run, ending }) {
-    describe_ending(track, par, run, ending)
-  } else {
-    not_marked(track)
-  }
+// What follows the name on the first line of a student's marks.
+fn verdict(track: Track, par: Int?, replay: Replay?) -> Text {
+  proved require is_par(track, par)
+  proved require if replay is some(moves) { moves.is_on(track) }
 
-  "{printf.replace_control_chars(name)}: {verdict}"
+  Replay { run, ending } = replay else return not_marked(track)
+  describe_ending(track, par, run, ending)
 }
 
 fn describe_advice(track: Track, advice: Advice) -> Text {
@@ -236,9 +236,12 @@ pub fn student_captions(
   replay: Replay?,
   advice: Advice,
 ) -> List<Text> {
+  proved require is_par(track, par)
+  proved require if replay is some(moves) { moves.is_on(track) }
+
   var lines: List<Text> = [
     par_line(par),
-    first_line(track, par, name, replay),
+    "{printf.replace_control_chars(name)}: {verdict(track, par, replay)}",
     "Square: the start. Green: the checkpoints, with F for the finish.",
   ]
 
