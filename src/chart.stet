@@ -4,10 +4,8 @@
 // way forward may be cut short, so that a short race can be charted even on very large paper.
 part proofs/chart
 
-import ./lookahead { Future, Lookahead, can_avoid_crash, is_way_out }
-import ./search {
-  Run, has_checkpoint_off_paper, is_fastest_run, is_finishing_run, is_par, is_reachable, is_run_to,
-}
+import ./lookahead { Lookahead }
+import ./search { Run, has_checkpoint_off_paper, is_par, is_reachable, is_run_to }
 import ./track { Counter, Track, is_legal, is_move }
 
 // A way home is a series of legal moves from this counter that finishes the race.
@@ -74,22 +72,12 @@ pub fn Chart.of(track: Track, wanted: [Counter]) -> Chart? {
   // Only a complete survey would show that the others can't finish.
   hopeful = safe_counters(track, wanted)
   var survey = Survey.new(track)
-  while survey.finishers.is_empty() and not survey.is_complete() {
-    invariant survey.track == track and is_sound(survey)
-
-    survey.advance()
-  }
+  while survey.finishers.is_empty() and not survey.is_complete() { survey.advance() }
 
   loop {
-    invariant survey.track == track and is_sound(survey)
-
     // On most tracks the first doubling completes the survey, so any class takes the same work.
     goal = 2 * survey.earliest.size
-    while survey.earliest.size < goal and not survey.is_complete() {
-      invariant survey.track == track and is_sound(survey)
-
-      survey.advance()
-    }
+    while survey.earliest.size < goal and not survey.is_complete() { survey.advance() }
 
     left = survey.work_back()
     proof worked_back_exactly(survey, left)
@@ -119,7 +107,6 @@ pub fn Chart.par(self) -> Size {
   claim never panics
 
   par = @turns_left(@track.starting_counter()) else panic("a charted track can be finished")
-  proof start_needs_par(@track, par)
   par
 }
 
@@ -142,7 +129,6 @@ fn safe_counters(track: Track, counters: [Counter]) -> List<Counter> {
 
   var lookahead = Lookahead.new(track), safe = List<Counter>()
   for counter in counters {
-    proof finishing_is_safe(track, counter)
     if lookahead.is_safe(counter) { safe.push(counter) }
   }
 
@@ -250,7 +236,6 @@ fn Survey.step_back(
   var found = List<Counter>()
   for done, to in layer {
     invariant has_only_ways_home(self, left) and adds(left, old left, found, turns)
-    invariant every i in 0..done { has_origins_by(self, left, layer[i], turns) }
 
     origins = @track.possible_origins(to)
     for tried, from in origins {

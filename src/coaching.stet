@@ -2,12 +2,12 @@
 part proofs/coaching
 
 import ./chart {
-  Chart, can_finish, can_finish_within, found_way_home, is_best_move, is_way_home, loses, needs,
-  needs_one_count, one_move_earlier, finishers_need_no_turns,
+  Chart, can_finish, finishers_need_no_turns, found_way_home, is_best_move, is_way_home, loses,
+  needs, needs_one_count, one_move_earlier,
 }
 import ./marking { Replay, gentlest, is_nearer, nearest, place_in_tie }
 import ./search { Run, is_finishing_run, is_par, is_reachable, is_run, is_run_to }
-import ./track { Counter, Fault, Point, Track, is_legal, is_move }
+import ./track { Counter, Fault, Point, Track, is_move }
 
 pub data Advice {
   losses: List<Loss> = [],
@@ -88,8 +88,8 @@ pub fn advise(chart: Chart, replay: Replay) -> Advice {
   run = replay.run
   par = chart.par()
   var losses = List<Loss>(), before = par
-  proof needs_one_count(chart.track, run[0], par)
   for move in 1..run.size {
+    // The best finish so far is `move - 1 + before`, and the losses are all that it's grown by.
     invariant needs(chart.track, run[move - 1], before)
     invariant every turn in 0..move { can_finish(chart.track, run[turn]) }
     invariant are_losses(chart.track, run, move - 1, losses)
@@ -115,7 +115,6 @@ pub fn advise(chart: Chart, replay: Replay) -> Advice {
     :finished => Advice { losses }
     :unfinished => {
       best_finish = BestFinish { after: run.size - 1, way: way_home(chart, run[run.size - 1]) }
-      proof completes_the_run(chart.track, run, best_finish)
       Advice { losses, best_finish }
     }
     :illegal(fault, to) => spoiled(chart, run, losses, misstep(chart, run, run.size, to), fault)
@@ -214,11 +213,9 @@ fn spoiled(
     and best.way.get(1) == step.better
     and is_gentlest_way(chart.track, best.way, 1)
 
-  prove is_best_move(chart.track, step.from, step.better)
   rest = way_home(chart, step.better)
   proof loses_nothing(chart.track, step.from, step.better, rest.size - 1)
   best_finish = BestFinish { after: step.move - 1, way: [step.from] + rest }
-  proof completes_the_run(chart.track, run, best_finish)
   Advice { losses, spoiler: Spoiler { step, fault }, best_finish }
 }
 
@@ -246,12 +243,8 @@ fn way_home(chart: Chart, start: Counter) -> List<Counter> {
   spec turns = chart.turns_left(start) else 0
   var way: List<Counter> = [start]
   loop {
-    invariant way.size > 0
-      and way[0] == start
-      and is_legal(chart.track, way)
-      and is_gentlest_way(chart.track, way, 0)
-    invariant chart.covers(way[way.size - 1])
-      and needs(chart.track, way[way.size - 1], turns - (way.size - 1))
+    // Each move takes one off the turns that are left, so there's no best move only at the finish.
+    invariant needs(chart.track, way[way.size - 1], turns - (way.size - 1))
 
     from = way[way.size - 1]
     proof finishers_need_no_turns(chart.track)

@@ -2,7 +2,7 @@
 import ./lookahead { Lookahead, can_avoid_crash, only_dead_ends_follow, start_is_safe }
 import ./runs_file { StudentRun }
 import ./search { is_run, is_run_to }
-import ./track { Counter, Fault, Point, Track, changes, has_clear_start, is_move, may_move }
+import ./track { Counter, Fault, Point, Track, changes, has_clear_start, is_move }
 
 pub data Mark {
   // The counter at the start and after each move, up to the finish or the first illegal move.

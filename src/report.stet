@@ -6,7 +6,7 @@ import ./coaching { Advice, Misstep, Spoiler, advise, chart_for }
 import ./lookahead { Lookahead }
 import ./marking { Ending, Replay, mark, replay_student }
 import ./runs_file { StudentRun }
-import ./search { Run, Solution, is_finishing_run, is_par, is_run }
+import ./search { Solution, is_finishing_run, is_par, is_run }
 import ./track { Counter, Fault, Point, Track, Velocity, has_clear_start }
 
 pub fn par_line(par: Int?) -> Text {

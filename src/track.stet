@@ -276,9 +276,7 @@ pub fn Track.possible_origins(self, to: Counter) -> List<Counter> {
       y: SquaresPerTurn.of(to.velocity.y - up) else continue,
     }
 
-    spec before = origins
     for passed in fewest..to.passed + 1 {
-      invariant every from in before { origins.has(from) }
       invariant every from: Counter {
         if from.at == at and from.velocity == velocity and fewest <= from.passed < passed {
           origins.has(from)

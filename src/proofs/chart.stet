@@ -96,7 +96,6 @@ proof fn way_is_found(survey: Survey, left: Map<Counter, Size>, counter: Counter
   decreases way.size
 
   if survey.track.is_finished(counter) { return }
-  prove is_move(survey.track, counter, way[1])
   way_is_found(survey, left, way[1], way[1..])
 }
 
@@ -127,7 +126,6 @@ proof fn entry_is_exact(survey: Survey, left: Map<Counter, Size>, from: Counter,
   } by {
     prove turns > 0
     prove sees(survey, to, turns - 1)
-    ways_are_found(survey, left, to, turns - 1)
   }
 
   ways_are_found(survey, left, from, turns - 1)
@@ -247,40 +245,13 @@ proof fn best_moves_are_charted(
 
   claim track.is_finished(from) or any to: Counter { is_best_move(track, from, to) }
 
-  needs_one_count(track, from, turns)
   prove every to: Counter {
     if is_move(track, from, to) and can_finish_within(track, to, turns - 1) {
       left.get(to) is some(after) and after + 1 == turns and loses(track, from, to, 0)
     }
   } by {
-    needs_one_count(track, to, left[to])
     one_move_earlier(track, from, to, left[to])
   }
 
   if not track.is_finished(from) { one_move_later(track, from, turns) }
-}
-
-proof fn start_needs_par(track: Track, par: Size) {
-  require needs(track, track.starting_counter(), par)
-  claim is_par(track, par)
-
-  prove every run: Run {
-    if is_finishing_run(track, run.counters) { run.counters.size - 1 >= par }
-  }
-
-  prove every run: Run {
-    if is_way_home(track, track.starting_counter(), run.counters) and run.counters.size - 1 <= par {
-      is_fastest_run(track, run.counters) and run.counters.size - 1 == par
-    }
-  }
-}
-
-proof fn finishing_is_safe(track: Track, counter: Counter) {
-  claim if can_finish(track, counter) { can_avoid_crash(track, counter) }
-
-  prove every way: Run {
-    if is_way_home(track, counter, way.counters) { can_avoid_crash(track, counter) }
-  } by {
-    prove is_way_out(track, Future { counters: way.counters }.counters)
-  }
 }

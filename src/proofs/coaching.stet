@@ -20,19 +20,9 @@ proof fn no_move_gains(track: Track, from: Counter, to: Counter, before: Size, a
   claim 1 + after - before >= 0 and loses(track, from, to, 1 + after - before)
 
   one_move_earlier(track, from, to, after)
-  needs_one_count(track, from, before)
 }
 
 proof fn loses_nothing(track: Track, from: Counter, to: Counter, turns: Int) {
   require is_best_move(track, from, to) and needs(track, to, turns)
   claim needs(track, from, turns + 1)
-
-  needs_one_count(track, to, turns)
-}
-
-proof fn completes_the_run(track: Track, run: [Counter], best: BestFinish) {
-  require is_run(track, run) and best.after < run.size
-  require is_way_home(track, run[best.after], best.way)
-    and needs(track, run[best.after], best.way.size - 1)
-  claim is_best_finish(track, run, best)
 }
