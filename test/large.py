@@ -66,6 +66,8 @@ assert lines[0] == f"Par is {turns} turns."
 write("runs", f"Ada: {' '.join(line.split()[1] for line in lines[3:])}\n" * 500)
 assert par("mark", "a3", "runs").count(f"finished in {turns} turns, on par.") == 500
 assert disk_count("a3") > 0 and disk_count("a3", "--velocity", "5,0") > 0
+write("runs", "Bo: 42,8 41,8")
+assert 'class="best"' in par("draw", "a3", "--runs", "runs", "--name", "Bo")
 check_class("a3", [line.split()[1] for line in lines[3:]])
 
 # From speed n, a counter stops at n * n. So on this paper, speed 14 is safe and 15 isn't.

@@ -89,4 +89,5 @@ check(fast_student, "mark track runs")
 check(large_picture, "draw track")
 check(large_class, "mark track runs")
 check(stray_student, "coach track runs")
+check(stray_student, "draw track --runs runs --name Di")
 check(large_class, "coach track runs")
