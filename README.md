@@ -1,10 +1,13 @@
 # Par for Graph Paper Tracks
 
 `par` finds the fewest turns around a race track that's drawn on graph paper, marks students' runs,
-and draws where braking has to begin. `stet build -o tmp/par` builds it.
+shows them where their turns went, and draws where braking has to begin. `stet build -o tmp/par`
+builds it.
 
     tmp/par solve examples/kidney.track
     tmp/par mark examples/kidney.track examples/kidney.runs
+    tmp/par coach examples/kidney.track examples/kidney.runs
+    tmp/par draw examples/kidney.track --runs examples/kidney.runs --name Bo > tmp/bo.svg
     tmp/par draw examples/kidney.track > tmp/kidney.svg
     tmp/par draw examples/kidney.track --velocity 4,0 > tmp/kidney-4-0.svg
 
@@ -52,6 +55,32 @@ lines to leave it out. A file with no runs in it is a mistake.
 
 A crash can be avoided as long as the counter can still stop, finish, or circle forever.
 
+## Coaching
+A run's best finish is its moves so far, plus the fewest turns in which it could still finish. At the
+start that's par. A move loses as many turns as it adds to the best finish, and spoils the run if
+it's illegal or leaves no way to finish.
+
+`coach` reads the same files as `mark`, and lists those moves. The better move is the nearest legal
+one that loses nothing. A run that didn't finish also gets a fastest way home, from its last move
+that didn't spoil it:
+
+    Ada: finished in 35 turns, 2 over par.
+      Move 32, to 7,7, lost 2 turns. Better was 9,6.
+
+    Bo: crashed on move 8, with 0 of 4 checkpoints passed.
+      Move 6, to 33,4, left no way to finish. Better was 32,5.
+      Best finish after move 5, for 33 turns in all: 32,5 36,7 39,10 …
+
+The last paragraph totals the class. A move counts toward the checkpoint that was next when it began:
+
+    Toward checkpoint 1: 0 turns lost, 2 runs spoiled.
+
+`draw` with `--runs` and `--name` makes a picture to hand back to one student. Their moves are
+purple, with the turns lost on yellow disks and a red cross on the move that spoiled the run. Better
+moves are dashed, and the best finish is blue. Exactly one run has to have that name.
+
+On a track that can't be finished, `coach` prints what `mark` does, and the picture has no advice.
+
 ## Braking
 A counter has to brake if a move that's shorter than its last one avoids a crash, and nothing else
 does. A move's length is measured along it, as by a ruler, and is compared exactly.
@@ -79,6 +108,11 @@ beyond one edge of the paper. `--velocity` always tries them all, so it takes tw
 long on those laps, and on large open paper it can need too much memory even for a race of three
 turns. An outer wall or a lower limit makes a search smaller.
 
+`coach` makes one search for the whole class, so 30 students take little longer than one. That
+search takes two or three times as long as `solve`'s on those laps, and a student's picture does
+too. On large open paper it goes only as far as the runs need, but a student who speeds away from
+the finish can make it try every possibility. On 224 by 150, that takes a minute and 4 GB.
+
 `par` stops with a message and exit code 4, and prints no answer, once it's using 80% of the
 computer's memory. That can take several minutes. To stop sooner, or to leave more for other
 programs, set a lower limit, as in `STET_MEMORY=2G tmp/par solve big.track`. Under `ulimit -v`, the
@@ -100,7 +134,14 @@ These are proved for every track, whenever the program gives an answer:
   reason. The move that it blames is the first after which a crash couldn't be avoided. There's
   always a move to suggest then, and it's the nearest safe one, as NOTES.md measures that.
 - The words "on par" or "2 over par" give the student's turns less par, which is never negative.
-- `mark` only makes a report if it has read at least one run, and the report names every such run.
+- `mark` and `coach` only make a report if they've read at least one run, and it names every such run.
+- Coaching blames each move for exactly the turns that it lost, up to the first move that's illegal
+  or leaves no way to finish, which is the one that it says spoiled the run. A finished run's losses
+  add up to its turns over par.
+- A better move is legal and loses nothing, and is the nearest such move, as NOTES.md measures that.
+- Every marked run that didn't finish gets a best finish, if the track can be finished. Put after the
+  student's moves up to there, it finishes in the turns stated, and nothing from there is faster. It
+  begins with the better move after a spoiling one, and its other moves follow the order for ties.
 - The braking places that are found are exactly those where a fastest run has to begin braking. With
   `--velocity`, they're exactly those where a run can arrive at that velocity and has to brake.
   So a counter that's safe without shrinking either part of its move is never said to have to brake.
@@ -109,9 +150,12 @@ These are proved for every track, whenever the program gives an answer:
 The proofs start from a file's words and numbers, and stop at the answers. These are only tested:
 - Splitting a file into lines and words, and reading its numbers and students' runs.
 - Handing each answer to its report, the reports' other wording, printing them, and the exit codes.
+- `coach`'s totals for the class, and that `coach` doesn't panic.
+- That a student's picture is of the run that was named, and agrees with `coach`. Both get their
+  advice from the same proved code, but drawing it isn't proved.
 - The picture: that it has a disk at each braking place that was found, with the lowest speed, that
   it shows the fastest run and the checkpoints, and that drawing it doesn't panic.
 - That the searches end, and that `par` keeps within its memory limit or stops with exit code 4.
 
 The proofs rest on the game's rules as the `spec fn`s in src/ state them. As a check on those,
-test/model.py compares all three commands with an independent model, on 200 random tracks.
+test/model.py compares every command with an independent model, on 200 random tracks.
