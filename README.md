@@ -109,7 +109,7 @@ long on those laps, and on large open paper it can need too much memory even for
 turns. An outer wall or a lower limit makes a search smaller.
 
 `coach` makes one search for the whole class, so 30 students take little longer than one. That
-search takes two or three times as long as `solve`'s on those laps, and a student's picture does
+search takes two or three times as long as `solve`'s on an A3 sheet, and a student's picture does
 too. On large open paper it goes only as far as the runs need, but a student who speeds away from
 the finish can make it try every possibility. On 224 by 150, that takes a minute and 4 GB.
 
