@@ -1,11 +1,15 @@
 # Notes
 
 ## Open questions
-None.
+- What's par for a `beside` place that's nearer the finish than the start is, or farther? The ticket
+  has one par, but then a student could beat it (rule 1), or be over it with no move to blame (rule
+  10). So each place has its own par, which is stated where it matters, even by `solve`. If the class
+  should share one par whatever the lane, those two rules have to change.
 
 ## Rules that must always hold
-1. No legal run beats the stated par, and a track is only called impossible if no run finishes it.
-2. The run that's printed is legal, finishes, and takes exactly par.
+1. No legal run beats the par that's stated for the place where it began, and a track is only called
+   impossible if no run finishes it from any place.
+2. The run that's printed is legal, finishes, and takes exactly the start's par.
 3. A move is legal only if all of it stays clear of the walls. Touching one, even at a corner, is a
    crash, and a move that touches none is never called a crash into a wall.
 4. Checkpoints count only in order and in the right direction, even when one move crosses several.
@@ -13,7 +17,8 @@ None.
    named is the first such move.
 6. A place is noted or drawn for braking only if a shorter move avoids a crash there and nothing
    else does. None is left out, on any of the fastest runs or at the chosen velocity.
-7. A suggested move is legal and safe. "Over par" is the student's turns less par.
+7. A suggested move is legal and safe. "Over par" is the student's turns less par from the place
+   where they began.
 8. A job that needs too much memory is stopped, and gives no answer. It never calls the track
    impossible.
 9. `mark` and `coach` never exit with 0 without reporting on at least one run.
@@ -22,6 +27,8 @@ None.
 11. A better move is legal and loses nothing. A best finish, put after the student's moves up to
     there, finishes in the turns stated, and nothing from there is faster.
 12. A student's picture and `coach` agree.
+13. A run is marked and coached from the place where it really began.
+14. A track with no `beside` line gives the same answers as it did before there were such lines.
 
 ## Other rules
 - A diagonal change is "one square". The two parts of the velocity may each change by one, so there
@@ -48,8 +55,14 @@ None.
 - If several runs tie for par, the one that's printed is the same each time.
 - Crossing a checkpoint backward or out of turn is legal, and changes nothing.
 - A wall is only its outline. Walls may overlap, cross themselves or run off the paper.
-- A start that's on a wall or off the paper is a mistake in the track. So is a checkpoint whose
-  direction runs along its line.
+- A start or a `beside` place that's on a wall or off the paper is a mistake in the track. So is a
+  checkpoint whose direction runs along its line, a `beside` line with no points, or a second one.
+- The message for an unknown kind of line doesn't list `beside`, because of rule 14.
+- A place that can beat the start's par gets a line of its own, such as "Par from 1,3 is 4 turns.",
+  in every report and picture. The line above it then says "from the start". A slower place gets such
+  a line only if a run that's reported on finished from there. They're in the track's order.
+- If only a `beside` place can finish, `solve` says so and gives its par, but has no run to show, and
+  exits with 1.
 - In both files, lines end with LF or CR LF, and `#` always begins a comment. So a name can't have
   a `#`, and a run that's named `#1` is put aside without a word, if the file has other runs.
 - A runs file with no run in it, even an empty one, is a mistake: `mark`, `coach` and `draw --runs`
@@ -57,8 +70,8 @@ None.
 - Marking ignores any points after the finish or the first illegal move.
 - A move that changes the velocity too much or goes over the limit has broken a rule, and isn't a
   crash, even if it also touches a wall.
-- A run that doesn't begin at the start isn't marked, but the others are. A line that can't be read
-  stops the whole command.
+- A run that doesn't begin at the start or at a `beside` place isn't marked, but the others are. A
+  line that can't be read stops the whole command.
 - A run that stops short or breaks a rule is also told if a crash had become certain before that.
 - The safe move that's suggested is the one that ends nearest to the student's own, counting squares
   across plus squares up or down. A tie is settled by the change that the move makes to the
@@ -81,11 +94,13 @@ None.
 - In the class's totals, a move counts toward the checkpoint that was next when it began. A spoiling
   move loses no turns, and a run that only stops short isn't spoiled.
 - On a track that can't be finished, `coach` prints just what `mark` does, and a student's picture
-  has their moves but no cross.
+  has their moves but no cross. If just some places can't finish, a run from one of them gets
+  `mark`'s paragraph and a line that says so, which is in its picture too. It adds nothing to the totals.
 - `--runs` and `--name` need each other, and can't go with `--velocity`. The name has to be that of
   exactly one run, with the same capitals. As in the file, extra spaces in it don't count.
 - A student's picture adds up the turns lost by moves that end at one point. The cross is at the end
   of the spoiling move, even beyond a wall. Any move that leaves the paper is drawn only to the edge,
   and its cross is there.
-- A student's picture always has the track and its start, even if the run isn't marked. Its key lists
-  only what's drawn, and it grows wider to fit a long name.
+- A student's picture always has the track, shaded as seen from the start. Its square is where the
+  run began, or at the start if the run isn't marked. Its key lists only what's drawn, and it grows
+  wider to fit a long name.
