@@ -45,6 +45,8 @@ pub data Track {
   top_right: Point,
   speed_limit: Int,
   start: Point,
+  // The other places where a run may begin, as the file lists them.
+  beside: List<Point> = [],
   walls: List<Wall>,
   checkpoints: List<Checkpoint>,
 }
@@ -80,8 +82,14 @@ pub spec fn stays_clear(track: Track, move: Segment) -> Bool {
 }
 
 // Whether a counter may stand still at the start, as it may on any track that's read from a file.
-pub spec fn has_clear_start(track: Track) -> Bool {
-  may_move(track, track.starting_counter(), track.start)
+pub spec fn has_clear_start(track: Track) -> Bool { is_clear(track, track.start) }
+
+pub spec fn is_clear(track: Track, place: Point) -> Bool {
+  may_move(track, Counter.at_rest(place), place)
+}
+
+pub spec fn has_clear_places(track: Track) -> Bool {
+  has_clear_start(track) and every place in track.beside { is_clear(track, place) }
 }
 
 // Whether each counter in the list comes from the one before it by a legal move.
@@ -131,10 +139,17 @@ pub fn Velocity.is_shorter_than(self, other: Velocity) -> Bool {
   @x * @x + @y * @y < other.x * other.x + other.y * other.y
 }
 
+// A counter that's lined up at this place, before its first move.
+pub fn Counter.at_rest(place: Point) -> Counter {
+  claim result.at == place and result.velocity.speed() == 0 and result.passed == 0
+
+  Counter { at: place, velocity: Velocity { x: 0, y: 0 }, passed: 0 }
+}
+
 pub fn Track.starting_counter(self) -> Counter {
   claim result.at == @start and result.velocity.speed() == 0 and result.passed == 0
 
-  Counter { at: @start, velocity: Velocity { x: 0, y: 0 }, passed: 0 }
+  Counter.at_rest(@start)
 }
 
 pub fn Track.is_finished(self, counter: Counter) -> Bool {

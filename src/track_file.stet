@@ -2,9 +2,9 @@
 import ./checkpoint { Checkpoint, Direction, is_as_written }
 import ./geometry { Segment }
 import ./notation { Mistake, Statement, Word, statements }
-import ./track { Point, Track, Wall, has_clear_start, path }
+import ./track { Point, Track, Wall, has_clear_places, is_clear, path }
 
-type Keyword = paper | limit | start | wall | checkpoint
+type Keyword = paper | limit | start | beside | wall | checkpoint
 
 pub fn parse(file: Str) -> Track {
   claim if succeeds {
@@ -12,13 +12,15 @@ pub fn parse(file: Str) -> Track {
       and lists_walls(all, result.walls)
       and lists_checkpoints(all, result.checkpoints)
       and has_settings(all, result)
-      and has_clear_start(result)
+      and lists_places(all, result.beside)
+      and has_clear_places(result)
   }
 
   claim never panics
 
   lines = statements(file)
   var settings = Map<Keyword, Word>(), walls = List<Wall>(), checkpoints = List<Checkpoint>()
+  var places = List<Word>()
   for done, statement in lines {
     invariant every line in lines[..done] {
       every word in line.rest {
@@ -39,6 +41,11 @@ pub fn parse(file: Str) -> Track {
     match keyword {
       :wall => walls.push(read_wall(statement))
       :checkpoint => checkpoints.push(read_checkpoint(statement))
+      :beside => {
+        if not places.is_empty() { fail first.mistake("there's already a beside line") }
+        if statement.rest.is_empty() { fail first.mistake("beside needs at least one point") }
+        places = statement.rest
+      }
       :paper | :limit | :start => {
         [value] =
           statement.rest else fail first.mistake("{keyword} takes one value, with no spaces in it")
@@ -51,17 +58,33 @@ pub fn parse(file: Str) -> Track {
   top_right = read_paper(settings.get(:paper) else fail missing(:paper))
   speed_limit = read_limit(settings.get(:limit) else fail missing(:limit))
   start = settings.get(:start) else fail missing(:start)
-  track = Track { top_right, speed_limit, start: start.point(), walls, checkpoints }
+  beside = places.map(word => word.point())
+  track = Track { top_right, speed_limit, start: start.point(), beside, walls, checkpoints }
   if track.checkpoints.is_empty() { fail missing(:checkpoint) }
-  if not track.is_on_paper(track.start.x, track.start.y) {
-    fail start.mistake("the start is off the paper")
-  }
-
-  if track.touches_wall(path(track.start, track.start)) {
-    fail start.mistake("the start is on a wall")
+  check_place(track, track.start, start, "the start")
+  for index, word in places {
+    check_place(track, beside[index], word, "the place {word.text}")
   }
 
   track
+}
+
+// Fails unless a counter can line up at the place that this word gives.
+fn check_place(track: Track, place: Point, word: Word, name: Str) {
+  claim if succeeds and track.speed_limit >= 0 { is_clear(track, place) }
+
+  if not track.is_on_paper(place.x, place.y) { fail word.mistake("{name} is off the paper") }
+  if track.touches_wall(path(place, place)) { fail word.mistake("{name} is on a wall") }
+}
+
+// The places are the points of the beside line, and there are none if there's no such line.
+spec fn lists_places(lines: [Statement], places: [Point]) -> Bool {
+  (places.is_empty() or any line in lines { line.first.text == "beside" }) and every line in lines {
+    if line.first.text == "beside" {
+      places.size == line.rest.size
+        and every index, word in line.rest { word.point() returns place and place == places[index] }
+    }
+  }
 }
 
 // The paper, the speed limit and the start are what any line about them says.

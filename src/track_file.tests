@@ -19,6 +19,26 @@ test "reads every kind of line, in any order" {
   expect track.checkpoints.size == 1
 }
 
+test "a beside line may be anywhere, and may repeat a place or the start" {
+  line = "beside 1,2 1,1\n  1,2 20,10\n"
+  track = parse(each("{line}{header}{finish}", "{header}{finish}{line}"))
+  expect track.beside.map(place => "{place}") == ["1,2", "1,1", "1,2", "20,10"]
+  expect parse("{header}{finish}").beside.is_empty()
+}
+
+test "a mistake in a beside line is reported, with any point that it's about" {
+  (lines, message) = each(
+    ("beside", "5: beside needs at least one point"),
+    ("beside 1,2\nbeside 1,3", "6: there's already a beside line"),
+    ("beside 1,2\n  1,-1", "6: the place 1,-1 is off the paper"),
+    ("beside 1,2 21,1", "5: the place 21,1 is off the paper"),
+    ("beside 1,2 1,4\nwall 0,4 8,4", "5: the place 1,4 is on a wall"),
+    ("beside 1,1000001", "5: 1,1000001 is beyond 1,000,000 squares"),
+    ("beside 1,2.5", `5: expected two whole numbers such as 3,4, but found "1,2.5"`),
+  )
+  expect complaint("{header}{finish}{lines}") == message
+}
+
 test "a checkpoint faces its direction, whichever post comes first" {
   (way, from, to) = each(
     ("right", Point { x: 4, y: 5 }, Point { x: 6, y: 5 }),
