@@ -9,6 +9,7 @@ import ./braking
 import ./coaching { Advice, advise, chart_for }
 import ./marking
 import ./notation { Mistake }
+import ./pars { Pars }
 import ./picture
 import ./report
 import ./runs_file
@@ -112,9 +113,9 @@ fn solve(track: Track) -> Output {
   claim never panics
 
   solution = search.solve(track)
-    else return Output { text: "{report.par_line(none)}\n", exit_code: exit_no_finish }
-
-  Output { text: report.fastest_run(solution) }
+  heading = report.heading(Pars.given_start(track, solution?.par()))
+  found = solution else return Output { text: heading, exit_code: exit_no_finish }
+  Output { text: "{heading}\n{report.fastest_run(found)}" }
 }
 
 fn mark(track: Track, runs: [runs_file.StudentRun]) -> Output {
@@ -138,7 +139,8 @@ fn draw(track: Track, velocity: Velocity?) -> Output {
   solution = search.solve(track)
   if velocity is none and solution is some(found) { places = braking.on_fastest_runs(found) }
 
-  captions = report.captions(track, solution?.par(), velocity, not places.is_empty())
+  pars = Pars.given_start(track, solution?.par())
+  captions = report.captions(track, pars, velocity, not places.is_empty())
   Output {
     text: picture.draw(track, solution?.run else [track.starting_counter()], places, captions),
   }

@@ -587,3 +587,74 @@ test "a reader that goes away ends the tool with 141" with scenarios {
     expect process.wait_for_exit(1m) == 141
   })
 }
+
+const bend = """
+  paper 12,9
+  limit 3
+  start 1,2
+  wall 0,4 8,4 8,9
+  checkpoint 5,0 5,4 right
+  checkpoint 8,7 12,7 up
+  """
+
+const fastest_on_bend = """
+  turn  position  velocity  speed
+     0       1,2       0,0      0  start
+     1       2,2       1,0      1
+     2       4,2       2,0      2
+     3       7,3       3,1      3  checkpoint 1
+     4      10,5       3,2      3
+     5      12,7       2,2      2  finish
+
+  """
+
+// Runs a command on the files bend.track and class.runs.
+fn on_bend(command: Str, lines: Str, runs: Str = "") -> CommandResult {
+  write_file("bend.track", "{bend}\n{lines}")
+  write_file("class.runs", runs)
+  run_command(command)
+}
+
+test "a beside line that's wrong is a mistake in the track" with scenarios {
+  with_tool(() => {
+    (command, lines, message) = each(
+      ("mark bend.track class.runs", "beside 1,3 1,4", "7: the place 1,4 is on a wall"),
+      ("solve bend.track", "beside 1,1 1,-1", "7: the place 1,-1 is off the paper"),
+      ("coach bend.track class.runs", "beside 1,1\nbeside 1,3", "8: there's already a beside line"),
+    )
+    expect on_bend(command, lines, "Ada: 1,2 2,2")
+      == CommandResult { exit_code: 2, stderr: "par: bend.track:{message}\n" }
+  })
+}
+
+test "places that don't beat the start leave solve and the braking pictures alone" with scenarios {
+  with_tool(() => {
+    // The second has a slower place, and one that's walled in.
+    lines = each("beside 1,1 1,3", "beside 12,9 7,5")
+    expect on_bend("solve bend.track", lines)
+      == CommandResult { stdout: "Par is 5 turns.\n\n{fastest_on_bend}" }
+    for command in ["draw bend.track", "draw bend.track --velocity 3,0"] {
+      expect on_bend(command, lines) == on_bend(command, "")
+    }
+  })
+}
+
+test "solve and draw state the par of a place that beats the start's" with scenarios {
+  with_tool(() => {
+    stdout = "Par from the start is 5 turns.\nPar from 4,2 is 4 turns.\n\n{fastest_on_bend}"
+    expect on_bend("solve bend.track", "beside 1,1 4,2 4,2") == CommandResult { stdout }
+
+    picture = run_command("draw bend.track").stdout
+    expect picture.contains(">Par from the start is 5 turns. The speed limit is 3.<")
+    expect picture.contains(">Par from 4,2 is 4 turns.<") and picture.contains(`d="M100,-200 L200,`)
+  })
+}
+
+test "a track isn't called impossible if only its start is cut off" with scenarios {
+  with_tool(() => {
+    stdout = "No legal run finishes from the start.\nPar from 4,2 is 4 turns.\n"
+    expect on_bend("solve bend.track", "beside 4,2\nwall 3,0 3,4")
+      == CommandResult { exit_code: 1, stdout }
+    expect run_command("draw bend.track").stdout.contains(">No legal run finishes from the start. ")
+  })
+}

@@ -5,13 +5,32 @@ import ./braking
 import ./coaching { Advice, Misstep, Spoiler, advise, chart_for }
 import ./lookahead { Lookahead }
 import ./marking { Ending, Replay, mark, replay_student }
+import ./pars { Pars }
 import ./runs_file { StudentRun }
 import ./search { Solution, is_finishing_run, is_par, is_run }
 import ./track { Counter, Fault, Point, Track, Velocity, has_clear_start }
 
-pub fn par_line(par: Int?) -> Text {
+fn par_line(par: Int?) -> Text {
   if par is some(count) { "Par is {turns(count)}." } else { "No legal run finishes this track." }
 }
+
+// The start's par, and then a line for each place that has its own.
+fn par_lines(pars: Pars) -> List<Text> {
+  first = if pars.is_start_beaten() {
+    par_from("the start", pars.from_start)
+  } else {
+    par_line(pars.from_start)
+  }
+
+  [first] + pars.others.map((place, par) => par_from("{place}", par))
+}
+
+fn par_from(place: Str, par: Int?) -> Text {
+  count = par else return "No legal run finishes from {place}."
+  "Par from {place} is {turns(count)}."
+}
+
+pub fn heading(pars: Pars) -> Text { "{par_lines(pars).join("\n")}\n" }
 
 // Lists a fastest run, with a row for each turn.
 pub fn fastest_run(solution: Solution) -> Text {
@@ -38,7 +57,7 @@ pub fn fastest_run(solution: Solution) -> Text {
     rows.push(row)
   }
 
-  "{par_line(solution.par())}\n\n{unicode.format_table(rows, [:right, :right, :right, :right])}"
+  unicode.format_table(rows, [:right, :right, :right, :right])
 }
 
 fn checkpoint_name(track: Track, index: Size) -> Text {
@@ -203,8 +222,10 @@ fn misstep_line(step: Misstep, harm: Str) -> Text {
 
 // The lines that explain a picture. `velocity` is none if it shows the fastest runs' braking
 // places.
-pub fn captions(track: Track, par: Int?, velocity: Velocity?, has_places: Bool) -> List<Text> {
-  var lines: List<Text> = ["{par_line(par)} The speed limit is {track.speed_limit}."]
+pub fn captions(track: Track, pars: Pars, velocity: Velocity?, has_places: Bool) -> List<Text> {
+  par = pars.from_start
+  var lines = par_lines(pars)
+  lines[0].add(" The speed limit is {track.speed_limit}.")
   if par is not none {
     lines.push(
       "Blue: a fastest run, from the square. Green: the checkpoints, with F for the finish."

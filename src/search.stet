@@ -92,8 +92,8 @@ pub type Solution {
 
 pub fn Solution.par(self) -> Int { @run.size - 1 }
 
-// Returns none if the track can't be finished.
-pub fn solve(track: Track) -> Solution? {
+// Returns none if the track can't be finished, or not in `most_turns`.
+pub fn solve(track: Track, most_turns: Int? = none) -> Solution? {
   // The run is legal, finishes, and takes exactly par.
   claim if result is some(solution) {
     solution.track == track
@@ -101,10 +101,14 @@ pub fn solve(track: Track) -> Solution? {
       and solution.par() == solution.run.size - 1
   }
 
-  // No legal run beats par, and there's a par if any run finishes.
+  // No legal run beats par, and there's a par if any run finishes in time.
   claim every run: Run {
     if is_finishing_run(track, run.counters) {
-      result is some(solution) and solution.par() <= run.counters.size - 1
+      if result is some(solution) {
+        solution.par() <= run.counters.size - 1
+      } else {
+        most_turns is some(most) and most < run.counters.size - 1
+      }
     }
   }
 
@@ -141,6 +145,7 @@ pub fn solve(track: Track) -> Solution? {
       return none
     }
 
+    if most_turns is some(most) and layers.size > most { return none }
     spec earlier = seen
     next = expand(track, frontier, edit seen)
     proof holds_longer_runs(track, earlier, seen, layers.size)
@@ -168,10 +173,16 @@ pub spec fn is_par(track: Track, par: Int?) -> Bool {
   }
 }
 
-pub fn par_of(track: Track) -> Int? {
-  claim is_par(track, result)
+// Returns none if the track can't be finished, or not in `most_turns`.
+pub fn par_of(track: Track, most_turns: Int? = none) -> Int? {
+  claim if result is not none or most_turns is none { is_par(track, result) }
+  claim every run: Run {
+    if result is none and is_finishing_run(track, run.counters) {
+      most_turns is some(most) and most < run.counters.size - 1
+    }
+  }
 
-  solution = try solve(track)
+  solution = try solve(track, most_turns)
   solution.par()
 }
 

@@ -21,6 +21,11 @@ test "the speed limit slows a run down" {
   expect par_of(strip(1, [rightward(15)])) == 15
 }
 
+test "a search gives up after the most turns that it's allowed" {
+  expect par_of(strip(9, [rightward(15)]), 5) == 5
+  expect par_of(strip(9, [rightward(15)]), each(0, 4)) == none
+}
+
 test "checkpoints that are close together cost no extra turns" {
   expect par_of(strip(9, [rightward(11), rightward(12), rightward(15)])) == 5
 }

@@ -152,6 +152,18 @@ pub fn Track.starting_counter(self) -> Counter {
   Counter.at_rest(@start)
 }
 
+pub fn Track.may_begin_at(self, place: Point) -> Bool { place == @start or @beside.has(place) }
+
+// The start, and then each other place where a run may begin, once.
+pub fn Track.places(self) -> List<Point> {
+  claim every place: Point { result.has(place) == @may_begin_at(place) }
+
+  Set.of([@start] + @beside).keys()
+}
+
+// The same race, as it is for someone who lines up at this place.
+pub fn Track.starting_at(self, place: Point) -> Track { Track { ..self, start: place } }
+
 pub fn Track.is_finished(self, counter: Counter) -> Bool {
   // There's no checkpoint left to go to.
   claim result == (@checkpoints.get(counter.passed) is none)

@@ -1,0 +1,69 @@
+// Par from each place where a run may begin. Most places share the start's.
+import ./search { Run, is_finishing_run, is_par, par_of }
+import ./track { Point, Track }
+
+pub data Pars {
+  from_start: Int?,
+  // The places that can't be given the start's par.
+  others: Map<Point, Int>,
+}
+
+pub fn Pars.from(self, place: Point) -> Int? { @others.get(place) else @from_start }
+
+// Each par is right, and no run beats the one that's stated for its place.
+pub spec fn Pars.are_right(self, track: Track) -> Bool {
+  is_par(track, @from_start)
+    and (every place, par in @others {
+      track.beside.has(place) and is_par(track.starting_at(place), par) and par != @from_start
+    })
+    and every place: Point {
+      if track.may_begin_at(place) { is_unbeaten(track.starting_at(place), @from(place)) }
+    }
+}
+
+// No run finishes in fewer turns than this, or at all if it's none.
+pub spec fn is_unbeaten(track: Track, par: Int?) -> Bool {
+  every run: Run {
+    if is_finishing_run(track, run.counters) {
+      par is some(turns) and turns <= run.counters.size - 1
+    }
+  }
+}
+
+// Whether a run from some other place can do better than any from the start.
+pub fn Pars.is_start_beaten(self) -> Bool { @others.any((_, par) => beats(par, @from_start)) }
+
+fn beats(turns: Int, par: Int?) -> Bool {
+  best = par else return true
+  turns < best
+}
+
+// `known` has the pars that the caller has already found, which aren't searched for again.
+pub fn Pars.of(track: Track, known: Map<Point, Int?>) -> Pars {
+  proved require are_known(track, known)
+  claim result.are_right(track)
+
+  from_start = if known.get(track.start) is some(par) { par } else { par_of(track) }
+  var others = Map<Point, Int>()
+  for place in track.places() {
+    if place == track.start { continue }
+
+    // This looks no farther ahead than the start's search did, however slow the place is.
+    par = par_of(track.starting_at(place), from_start.map(turns => turns - 1)) else continue
+    if beats(par, from_start) { others[place] = par }
+  }
+
+  Pars { from_start, others }
+}
+
+// The pars to state beside runs from the start, whose own par has been found.
+pub fn Pars.given_start(track: Track, par: Int?) -> Pars {
+  proved require is_par(track, par)
+  claim result.are_right(track) and result.from_start == par
+
+  Pars.of(track, Map.of_pairs([(track.start, par)]))
+}
+
+pub spec fn are_known(track: Track, known: Map<Point, Int?>) -> Bool {
+  every place, par in known { is_par(track.starting_at(place), par) }
+}

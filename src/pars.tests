@@ -1,0 +1,29 @@
+import ./track { Squares }
+import ./track_file
+
+fn at(x: Squares) -> Point { Point { x, y: 0 } }
+
+// Par is 4 from the start at 5, and from 2 to 5. It's 3 from 6 to 8, and 5 from 0 or 1.
+fn strip(more: Str) -> Track {
+  track_file.parse("paper 30,1\nlimit 4\nstart 5,0\ncheckpoint 12,0 12,1 right\n{more}")
+}
+
+fn Pars.listed(self) -> List<(Int, Int)> { @others.map((place, par) => (Int(place.x), par)) }
+
+test "only a place that beats the start has a par of its own" {
+  pars = Pars.of(strip("beside 11,0 0,0 5,0 2,0 6,0 11,0"), Map())
+  expect pars.from_start == 4 and pars.listed() == [(11, 1), (6, 3)] and pars.is_start_beaten()
+  expect pars.from(at(6)) == 3 and pars.from(at(2)) == 4
+  expect not Pars.of(strip("beside 0,0 2,0"), Map()).is_start_beaten()
+}
+
+test "any place that can finish beats a start that can't" {
+  pars = Pars.of(strip("beside 0,0 9,0\nwall 8,0 8,1"), Map())
+  expect pars.from_start == none and pars.listed() == [(9, 2)] and pars.is_start_beaten()
+}
+
+test "a place that's far away on very large paper isn't searched to the finish" {
+  file = "paper 100000,100000\nlimit 99\nstart 3,0\nbeside 50000,50000\ncheckpoint 6,0 6,5 right"
+  pars = Pars.of(track_file.parse(file), Map())
+  expect pars.from_start == 2 and pars.others.is_empty()
+}
