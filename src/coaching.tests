@@ -7,7 +7,7 @@ fn at(x: Squares, y: Squares = 0) -> Point { Point { x, y } }
 // Coaches a run that starts at 0,0 on a strip. Par is 4, and the paper ends at 12.
 fn advice(moves: [Point], finish: Str = "9,0 9,2 right") -> Advice {
   track = track_file.parse("paper 12,2\nlimit 3\nstart 0,0\ncheckpoint {finish}")
-  replayed = replay(track, moves)
+  replayed = replay(track, track.start, moves)
   advise(chart_for(track, [replayed]) else panic("it can be finished"), replayed)
 }
 

@@ -1,7 +1,7 @@
 // Decides whether a counter can still avoid a crash.
 part proofs/lookahead
 
-import ./track { Counter, Track, has_clear_start, is_legal, is_move }
+import ./track { Counter, Point, Track, is_clear, is_legal, is_move }
 
 // A counter as it is now, and after each of some later turns.
 pub spec data Future { counters: List<Counter> }

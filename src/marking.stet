@@ -1,11 +1,11 @@
 // Marks a student's run: how it ended, and where it went wrong.
-import ./lookahead { Lookahead, can_avoid_crash, only_dead_ends_follow, start_is_safe }
+import ./lookahead { Lookahead, can_avoid_crash, only_dead_ends_follow, rest_is_safe }
 import ./runs_file { StudentRun }
-import ./search { is_run, is_run_to }
-import ./track { Counter, Fault, Point, Track, changes, has_clear_start, is_move }
+import ./search { is_run_to }
+import ./track { Counter, Fault, Point, Track, changes, is_clear, is_legal, is_move }
 
 pub data Mark {
-  // The counter at the start and after each move, up to the finish or the first illegal move.
+  // The counter where it began and after each move, up to the finish or the first illegal move.
   run: List<Counter>,
   ending: Ending,
   blunder: Blunder?,
@@ -14,10 +14,24 @@ pub data Mark {
 // A student's run as far as it's legal, and why it stops there.
 pub data Replay { run: List<Counter>, ending: Ending }
 
+// Where the run began.
+pub fn Replay.place(self) -> Point { @run[0].at }
+
 // The run is legal and stops at the finish, if it gets there, and the ending says whether it did.
 pub spec fn Replay.is_on(self, track: Track) -> Bool {
   last = @run.last() else return false
   is_run_to(track, @run, last) and track.is_finished(last) == (@ending is :finished)
+}
+
+// It's such a run from the start, or from a place beside it.
+pub spec fn Replay.is_from_a_place(self, track: Track) -> Bool {
+  @run.size > 0 and track.may_begin_at(@place()) and @is_on(track.starting_at(@place()))
+}
+
+pub spec fn are_from_places(track: Track, replays: [Replay?]) -> Bool {
+  every entry in replays {
+    if entry is some(replay) { replay.is_from_a_place(track) }
+  }
 }
 
 pub type Ending = finished | unfinished | illegal(Fault, to: Point)
@@ -26,16 +40,16 @@ pub type Ending = finished | unfinished | illegal(Fault, to: Point)
 // Moves are numbered from 1. `instead` is the nearest point that would have been safe.
 pub data Blunder { move: Size, instead: Point }
 
-// `moves` has where the student's counter was after each turn.
-pub fn mark(edit lookahead: Lookahead, moves: [Point]) -> Mark {
-  proved require has_clear_start(lookahead.track)
+// The student's counter began at `place`, and `moves` has where it was after each turn.
+pub fn mark(edit lookahead: Lookahead, place: Point, moves: [Point]) -> Mark {
+  proved require is_clear(lookahead.track, place)
   claim never panics
   claim lookahead.track == old lookahead.track
-  claim is_replay(lookahead.track, moves, result.run, result.ending)
+  claim is_replay(lookahead.track, place, moves, result.run, result.ending)
   claim is_first_blunder(lookahead.track, moves, result)
 
-  proof start_is_safe(lookahead.track)
-  Replay { run, ending } = replay(lookahead.track, moves)
+  proof rest_is_safe(lookahead.track, place)
+  Replay { run, ending } = replay(lookahead.track, place, moves)
   for move in 1..run.size {
     if not lookahead.is_safe(run[move]) {
       instead = nearest_safe_point(edit lookahead, run[move - 1], run[move].at)
@@ -51,10 +65,18 @@ pub fn mark(edit lookahead: Lookahead, moves: [Point]) -> Mark {
   Mark { run, ending, blunder: none }
 }
 
-// The run is legal, has the student's own moves, and stops only for the reason that's given.
-spec fn is_replay(track: Track, moves: [Point], run: [Counter], ending: Ending) -> Bool {
+// The run begins at rest at the place, is legal, has the student's own moves, and stops only for
+// the reason that's given.
+spec fn is_replay(
+  track: Track,
+  place: Point,
+  moves: [Point],
+  run: [Counter],
+  ending: Ending,
+) -> Bool {
   last = run.last() else return false
-  is_run(track, run)
+  run[0] == Counter.at_rest(place)
+    and is_legal(track, run)
     and run.size - 1 <= moves.size
     and (every turn in 1..run.size {
       run[turn].at == moves[turn - 1] and not track.is_finished(run[turn - 1])
@@ -133,17 +155,18 @@ pub spec fn place_in_tie(from: Counter, to: Counter) -> Int {
 pub fn replay_student(track: Track, student: StudentRun) -> Replay? {
   claim (result is none) == (student.points.first() != track.start)
   claim if result is some(replay) {
-    replay.is_on(track) and is_replay(track, student.points[1..], replay.run, replay.ending)
+    replay.is_on(track)
+      and is_replay(track, track.start, student.points[1..], replay.run, replay.ending)
   }
 
   if student.points.first() != track.start { return none }
-  replay(track, student.points[1..])
+  replay(track, track.start, student.points[1..])
 }
 
-pub fn replay(track: Track, moves: [Point]) -> Replay {
-  claim is_replay(track, moves, result.run, result.ending)
+pub fn replay(track: Track, place: Point, moves: [Point]) -> Replay {
+  claim is_replay(track, place, moves, result.run, result.ending)
 
-  var run: List<Counter> = [track.starting_counter()]
+  var run: List<Counter> = [Counter.at_rest(place)]
   loop {
     counter = run[run.size - 1]
     if track.is_finished(counter) { return Replay { run, ending: :finished } }

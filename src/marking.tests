@@ -2,10 +2,10 @@ import ./track { Squares }
 import ./track_file
 
 // Marks a run along a strip, given its x after each turn. The finish is at 12, and the wall at 20.
-fn marked(xs: [Squares], finish: Str = "12,0 12,2 right") -> Mark {
+fn marked(xs: [Squares], finish: Str = "12,0 12,2 right", from: Squares = 0) -> Mark {
   file = "paper 30,2\nlimit 5\nstart 0,1\nwall 20,0 20,2\ncheckpoint {finish}"
   var lookahead = Lookahead.new(track_file.parse(file))
-  mark(edit lookahead, xs.map(x => at(x)))
+  mark(edit lookahead, at(from), xs.map(x => at(x)))
 }
 
 fn at(x: Squares) -> Point { Point { x, y: 1 } }
@@ -46,11 +46,21 @@ test "a run with no moves is unfinished" {
   expect marked([]).ending == :unfinished and marked([]).blunder == none
 }
 
+test "a run begins at rest at its own place, with no checkpoints passed" {
+  expect marked([10, 12], from: 9).ending == :finished
+  expect marked([11], from: 9).ending == :illegal(:too_sharp, at(11))
+
+  // This one begins beyond the finish line.
+  result = marked([18, 20], from: 17)
+  expect result.ending == :illegal(:hits_wall, at(20)) and result.run[0] == Counter.at_rest(at(17))
+  expect result.blunder == Blunder { move: 2, instead: at(19) }
+}
+
 // The advice for a counter that's at rest at 5,5, and then crashes by moving to `to`.
 fn advice(walls: Str, to: Point) -> Point? {
   file = "paper 9,9\nlimit 2\nstart 5,5\ncheckpoint 0,9 1,9 up\n{walls}"
   var lookahead = Lookahead.new(track_file.parse(file))
-  mark(edit lookahead, [to]).blunder?.instead
+  mark(edit lookahead, Point { x: 5, y: 5 }, [to]).blunder?.instead
 }
 
 test "the nearest safe move is suggested, and the gentlest change wins a tie" {

@@ -1,4 +1,5 @@
 // Par from each place where a run may begin. Most places share the start's.
+import ./marking { Replay, are_from_places }
 import ./search { Run, is_finishing_run, is_par, par_of }
 import ./track { Point, Track }
 
@@ -30,6 +31,15 @@ pub spec fn is_unbeaten(track: Track, par: Int?) -> Bool {
   }
 }
 
+// A run that finished is measured against exactly the par from where it began.
+pub spec fn Pars.can_measure(self, track: Track, entry: Replay?) -> Bool {
+  replay = entry else return true
+  replay.is_from_a_place(track)
+    and if replay.ending is :finished {
+      is_par(track.starting_at(replay.place()), @from(replay.place()))
+    }
+}
+
 // Whether a run from some other place can do better than any from the start.
 pub fn Pars.is_start_beaten(self) -> Bool { @others.any((_, par) => beats(par, @from_start)) }
 
@@ -38,19 +48,32 @@ fn beats(turns: Int, par: Int?) -> Bool {
   turns < best
 }
 
-// `known` has the pars that the caller has already found, which aren't searched for again.
-pub fn Pars.of(track: Track, known: Map<Point, Int?>) -> Pars {
-  proved require are_known(track, known)
-  claim result.are_right(track)
+// The pars to state in a report on these runs. `known` has any that the caller has already found.
+pub fn Pars.of(track: Track, replays: [Replay?], known: Map<Point, Int?>) -> Pars {
+  proved require are_from_places(track, replays) and are_known(track, known)
+  claim result.are_right(track) and every entry in replays { result.can_measure(track, entry) }
 
   from_start = if known.get(track.start) is some(par) { par } else { par_of(track) }
   var others = Map<Point, Int>()
   for place in track.places() {
     if place == track.start { continue }
 
-    // This looks no farther ahead than the start's search did, however slow the place is.
-    par = par_of(track.starting_at(place), from_start.map(turns => turns - 1)) else continue
-    if beats(par, from_start) { others[place] = par }
+    // If nobody finished from here, it only matters whether the place beats the start. So a slow
+    // place, or one that's cut off, isn't searched farther ahead than the start was.
+    has_finisher = replays.any(entry => {
+      entry is some(replay) and replay.ending is :finished and replay.place() == place
+    })
+
+    most_turns = if has_finisher { none } else { from_start.map(turns => turns - 1) }
+    found = if known.get(place) is some(par) {
+      par
+    } else {
+      par_of(track.starting_at(place), most_turns)
+    }
+
+    if found is some(par) and par != from_start and (has_finisher or beats(par, from_start)) {
+      others[place] = par
+    }
   }
 
   Pars { from_start, others }
@@ -61,7 +84,7 @@ pub fn Pars.given_start(track: Track, par: Int?) -> Pars {
   proved require is_par(track, par)
   claim result.are_right(track) and result.from_start == par
 
-  Pars.of(track, Map.of_pairs([(track.start, par)]))
+  Pars.of(track, [], Map.of_pairs([(track.start, par)]))
 }
 
 pub spec fn are_known(track: Track, known: Map<Point, Int?>) -> Bool {

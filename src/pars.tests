@@ -1,3 +1,4 @@
+import ./marking { replay }
 import ./track { Squares }
 import ./track_file
 
@@ -10,20 +11,39 @@ fn strip(more: Str) -> Track {
 
 fn Pars.listed(self) -> List<(Int, Int)> { @others.map((place, par) => (Int(place.x), par)) }
 
-test "only a place that beats the start has a par of its own" {
-  pars = Pars.of(strip("beside 11,0 0,0 5,0 2,0 6,0 11,0"), Map())
+test "with no runs, only a place that beats the start has a par of its own" {
+  pars = Pars.of(strip("beside 11,0 0,0 5,0 2,0 6,0 11,0"), [], Map())
   expect pars.from_start == 4 and pars.listed() == [(11, 1), (6, 3)] and pars.is_start_beaten()
   expect pars.from(at(6)) == 3 and pars.from(at(2)) == 4
-  expect not Pars.of(strip("beside 0,0 2,0"), Map()).is_start_beaten()
+  expect not Pars.of(strip("beside 0,0 2,0"), [], Map()).is_start_beaten()
+}
+
+test "a slower place has a par of its own once a run finishes from there" {
+  track = strip("beside 0,0 1,0 2,0")
+  replays: List<Replay?> = [
+    replay(track, at(0), [at(1), at(3), at(6), at(9), at(11), at(12)]),
+    replay(track, at(1), [at(2)]),
+    replay(track, at(2), [at(3), at(5), at(8), at(12)]),
+    none,
+  ]
+
+  // It makes no difference whether the pars were known.
+  var known = Map<Point, Int?>()
+  if each(false, true) {
+    known = Map.of(track.places(), place => (place, par_of(track.starting_at(place))))
+  }
+
+  pars = Pars.of(track, replays, known)
+  expect pars.from_start == 4 and pars.listed() == [(0, 5)] and not pars.is_start_beaten()
 }
 
 test "any place that can finish beats a start that can't" {
-  pars = Pars.of(strip("beside 0,0 9,0\nwall 8,0 8,1"), Map())
+  pars = Pars.of(strip("beside 0,0 9,0\nwall 8,0 8,1"), [], Map())
   expect pars.from_start == none and pars.listed() == [(9, 2)] and pars.is_start_beaten()
 }
 
 test "a place that's far away on very large paper isn't searched to the finish" {
   file = "paper 100000,100000\nlimit 99\nstart 3,0\nbeside 50000,50000\ncheckpoint 6,0 6,5 right"
-  pars = Pars.of(track_file.parse(file), Map())
+  pars = Pars.of(track_file.parse(file), [], Map())
   expect pars.from_start == 2 and pars.others.is_empty()
 }

@@ -83,7 +83,7 @@ pub fn marks(track: Track, par: Int?, runs: [StudentRun]) -> Text {
       continue
     }
 
-    result = mark(edit lookahead, run.points[1..])
+    result = mark(edit lookahead, track.start, run.points[1..])
     text.add("{describe_ending(track, par, result.run, result.ending)}\n")
     if result.ending is :illegal(fault, to) {
       from = result.run[result.run.size - 1]

@@ -27,11 +27,11 @@ pub proof fn only_dead_ends_follow(track: Track, counter: Counter) {
   }
 }
 
-pub proof fn start_is_safe(track: Track) {
-  require has_clear_start(track)
-  claim can_avoid_crash(track, track.starting_counter())
+pub proof fn rest_is_safe(track: Track, place: Point) {
+  require is_clear(track, place)
+  claim can_avoid_crash(track, Counter.at_rest(place))
 
-  start = track.starting_counter()
-  prove is_move(track, start, start)
-  found_way_out(track, Future { counters: [start, start] })
+  counter = Counter.at_rest(place)
+  prove is_move(track, counter, counter)
+  found_way_out(track, Future { counters: [counter, counter] })
 }
