@@ -5,7 +5,8 @@ import ./chart {
   Chart, can_finish, finishers_need_no_turns, found_way_home, is_best_move, is_way_home, loses,
   needs, needs_one_count, one_move_earlier,
 }
-import ./marking { Replay, gentlest, is_nearer, nearest, place_in_tie }
+import ./marking { Replay, are_from_places, gentlest, is_nearer, nearest, place_in_tie }
+import ./pars { Pars, are_known }
 import ./search { Run, is_finishing_run, is_par, is_reachable, is_run, is_run_to }
 import ./track { Counter, Fault, Point, Track, is_move }
 
@@ -29,7 +30,48 @@ pub data BestFinish { after: Size, way: List<Counter> }
 
 pub fn BestFinish.turns_in_all(self) -> Int { @after + @way.size - 1 }
 
-// Charts the track for these runs, or returns none if it can't be finished.
+// `advice` has an entry for each run, which is none if it isn't marked or began with no way to
+// finish.
+pub data Coaching { pars: Pars, advice: List<Advice?> }
+
+// Makes one chart for each place where a run began, and holds just one at a time.
+pub fn advise_class(track: Track, replays: [Replay?]) -> Coaching {
+  proved require are_from_places(track, replays)
+  claim result.pars.are_right(track)
+    and every entry in replays { result.pars.can_measure(track, entry) }
+  claim result.advice.size == replays.size
+    and every index, entry in replays { is_coached(track, entry, result.advice[index]) }
+
+  var advice = List<Advice?>.filled(replays.size, none), known = Map<Point, Int?>()
+  for place in track.places() {
+    from_here: List<Replay?> =
+      replays.map(entry => if entry?.place() == place { entry } else { none })
+    if from_here.all(entry => entry is none) { continue }
+
+    charted = chart_for(track.starting_at(place), from_here)
+    known[place] = charted?.par()
+    chart = charted else continue
+    for index, entry in from_here {
+      if entry is some(replay) { advice[index] = advise(chart, replay) }
+    }
+  }
+
+  Coaching { pars: Pars.of(track, replays, known), advice }
+}
+
+// A marked run is coached from the place where it began, unless no run can finish from there.
+pub spec fn is_coached(track: Track, entry: Replay?, advice: Advice?) -> Bool {
+  replay = entry else return advice is none
+  if replay.run.is_empty() { return false }
+  from_there = track.starting_at(replay.place())
+  if advice is some(given) {
+    is_advice(from_there, replay, given)
+  } else {
+    is_par(from_there, none)
+  }
+}
+
+// Charts the track for runs from its start, or returns none if it can't be finished from there.
 pub fn chart_for(track: Track, replays: [Replay?]) -> Chart? {
   proved require every entry in replays {
     if entry is some(replay) { replay.is_on(track) }
@@ -64,26 +106,7 @@ pub spec fn covers_run(chart: Chart, run: [Counter]) -> Bool {
 
 pub fn advise(chart: Chart, replay: Replay) -> Advice {
   proved require replay.is_on(chart.track) and covers_run(chart, replay.run)
-
-  // The number of the last move that didn't spoil the run.
-  spec last = (result.spoiler?.step.move else replay.run.size) - 1
-  claim is_spoiler(chart.track, replay, result.spoiler)
-  claim are_losses(chart.track, replay.run, last, result.losses)
-  claim (result.best_finish is none) == (replay.ending is :finished)
-  claim if result.best_finish is some(best) {
-    best.after == last
-      and is_best_finish(chart.track, replay.run, best)
-      and (if result.spoiler is some(spoiler) { best.way.get(1) == spoiler.step.better })
-      and is_gentlest_way(chart.track, best.way, if result.spoiler is none { 0 } else { 1 })
-  }
-
-  // A finished run's losses add up to its turns over par.
-  claim if replay.ending is :finished {
-    result.spoiler is none and any par: Int {
-      is_par(chart.track, par)
-        and result.losses.sum(loss => loss.turns) == replay.run.size - 1 - par
-    }
-  }
+  claim is_advice(chart.track, replay, result)
 
   run = replay.run
   par = chart.par()
@@ -118,6 +141,30 @@ pub fn advise(chart: Chart, replay: Replay) -> Advice {
       Advice { losses, best_finish }
     }
     :illegal(fault, to) => spoiled(chart, run, losses, misstep(chart, run, run.size, to), fault)
+  }
+}
+
+pub spec fn is_advice(track: Track, replay: Replay, advice: Advice) -> Bool {
+  opaque
+
+  // The number of the last move that didn't spoil the run.
+  last = (advice.spoiler?.step.move else replay.run.size) - 1
+  is_spoiler(track, replay, advice.spoiler)
+    and are_losses(track, replay.run, last, advice.losses)
+    and (advice.best_finish is none) == (replay.ending is :finished)
+    and (if advice.best_finish is some(best) {
+      best.after == last
+        and is_best_finish(track, replay.run, best)
+        and (if advice.spoiler is some(spoiler) { best.way.get(1) == spoiler.step.better })
+        and is_gentlest_way(track, best.way, if advice.spoiler is none { 0 } else { 1 })
+    })
+    and if replay.ending is :finished { adds_up(track, replay.run, advice) }
+}
+
+// A finished run's losses add up to its turns over par.
+pub spec fn adds_up(track: Track, run: [Counter], advice: Advice) -> Bool {
+  advice.spoiler is none and any par: Int {
+    is_par(track, par) and advice.losses.sum(loss => loss.turns) == run.size - 1 - par
   }
 }
 

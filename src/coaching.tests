@@ -53,3 +53,27 @@ test "a legal move spoils a run if it leaves no way to finish, and nothing after
     and spoiler.fault == none
   expect result.losses.all(loss => loss.step.move < 5) and result.best_finish?.after == 4
 }
+
+test "each run of a class is coached from its own place" {
+  // Par is 4 from the start, and 2 from 9. From 0, a wall is in the way.
+  track = track_file.parse("""
+    paper 20,1
+    limit 3
+    start 3,0
+    beside 9,0 0,0
+    wall 1,0 1,1
+    checkpoint 12,0 12,1 right
+    """)
+  replays: List<Replay?> = [
+    replay(track, at(9), along([10, 11, 12])),
+    none,
+    replay(track, at(3), []),
+    replay(track, at(0), []),
+    replay(track, at(9), []),
+  ]
+
+  Coaching { pars, advice: given } = advise_class(track, replays)
+  expect pars.from_start == 4 and pars.from(at(9)) == 2
+  expect given[0]?.blame() == [(2, 1, at(12))] and given[1] == none and given[3] == none
+  expect given[2]?.way() == along([3, 4, 6, 9, 12]) and given[4]?.way() == along([9, 10, 12])
+}
