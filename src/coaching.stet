@@ -72,7 +72,7 @@ pub spec fn is_coached(track: Track, entry: Replay?, advice: Advice?) -> Bool {
 }
 
 // Charts the track for runs from its start, or returns none if it can't be finished from there.
-pub fn chart_for(track: Track, replays: [Replay?]) -> Chart? {
+fn chart_for(track: Track, replays: [Replay?]) -> Chart? {
   proved require every entry in replays {
     if entry is some(replay) { replay.is_on(track) }
   }
@@ -104,7 +104,7 @@ pub spec fn covers_run(chart: Chart, run: [Counter]) -> Bool {
   every counter in run { chart.covers(counter) }
 }
 
-pub fn advise(chart: Chart, replay: Replay) -> Advice {
+fn advise(chart: Chart, replay: Replay) -> Advice {
   proved require replay.is_on(chart.track) and covers_run(chart, replay.run)
   claim is_advice(chart.track, replay, result)
 

@@ -6,7 +6,7 @@ import serving
 import system
 import tasks
 import ./braking
-import ./coaching { Advice, advise, chart_for }
+import ./coaching { Advice, advise_class }
 import ./marking
 import ./notation { Mistake }
 import ./pars { Pars }
@@ -14,7 +14,7 @@ import ./picture
 import ./report
 import ./runs_file
 import ./search
-import ./track { Track, Velocity, has_clear_start }
+import ./track { Track, Velocity, has_clear_places }
 import ./track_file
 
 // Finds the fewest turns around a race track that's drawn on graph paper.
@@ -87,13 +87,13 @@ fn run(command: Command) -> Output {
     }
     :mark(file, students) => {
       (track, runs) = (load(file, track_file.parse), load(students, runs_file.parse))
-      prove has_clear_start(track)
+      prove has_clear_places(track)
       prove not runs.is_empty()
       serving.yielding(() => mark(track, runs))
     }
     :coach(file, students) => {
       (track, runs) = (load(file, track_file.parse), load(students, runs_file.parse))
-      prove has_clear_start(track)
+      prove has_clear_places(track)
       prove not runs.is_empty()
       serving.yielding(() => coach(track, runs))
     }
@@ -119,15 +119,15 @@ fn solve(track: Track) -> Output {
 }
 
 fn mark(track: Track, runs: [runs_file.StudentRun]) -> Output {
-  proved require has_clear_start(track)
+  proved require has_clear_places(track)
   proved require not runs.is_empty()
   claim never panics
 
-  Output { text: report.marks(track, search.par_of(track), runs) }
+  Output { text: report.marks(track, runs) }
 }
 
 fn coach(track: Track, runs: [runs_file.StudentRun]) -> Output {
-  proved require has_clear_start(track)
+  proved require has_clear_places(track)
   proved require not runs.is_empty()
 
   Output { text: report.lessons(track, runs) }
@@ -148,15 +148,10 @@ fn draw(track: Track, velocity: Velocity?) -> Output {
 
 fn draw_student(track: Track, student: runs_file.StudentRun) -> Output {
   replay = marking.replay_student(track, student)
-  chart = chart_for(track, [replay])
-  advice = if chart is some(known) and replay is some(moves) {
-    advise(known, moves)
-  } else {
-    Advice {}
-  }
-
-  captions = report.student_captions(track, chart?.par(), student.name, replay, advice)
-  Output { text: picture.draw_student(track, replay, advice, captions) }
+  coached = advise_class(track, [replay])
+  advice = coached.advice[0]
+  captions = report.student_captions(track, coached.pars, student.name, replay, advice)
+  Output { text: picture.draw_student(track, replay, advice else Advice {}, captions) }
 }
 
 fn load<T: Owned>(file: cli.File, parse: pure fn(Str) -> T fails Mistake) -> T {

@@ -658,3 +658,230 @@ test "a track isn't called impossible if only its start is cut off" with scenari
     expect run_command("draw bend.track").stdout.contains(">No legal run finishes from the start. ")
   })
 }
+
+test "mark takes a run from a place beside the start, and says where it began" with scenarios {
+  with_tool(() => {
+    runs = """
+      Ada: 1,2 2,2 4,2 7,3 10,5 12,7
+      Bo: 1,1 2,1 4,1 7,2 10,4 12,7
+      Cy: 1,3 2,3 4,3 6,3 8,3 10,4 11,6 11,8
+      Di: 1,0 2,0 4,0
+      """
+    stdout = """
+      Par is 5 turns.
+
+      Ada: finished in 5 turns, on par.
+
+      Bo: finished in 5 turns, on par. Began at 1,1.
+
+      Cy: finished in 7 turns, 2 over par. Began at 1,3.
+
+      Di: not marked, since the run doesn't begin at the start, 1,2.
+
+      """
+    expect on_bend("mark bend.track class.runs", "beside 1,1 1,3", runs) == CommandResult { stdout }
+  })
+}
+
+test "mark describes every way that a run from beside the start can end" with scenarios {
+  with_tool(() => {
+    runs = """
+      Ada: 1,3 2,4
+      Bo: 1,1 2,1 4,1 7,1 10,1 13,1
+      Cy: 1,3 3,3
+      Di: 1,1
+      """
+    stdout = """
+      Par is 5 turns.
+
+      Ada: crashed on move 1, with 0 of 2 checkpoints passed. Began at 1,3.
+        The move from 1,3 to 2,4 touches a wall.
+        Until that move, a crash could still be avoided.
+        On move 1, going to 2,3 would have been safe.
+
+      Bo: crashed on move 5, with 1 of 2 checkpoints passed. Began at 1,1.
+        The move from 10,1 to 13,1 leaves the paper.
+        After move 4, to 10,1, a crash could no longer be avoided.
+        On move 4, going to 9,1 would have been safe.
+
+      Cy: broke a rule on move 1, with 0 of 2 checkpoints passed. Began at 1,3.
+        The move from 1,3 to 3,3 changes the velocity from 0,0 to 2,0.
+
+      Di: didn't finish. The run ends after 0 turns, with 0 of 2 checkpoints passed. Began at 1,1.
+
+      """
+    expect on_bend("mark bend.track class.runs", "beside 1,1 1,3", runs) == CommandResult { stdout }
+  })
+}
+
+test "coach takes each run from its own place, and totals them all" with scenarios {
+  with_tool(() => {
+    runs = """
+      Ada: 1,2 1,2 2,2 4,2 7,3 10,5 12,7
+      Bo: 1,1 2,1 4,1 7,1 10,1 13,1
+      Cy: 1,3 2,3 4,3 6,3 8,3 10,4 11,6 11,8
+      Di: 1,3 2,4
+      Ed: 1,1
+      Flo: 2,2 4,2
+      """
+    stdout = """
+      Par is 5 turns.
+
+      Ada: finished in 6 turns, 1 over par.
+        Move 1, to 1,2, lost 1 turn. Better was 2,2.
+
+      Bo: crashed on move 5, with 1 of 2 checkpoints passed. Began at 1,1.
+        Move 3, to 7,1, lost 1 turn. Better was 7,2.
+        Move 4, to 10,1, left no way to finish. Better was 9,2.
+        Best finish after move 3, for 6 turns in all: 9,2 11,4 12,7
+
+      Cy: finished in 7 turns, 2 over par. Began at 1,3.
+        Move 1, to 2,3, lost 1 turn. Better was 2,2.
+        Move 4, to 8,3, lost 1 turn. Better was 9,4.
+
+      Di: crashed on move 1, with 0 of 2 checkpoints passed. Began at 1,3.
+        Move 1, to 2,4, touches a wall. Better was 2,2.
+        Best finish after move 0, for 5 turns in all: 2,2 4,2 7,3 10,5 12,7
+
+      Ed: didn't finish. The run ends after 0 turns, with 0 of 2 checkpoints passed. Began at 1,1.
+        Best finish after move 0, for 5 turns in all: 2,1 4,1 6,2 9,4 12,7
+
+      Flo: not marked, since the run doesn't begin at the start, 1,2.
+
+      Toward checkpoint 1: 3 turns lost, 1 run spoiled.
+      Toward the finish: 1 turn lost, 1 run spoiled.
+
+      """
+    expect on_bend("coach bend.track class.runs", "beside 1,1 1,3", runs)
+      == CommandResult { stdout }
+  })
+}
+
+test "coach prints just what mark does if no place can finish" with scenarios {
+  with_tool(() => {
+    write_file("track", "beside 1,3 1,2\n  1,3 1,0\n{bend}\nwall 8,5 12,5")
+    write_file("runs", "Ada: 1,2 2,2\nBo: 1,0 2,0 4,0\nCy: 1,3 2,4\nDi: 1,1 2,1\n")
+    stdout = """
+      No legal run finishes this track.
+
+      Ada: didn't finish. The run ends after 1 turn, with 0 of 2 checkpoints passed.
+
+      Bo: didn't finish. The run ends after 2 turns, with 0 of 2 checkpoints passed. Began at 1,0.
+
+      Cy: crashed on move 1, with 0 of 2 checkpoints passed. Began at 1,3.
+        The move from 1,3 to 2,4 touches a wall.
+        Until that move, a crash could still be avoided.
+        On move 1, going to 2,3 would have been safe.
+
+      Di: not marked, since the run doesn't begin at the start, 1,2.
+
+      """
+    expect run_command("{each("coach", "mark")} track runs") == CommandResult { stdout }
+  })
+}
+
+// Par is 4 from the start, 2 from 9,0 and 5 from 2,0. From 0,0, a wall is in the way.
+const lanes = """
+  paper 20,1
+  limit 3
+  start 3,0
+  beside 9,0 2,0 0,0
+  wall 1,0 1,1
+  checkpoint 12,0 12,1 right
+  """
+
+const lane_runs = """
+  Near: 9,0 10,0 11,0 12,0
+  Far: 2,0 3,0 5,0 7,0 9,0 12,0
+  Shut in: 0,0 1,0
+  """
+
+test "mark measures a run against the par from its own place, and states it" with scenarios {
+  with_tool(() => {
+    write_file("lanes", lanes)
+    write_file("runs", lane_runs)
+    stdout = """
+      Par from the start is 4 turns.
+      Par from 9,0 is 2 turns.
+      Par from 2,0 is 5 turns.
+
+      Near: finished in 3 turns, 1 over par. Began at 9,0.
+
+      Far: finished in 5 turns, on par. Began at 2,0.
+
+      Shut in: crashed on move 1, with 0 of 1 checkpoint passed. Began at 0,0.
+        The move from 0,0 to 1,0 touches a wall.
+        Until that move, a crash could still be avoided.
+        On move 1, going to 0,0 would have been safe.
+
+      """
+    expect run_command("mark lanes runs") == CommandResult { stdout }
+  })
+}
+
+test "coach blames no move for where a run began" with scenarios {
+  with_tool(() => {
+    write_file("lanes", lanes)
+    write_file("runs", lane_runs)
+    stdout = """
+      Par from the start is 4 turns.
+      Par from 9,0 is 2 turns.
+      Par from 2,0 is 5 turns.
+
+      Near: finished in 3 turns, 1 over par. Began at 9,0.
+        Move 2, to 11,0, lost 1 turn. Better was 12,0.
+
+      Far: finished in 5 turns, on par. Began at 2,0.
+
+      Shut in: crashed on move 1, with 0 of 1 checkpoint passed. Began at 0,0.
+        The move from 0,0 to 1,0 touches a wall.
+        Until that move, a crash could still be avoided.
+        On move 1, going to 0,0 would have been safe.
+        No legal run finishes from 0,0.
+
+      Toward the finish: 1 turn lost, 0 runs spoiled.
+
+      """
+    expect run_command("coach lanes runs") == CommandResult { stdout }
+  })
+}
+
+test "coach helps a run from beside a start that's cut off" with scenarios {
+  with_tool(() => {
+    write_file("lanes", "{lanes}\nwall 8,0 8,1")
+    write_file("runs", "Ann: 3,0\nBen: 9,0 9,0")
+    stdout = """
+      No legal run finishes from the start.
+      Par from 9,0 is 2 turns.
+
+      Ann: didn't finish. The run ends after 0 turns, with 0 of 1 checkpoint passed.
+        No legal run finishes from 3,0.
+
+      Ben: didn't finish. The run ends after 1 turn, with 0 of 1 checkpoint passed. Began at 9,0.
+        Move 1, to 9,0, lost 1 turn. Better was 10,0.
+        Best finish after move 1, for 3 turns in all: 10,0 12,0
+
+      Toward the finish: 1 turn lost, 0 runs spoiled.
+
+      """
+    expect run_command("coach lanes runs") == CommandResult { stdout }
+  })
+}
+
+test "a student's picture has its square where the run began, and says so" with scenarios {
+  with_tool(() => {
+    write_file("lanes", lanes)
+    write_file("runs", "{lane_runs}\nLost: 5,0")
+    (name, square, captions) = each(
+      ("Near", "M860,-40 ", "Near: finished in 3 turns, 1 over par. Began at 9,0.|Square: where"),
+      ("Far", "M160,-40 ", "Par from 2,0 is 5 turns.|Far: finished in 5 turns, on par. Began at"),
+      ("Shut in", "M-40,-40 ", "passed. Began at 0,0.|No legal run finishes from 0,0.|Square: "),
+      ("Lost", "M260,-40 ", "doesn&#39;t begin at the start, 3,0.|Square: the start."),
+    )
+    lines = run_command("draw lanes --runs runs --name '{name}'").stdout.lines()
+    squares = lines.filter(line => line.contains(`stroke="#263238" stroke-width="8"`))
+    expect squares.size == 1 and squares[0].contains(square)
+    shown = lines.filter_map(line => line.cut_text(`"start">`).1?.trim_suffix("</text>")).join("|")
+    expect shown.contains(captions)
+  })
+}

@@ -151,16 +151,19 @@ pub spec fn place_in_tie(from: Counter, to: Counter) -> Int {
   }
 }
 
-// Returns none if the run doesn't begin at the start.
+// Returns none if the run doesn't begin at the start, or at a place beside it.
 pub fn replay_student(track: Track, student: StudentRun) -> Replay? {
-  claim (result is none) == (student.points.first() != track.start)
+  claim (result is not none)
+    == (student.points.first() is some(first) and (first == track.start or track.beside.has(first)))
+
   claim if result is some(replay) {
-    replay.is_on(track)
-      and is_replay(track, track.start, student.points[1..], replay.run, replay.ending)
+    replay.is_from_a_place(track)
+      and is_replay(track, student.points[0], student.points[1..], replay.run, replay.ending)
   }
 
-  if student.points.first() != track.start { return none }
-  replay(track, track.start, student.points[1..])
+  place = try student.points.first()
+  if not track.may_begin_at(place) { return none }
+  replay(track, place, student.points[1..])
 }
 
 pub fn replay(track: Track, place: Point, moves: [Point]) -> Replay {

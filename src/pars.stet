@@ -43,6 +43,8 @@ pub spec fn Pars.can_measure(self, track: Track, entry: Replay?) -> Bool {
 // Whether a run from some other place can do better than any from the start.
 pub fn Pars.is_start_beaten(self) -> Bool { @others.any((_, par) => beats(par, @from_start)) }
 
+pub fn Pars.is_impossible(self) -> Bool { @from_start is none and @others.is_empty() }
+
 fn beats(turns: Int, par: Int?) -> Bool {
   best = par else return true
   turns < best

@@ -21,8 +21,9 @@ pub fn draw(track: Track, run: [Counter], braking: [Counter], captions: [Text]) 
 
 // Draws the track, a student's moves and the advice on them. `replay` is none if it isn't marked.
 pub fn draw_student(track: Track, replay: Replay?, advice: Advice, captions: [Text]) -> Text {
+  began = replay?.place() else track.start
   var drawing: Html = """
-    <path d="{square_around(track.start.spot())}" fill="none" stroke="#263238" stroke-width="8"/>
+    <path d="{square_around(began.spot())}" fill="none" stroke="#263238" stroke-width="8"/>
 
     """
 

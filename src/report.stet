@@ -2,13 +2,13 @@
 import printf
 import unicode
 import ./braking
-import ./coaching { Advice, Misstep, Spoiler, advise, chart_for }
+import ./coaching { Advice, Misstep, Coaching, Spoiler, advise_class }
 import ./lookahead { Lookahead }
-import ./marking { Ending, Replay, mark, replay_student }
+import ./marking { Replay, mark, replay_student }
 import ./pars { Pars }
 import ./runs_file { StudentRun }
-import ./search { Solution, is_finishing_run, is_par, is_run }
-import ./track { Counter, Fault, Point, Track, Velocity, has_clear_start }
+import ./search { Solution, is_par }
+import ./track { Counter, Fault, Point, Track, Velocity, has_clear_places, is_clear }
 
 fn par_line(par: Int?) -> Text {
   if par is some(count) { "Par is {turns(count)}." } else { "No legal run finishes this track." }
@@ -67,40 +67,47 @@ fn checkpoint_name(track: Track, index: Size) -> Text {
 fn turns(count: Int) -> Text { count.with_noun("turn", "turns") }
 
 // Marks each student's run, in a paragraph of its own.
-pub fn marks(track: Track, par: Int?, runs: [StudentRun]) -> Text {
-  proved require has_clear_start(track) and is_par(track, par)
+pub fn marks(track: Track, runs: [StudentRun]) -> Text {
+  proved require has_clear_places(track)
   claim every run in runs {
     result.contains("\n{printf.replace_control_chars(run.name)}: ")
   }
 
   claim never panics
 
-  var lookahead = Lookahead.new(track), text = "{par_line(par)}\n"
-  for run in runs {
+  replays = runs.map(run => replay_student(track, run))
+  pars = Pars.of(track, replays, Map())
+  var lookahead = Lookahead.new(track), text = heading(pars)
+  for index, run in runs {
     text.add("\n{printf.replace_control_chars(run.name)}: ")
-    if run.points.first() != track.start {
-      text.add("{not_marked(track)}\n")
-      continue
+    text.add("{verdict(track, pars, replays[index])}\n")
+    if replays[index] is not none { text.add(describe_mishaps(edit lookahead, run)) }
+  }
+
+  text
+}
+
+// The lines of a student's marks after the first.
+fn describe_mishaps(edit lookahead: Lookahead, student: StudentRun) -> Text {
+  proved require student.points.first() is some(place) and is_clear(lookahead.track, place)
+  claim lookahead.track == old lookahead.track
+
+  var text = ""
+  result = mark(edit lookahead, student.points[0], student.points[1..])
+  if result.ending is :illegal(fault, to) {
+    from = result.run[result.run.size - 1]
+    reason = describe_fault(lookahead.track, from, to, fault)
+    text.add("  The move from {from.at} to {to} {reason}.\n")
+  }
+
+  if result.blunder is some(blunder) {
+    if result.run.get(blunder.move) is some(doomed) {
+      text.add("  After move {blunder.move}, to {doomed.at}, a crash could no longer be avoided.\n")
+    } else {
+      text.add("  Until that move, a crash could still be avoided.\n")
     }
 
-    result = mark(edit lookahead, track.start, run.points[1..])
-    text.add("{describe_ending(track, par, result.run, result.ending)}\n")
-    if result.ending is :illegal(fault, to) {
-      from = result.run[result.run.size - 1]
-      text.add("  The move from {from.at} to {to} {describe_fault(track, from, to, fault)}.\n")
-    }
-
-    if result.blunder is some(blunder) {
-      if result.run.get(blunder.move) is some(doomed) {
-        text.add(
-          "  After move {blunder.move}, to {doomed.at}, a crash could no longer be avoided.\n"
-        )
-      } else {
-        text.add("  Until that move, a crash could still be avoided.\n")
-      }
-
-      text.add("  On move {blunder.move}, going to {blunder.instead} would have been safe.\n")
-    }
+    text.add("  On move {blunder.move}, going to {blunder.instead} would have been safe.\n")
   }
 
   text
@@ -110,14 +117,15 @@ fn not_marked(track: Track) -> Text {
   "not marked, since the run doesn't begin at the start, {track.start}."
 }
 
-fn describe_ending(track: Track, par: Int?, run: [Counter], ending: Ending) -> Text {
-  proved require is_par(track, par) and is_run(track, run)
-  proved require if ending is :finished { is_finishing_run(track, run) }
+fn describe_ending(track: Track, pars: Pars, replay: Replay) -> Text {
+  proved require pars.can_measure(track, replay)
 
-  // The number that's printed is how many more turns the student took than a fastest run does.
-  spec taken = run.size - 1
-  claim if ending is :finished {
-    par is some(best)
+  // The number that's printed is how many more turns the student took than a fastest run from the
+  // same place does.
+  spec taken = replay.run.size - 1
+  claim if replay.ending is :finished {
+    pars.from(replay.place()) is some(best)
+      and is_par(track.starting_at(replay.place()), best)
       and taken >= best
       and result
         == if taken == best {
@@ -127,13 +135,14 @@ fn describe_ending(track: Track, par: Int?, run: [Counter], ending: Ending) -> T
         }
   }
 
-  moves = run.size - 1
-  last = run[moves]
+  moves = replay.run.size - 1
+  last = replay.run[moves]
   progress =
     "with {last.passed} of {track.checkpoints.size.with_noun("checkpoint", "checkpoints")} passed"
-  match ending {
+  match replay.ending {
     :finished => {
-      over = moves - (par else panic("a track that somebody has finished has a par"))
+      par = pars.from(replay.place()) else panic("a place that somebody finished from has a par")
+      over = moves - par
       "finished in {turns(moves)}, {if over == 0 { "on par" } else { "{over} over par" }}."
     }
     :unfinished => "didn't finish. The run ends after {turns(moves)}, {progress}."
@@ -157,25 +166,32 @@ type Total { turns_lost: Int = 0, runs_spoiled: Int = 0 }
 
 // Coaches each student's run in a paragraph of its own, and then totals the class.
 pub fn lessons(track: Track, runs: [StudentRun]) -> Text {
-  proved require has_clear_start(track)
+  proved require has_clear_places(track)
   claim every run in runs {
     result.contains("\n{printf.replace_control_chars(run.name)}: ")
   }
 
   replays = runs.map(run => replay_student(track, run))
-  chart = chart_for(track, replays) else return marks(track, none, runs)
+  Coaching { pars, advice: for_each_run } = advise_class(track, replays)
 
-  var text = "{par_line(chart.par())}\n", totals = List.filled(track.checkpoints.size, Total {})
+  var lookahead = Lookahead.new(track)
+  var text = heading(pars), totals = List.filled(track.checkpoints.size, Total {})
   for index, run in runs {
     text.add("\n{printf.replace_control_chars(run.name)}: ")
-    text.add("{verdict(track, chart.par(), replays[index])}\n")
+    text.add("{verdict(track, pars, replays[index])}\n")
     replay = replays[index] else continue
-    advice = advise(chart, replay)
+    advice = for_each_run[index] else {
+      text.add(describe_mishaps(edit lookahead, run))
+      if why_no_advice(pars, replay) is some(reason) { text.add("  {reason}\n") }
+      continue
+    }
+
     text.add(describe_advice(track, advice))
     for loss in advice.losses { totals[loss.step.from.passed].turns_lost += loss.turns }
     if advice.spoiler is some(spoiler) { totals[spoiler.step.from.passed].runs_spoiled += 1 }
   }
 
+  if pars.is_impossible() { return text }
   text.add("\n")
   for index, total in totals {
     goal = if index == totals.size - 1 { "the finish" } else { "checkpoint {index + 1}" }
@@ -187,12 +203,17 @@ pub fn lessons(track: Track, runs: [StudentRun]) -> Text {
 }
 
 // What follows the name on the first line of a student's marks.
-fn verdict(track: Track, par: Int?, replay: Replay?) -> Text {
-  proved require is_par(track, par)
-  proved require if replay is some(moves) { moves.is_on(track) }
+fn verdict(track: Track, pars: Pars, entry: Replay?) -> Text {
+  proved require pars.can_measure(track, entry)
 
-  Replay { run, ending } = replay else return not_marked(track)
-  describe_ending(track, par, run, ending)
+  replay = entry else return not_marked(track)
+  ending = describe_ending(track, pars, replay)
+  if replay.place() == track.start { ending } else { "{ending} Began at {replay.place()}." }
+}
+
+// For a run that began with no way to finish. It's none if the heading says so of the whole track.
+fn why_no_advice(pars: Pars, replay: Replay) -> Text? {
+  if pars.is_impossible() { none } else { par_from("{replay.place()}", none) }
 }
 
 fn describe_advice(track: Track, advice: Advice) -> Text {
@@ -252,21 +273,25 @@ pub fn captions(track: Track, pars: Pars, velocity: Velocity?, has_places: Bool)
 // The lines that explain a student's picture. `replay` is none if the run isn't marked.
 pub fn student_captions(
   track: Track,
-  par: Int?,
+  pars: Pars,
   name: Str,
   replay: Replay?,
-  advice: Advice,
+  given: Advice?,
 ) -> List<Text> {
-  proved require is_par(track, par)
-  proved require if replay is some(moves) { moves.is_on(track) }
+  proved require pars.can_measure(track, replay)
 
-  var lines: List<Text> = [
-    par_line(par),
-    "{printf.replace_control_chars(name)}: {verdict(track, par, replay)}",
-    "Square: the start. Green: the checkpoints, with F for the finish.",
-  ]
+  var lines = par_lines(pars)
+  lines.push("{printf.replace_control_chars(name)}: {verdict(track, pars, replay)}")
+  if replay is some(moves) and given is none and why_no_advice(pars, moves) is some(reason) {
+    lines.push(reason)
+  }
 
+  is_beside = replay is some(moves) and moves.place() != track.start
+  square = if is_beside { "where the run began" } else { "the start" }
+  lines.push("Square: {square}. Green: the checkpoints, with F for the finish.")
   if replay is not none { lines.push("Purple: the student's moves.") }
+
+  advice = given else return lines
   if not advice.losses.is_empty() {
     lines.push("Yellow: the turns lost by the moves that end there.")
   }
