@@ -30,6 +30,7 @@ def cross(a, b): return a[0] * b[1] - a[1] * b[0]
 def dot(a, b): return a[0] * b[0] + a[1] * b[1]
 def speed(velocity): return max(map(abs, velocity))
 def ruler(velocity): return Decimal(dot(velocity, velocity)).sqrt()
+def at_rest(point): return State(point, (0, 0), 0)
 def written(point): return f"{point[0]:g},{point[1]:g}"
 
 # Walls and posts are held in quarters of a square.
@@ -77,12 +78,23 @@ class Race:
             if cross(minus(b, a), DIRECTIONS[way]) != 0:
                 self.checkpoints.append((a, b, way))
 
+        self.beside = []
         self.explore()
+
+    def line_up(self, rng):
+        """Adds some places, which are mostly near the start. They may repeat it, or each other."""
+        for _ in range(rng.randint(1, 4)):
+            near = plus(self.start.at, (rng.randint(-1, 1), rng.randint(-2, 2)))
+            place = near if rng.random() < 0.7 else tuple(rng.randint(0, side) for side in self.size)
+            if not self.crashes(place, place):
+                self.beside.append(place)
+        self.explore(self.beside)
 
     def file(self):
         lines = [f"paper {written(self.size)}", f"limit {self.limit}", f"start {written(self.start.at)}"]
         lines += ["wall " + " ".join(map(written_quarters, wall)) for wall in self.walls]
         lines += [f"checkpoint {written_quarters(a)} {written_quarters(b)} {way}" for a, b, way in self.checkpoints]
+        lines += ["beside " + " ".join(map(written, self.beside))] * bool(self.beside)
         return "\n".join(lines)
 
     def hits(self, wall, p, q):
@@ -109,8 +121,9 @@ class Race:
             passed, latest = passed + 1, time
         return State(to, velocity, passed)
 
-    def explore(self):
-        self.turns, self.moves, queue = {self.start: 0}, {}, [self.start]
+    def explore(self, beside=()):
+        self.turns = dict.fromkeys([self.start, *map(at_rest, beside)], 0)
+        self.moves, queue = {}, list(self.turns)
         for state in queue:
             targets = [] if self.finished(state) else [plus(plus(state.at, state.velocity), c) for c in CHANGES]
             self.moves[state] = [s for s in (self.step(state, to) for to in targets) if isinstance(s, State)]
@@ -119,7 +132,6 @@ class Race:
                     self.turns[after] = self.turns[state] + 1
                     queue.append(after)
 
-        self.par = min((self.turns[s] for s in queue if self.finished(s)), default=None)
         self.safe = set(queue)
         while doomed := {s for s in self.safe if not self.finished(s) and self.safe.isdisjoint(self.moves[s])}:
             self.safe -= doomed
@@ -131,6 +143,10 @@ class Race:
             self.left.update(dict.fromkeys(layer, turns))
             rest -= layer
             layer, turns = {s for s in rest if not layer.isdisjoint(self.moves[s])}, turns + 1
+
+        self.par = self.par_from(self.start.at)
+
+    def par_from(self, place): return self.left.get(at_rest(place))
 
     def best_moves(self, state):
         """The moves that lose nothing, in the order for ties."""
@@ -174,9 +190,29 @@ def check_solve(race):
     assert race.finished(state)
 
 
+def heading(race, runs=()):
+    """The lines that state par. A place has its own if it beats the start's, or a run finished from there."""
+    def beats_start(par): return par is not None and (race.par is None or par < race.par)
+
+    finished_from = {points[0] for points, _, ending in runs if ending == "finished"}
+    pars = {place: race.par_from(place) for place in race.beside}
+    own = {place: par for place, par in pars.items() if beats_start(par) or (place in finished_from and par != race.par)}
+    covered["a run that finished from a slower place"] += not all(map(beats_start, own.values()))
+    if not any(map(beats_start, own.values())):
+        first = f"Par is {counted(race.par, 'turn')}." if race.par else "No legal run finishes this track."
+    elif race.par:
+        covered["a place that beats the start"] += 1
+        first = f"Par from the start is {counted(race.par, 'turn')}."
+    else:
+        covered["only a place beside the start can finish"] += 1
+        first = "No legal run finishes from the start."
+    return [first] + [f"Par from {written(place)} is {counted(par, 'turn')}." for place, par in own.items()]
+
+
 def random_run(race, rng):
     """Returns the points that a student writes, the states that they lead to, and how the run ends."""
-    points, states = [race.start.at], [race.start]
+    place = rng.choice([race.start.at, *race.beside]) if race.beside else race.start.at
+    points, states = [place], [at_rest(place)]
     for _ in range(rng.randint(0, 25)):
         state = states[-1]
         if race.moves[state] and rng.random() < 0.9:
@@ -203,12 +239,15 @@ def check_mark(race, rng):
     runs = [random_run(race, rng) for _ in range(20)]
     with open("runs", "w") as file:
         file.writelines(f"Sam: {' '.join(map(written, points))}\n" for points, _, _ in runs)
-    paragraphs = par("mark", "track", "runs").stdout.split("\n\n")[1:]
+    stated, *paragraphs = par("mark", "track", "runs").stdout.split("\n\n")
+    assert stated.splitlines() == heading(race, runs), stated
     for (points, states, ending), text in zip(runs, paragraphs, strict=True):
         covered[ending] += 1
         assert text.startswith(f"Sam: {ending}"), text
+        began = [written(points[0])] * (points[0] != race.start.at)
+        assert re.findall(r"\. Began at (\S+)\.$", text.splitlines()[0]) == began, text
         if ending == "finished":
-            over = len(states) - 1 - race.par
+            over = len(states) - 1 - race.par_from(points[0])
             assert f"in {len(states) - 1} turn" in text and (f", {over} over par" if over else ", on par") in text
         else:
             assert f"with {states[-1].passed} of" in text
@@ -315,6 +354,9 @@ def counted(count, noun): return f"{count} {noun}{'s' * (count != 1)}"
 def lesson_for(race, points, states):
     """The best finish, if there is one, is the number of a move and the states from then on."""
     losses, spoiler, last = [], None, len(states) - 1
+    if states[0] not in race.left:
+        return Lesson([], None, None)
+
     for move, (before, to) in enumerate(zip(states, points[1:]), 1):
         distances = {s: sum(map(abs, minus(s.at, to))) for s in race.best_moves(before)}
         better = min(distances, key=distances.get)
@@ -334,14 +376,19 @@ def lesson_for(race, points, states):
 def check_coach(race, runs, marks):
     """Returns the lessons that `coach` was found to give. `marks` is what `mark` printed."""
     result = par("coach", "track", "runs")
-    if race.par is None:
+    if not race.left:
         assert (result.returncode, result.stdout) == (0, marks)
         return [Lesson([], None, None)] * len(runs)
 
     lessons = [lesson_for(race, points, states) for points, states, _ in runs]
-    heading, *paragraphs = marks.split("\n\n")
-    lines = [heading, ""]
-    for (_, states, ending), (losses, spoiler, finish), marked in zip(runs, lessons, paragraphs, strict=True):
+    _, *paragraphs = marks.split("\n\n")
+    lines = [*heading(race, runs), ""]
+    for (points, states, ending), (losses, spoiler, finish), marked in zip(runs, lessons, paragraphs, strict=True):
+        if states[0] not in race.left:
+            covered["a run from a place that's cut off"] += 1
+            lines += [*marked.splitlines(), f"  No legal run finishes from {written(points[0])}.", ""]
+            continue
+
         harms = [(step, f"lost {counted(step.lost, 'turn')}") for step in losses]
         if spoiler and spoiler.move < len(states):
             covered["a legal move that spoils a run"] += 1
@@ -356,7 +403,7 @@ def check_coach(race, runs, marks):
             rest = " ".join(written(s.at) for s in way[1:])
             lines.append(f"  Best finish after move {after}, for {counted(after + len(way) - 1, 'turn')} in all: {rest}")
         else:
-            assert ending == "finished" and sum(step.lost for step in losses) == len(states) - 1 - race.par
+            assert ending == "finished" and sum(step.lost for step in losses) == len(states) - 1 - race.par_from(points[0])
         lines.append("")
 
     for index in range(len(race.checkpoints)):
@@ -369,7 +416,7 @@ def check_coach(race, runs, marks):
     return lessons
 
 
-def check_student_picture(race, name, points, lesson, marks):
+def check_student_picture(race, name, run, lesson, marks):
     def spot(point): return (point[0] * 100, point[1] * 100)
     def of_class(kind): return [shape for shape in shapes if shape.get("class") == kind]
 
@@ -379,6 +426,14 @@ def check_student_picture(race, name, points, lesson, marks):
     shapes = list(xml.fromstring(par("draw", "track", "--runs", "runs", "--name", name).stdout).iter())
     first_line = next(line for line in marks.splitlines() if line.startswith(f"{name}: "))
     assert {marks.splitlines()[0], first_line} <= {shape.text for shape in shapes} and not of_class("braking")
+
+    points = run[0]
+    cut_off = [f"No legal run finishes from {written(points[0])}."] * bool(race.left and not race.par_from(points[0]))
+    captions = [shape.text for shape in shapes if shape.get("text-anchor") == "start"]
+    expected = [*heading(race, [run]), first_line, *cut_off]
+    assert captions[:len(expected)] == expected and captions[len(expected)].startswith("Square: "), captions
+    [square] = [corners(shape) for shape in shapes if (shape.get("stroke"), shape.get("stroke-width")) == ("#263238", "8")]
+    assert plus(square[0], square[2]) == plus(spot(points[0]), spot(points[0])), square
 
     [line] = map(corners, of_class("student"))
     assert line[:-1] == list(map(spot, points[:-1])) and is_shown_end(line[-1], points[-2:][0], points[-1]), line
@@ -409,7 +464,28 @@ def check_coaching(race, rng):
         file.writelines(f"<{n}> & Co: {' '.join(map(written, points))}\n" for n, (points, _, _) in enumerate(runs))
     marks = par("mark", "track", "runs").stdout
     for n, lesson in enumerate(check_coach(race, runs, marks)[:3]):
-        check_student_picture(race, f"<{n}> & Co", runs[n][0], lesson, marks)
+        check_student_picture(race, f"<{n}> & Co", runs[n], lesson, marks)
+
+
+def check_beside(race, rng):
+    """Once a track has more places, `solve` and `draw` show what they did, and only the heading may differ."""
+    def write_track_and_run():
+        with open("track", "w") as file:
+            file.write(race.file())
+        shapes = list(xml.fromstring(par("draw", "track").stdout))
+        captions = [shape.text for shape in shapes if shape.get("text-anchor") == "start"]
+        drawing = [xml.tostring(s).strip() for s in shapes if not s.tag.endswith("rect") and s.get("text-anchor") != "start"]
+        return par("solve", "track"), captions, drawing
+
+    solved, captions, drawing = write_track_and_run()
+    race.line_up(rng)
+    new_solved, new_captions, new_drawing = write_track_and_run()
+    first, *others = heading(race)
+    assert new_solved.returncode == solved.returncode and new_drawing == drawing
+    assert new_solved.stdout.splitlines() == [first, *others, *solved.stdout.splitlines()[1:]], new_solved.stdout
+    assert new_captions == [f"{first} The speed limit is {race.limit}.", *others, *captions[1:]], new_captions
+    check_mark(race, rng)
+    check_coaching(race, rng)
 
 
 for seed in range(int(os.environ.get("TRACKS", 200))):
@@ -422,9 +498,10 @@ for seed in range(int(os.environ.get("TRACKS", 200))):
         check_mark(race, rng)
         check_draw(race, rng)
         check_coaching(race, rng)
+        check_beside(race, rng)
     except Exception:
         print(f"Seed {seed} made this track:\n{race.file()}")
         raise
 
 print(dict(covered))
-assert len(covered) == 16 and min(covered.values()) >= 3, "the random tracks missed a kind of case"
+assert len(covered) == 20 and min(covered.values()) >= 3, "the random tracks missed a kind of case"
