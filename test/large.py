@@ -2,6 +2,7 @@
 """Runs each command on a detailed A3 sheet, at high speed, and at the edge of the number range."""
 import math
 import os
+import pathlib
 import re
 import subprocess
 import xml.etree.ElementTree as xml
@@ -56,6 +57,28 @@ def check_class(track, fastest):
         assert sum(map(int, losses)) == int(promised) - (len(fastest) - 1), after
 
 
+def check_lanes(track, places):
+    """Ten students at each place follow a fastest run from it, some after dawdling."""
+    text = pathlib.Path(track).read_text()
+    fastest = []
+    for place in places:
+        write("moved", re.sub(r"start \S+", f"start {place}", text))
+        fastest.append([line.split()[1] for line in par("solve", "moved").splitlines()[3:]])
+
+    _, for_one = coach(track, fastest[:1])
+    write("lanes", f"{text}beside {' '.join(places * 10)}\n")
+    runs = [points[:1] * delay + points for delay in range(10) for points in fastest]
+    paragraphs, for_class = coach("lanes", runs)
+    assert for_class < 2 * len(places) * for_one, f"the class took {for_class:.1f} s, and one student {for_one:.1f} s"
+
+    marked = par("mark", "lanes", "runs").split("\n\n")[1:]
+    for number, (points, paragraph, marks) in enumerate(zip(runs, paragraphs, marked, strict=True)):
+        delay, lane = divmod(number, len(places))
+        line = f"Student {number}: finished in {len(points) - 1} turns, {f'{delay} over' if delay else 'on'} par."
+        assert paragraph.splitlines()[0] == marks.strip() == line + f" Began at {points[0]}." * (lane > 0), paragraph
+        assert paragraph.count("lost 1 turn") == delay, paragraph
+
+
 # An A3 sheet of 5 mm squares, with 400 corners. slow/three_laps.sh asks for more laps.
 laps = int(os.environ.get("LAPS", 1))
 turns = {1: 31, 3: 87}[laps]
@@ -69,6 +92,7 @@ assert disk_count("a3") > 0 and disk_count("a3", "--velocity", "5,0") > 0
 write("runs", "Bo: 42,8 41,8")
 assert 'class="best"' in par("draw", "a3", "--runs", "runs", "--name", "Bo")
 check_class("a3", [line.split()[1] for line in lines[3:]])
+check_lanes("a3", ["42,8", "38,5", "47,11"])
 
 # From speed n, a counter stops at n * n. So on this paper, speed 14 is safe and 15 isn't.
 write("open", "paper 224,150\nlimit 99\nstart 0,75\ncheckpoint 0,80 9,80 up\ncheckpoint 0,90 9,90 up")
@@ -89,3 +113,9 @@ assert par("solve", "vast").startswith("Par is 4 turns.")
 assert "from 0,0 to -1999990,-2000000." in par("mark", "vast", "runs")
 assert "Best finish after move 0, for 4 turns in all: 999991,999999 " in par("coach", "vast", "runs")
 assert disk_count("vast") == 0
+
+# A place that's far from the finish needs no long search, if nobody has finished from there.
+write("vast", pathlib.Path("vast").read_text() + "\nbeside 500000,900000 999999,1000000")
+write("runs", "Di: 500000,900000 500001,900000\nEd: 999999,1000000 1000000,1000000")
+assert par("solve", "vast").startswith("Par from the start is 4 turns.\nPar from 999999,1000000 is 1 turn.\n")
+assert "Ed: finished in 1 turn, on par. Began at 999999,1000000." in par("mark", "vast", "runs")

@@ -51,6 +51,12 @@ def stray_student(size):
     return "paper 1000,1000\nlimit 30\nstart 500,500\ncheckpoint 498,495 498,505 left", f"Di: {points}"
 
 
+def distant_place(size):
+    # Par from the start is found at once. What's large is the way home from where Ed lined up.
+    place = f"{500 - size * size},500"
+    return f"paper 1000,1000\nlimit 30\nstart 500,500\nbeside {place}\ncheckpoint 502,495 502,505 right", f"Ed: {place}"
+
+
 def large_picture(size):
     side = 60_000 * size
     return f"paper {side},{side}\nlimit 1\nstart 0,0\ncheckpoint 1,0 1,1 right", ""
@@ -91,3 +97,4 @@ check(large_class, "mark track runs")
 check(stray_student, "coach track runs")
 check(stray_student, "draw track --runs runs --name Di")
 check(large_class, "coach track runs")
+check(distant_place, "coach track runs")
