@@ -43,7 +43,17 @@ pub fn advise_class(track: Track, replays: [Replay?]) -> Coaching {
     and every index, entry in replays { is_coached(track, entry, result.advice[index]) }
 
   var advice = List<Advice?>.filled(replays.size, none), known = Map<Point, Int?>()
-  for place in track.places() {
+  places = track.places()
+  for done, place in places {
+    invariant advice.size == replays.size and are_known(track, known)
+    invariant every index, entry in replays {
+      if entry is some(replay) and not places[..done].has(replay.place()) {
+        advice[index] is none
+      } else {
+        is_coached(track, entry, advice[index])
+      }
+    }
+
     from_here: List<Replay?> =
       replays.map(entry => if entry?.place() == place { entry } else { none })
     if from_here.all(entry => entry is none) { continue }
@@ -51,7 +61,16 @@ pub fn advise_class(track: Track, replays: [Replay?]) -> Coaching {
     charted = chart_for(track.starting_at(place), from_here)
     known[place] = charted?.par()
     chart = charted else continue
+    spec before = advice
     for index, entry in from_here {
+      invariant advice.size == replays.size and every i in 0..replays.size {
+        if i < index and from_here[i] is not none {
+          is_coached(track, replays[i], advice[i])
+        } else {
+          advice[i] == before[i]
+        }
+      }
+
       if entry is some(replay) { advice[index] = advise(chart, replay) }
     }
   }

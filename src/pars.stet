@@ -43,6 +43,14 @@ pub spec fn Pars.can_measure(self, track: Track, entry: Replay?) -> Bool {
 // Whether a run from some other place can do better than any from the start.
 pub fn Pars.is_start_beaten(self) -> Bool { @others.any((_, par) => beats(par, @from_start)) }
 
+// A report only leaves out "from the start" if what it says holds for every place. So it never
+// calls a track impossible that somebody can finish.
+pub proof fn start_speaks_for_all(track: Track, pars: Pars, place: Point) {
+  require pars.are_right(track) and (place == track.start or track.beside.has(place))
+  claim if not pars.is_start_beaten() { is_unbeaten(track.starting_at(place), pars.from_start) }
+  claim if pars.is_impossible() { is_par(track.starting_at(place), none) }
+}
+
 pub fn Pars.is_impossible(self) -> Bool { @from_start is none and @others.is_empty() }
 
 fn beats(turns: Int, par: Int?) -> Bool {
@@ -57,7 +65,27 @@ pub fn Pars.of(track: Track, replays: [Replay?], known: Map<Point, Int?>) -> Par
 
   from_start = if known.get(track.start) is some(par) { par } else { par_of(track) }
   var others = Map<Point, Int>()
-  for place in track.places() {
+  places = track.places()
+  for done, place in places {
+    invariant every other, par in others {
+      other != track.start
+        and track.beside.has(other)
+        and is_par(track.starting_at(other), par)
+        and par != from_start
+    }
+
+    invariant every other in places[..done] {
+      is_unbeaten(track.starting_at(other), others.get(other) else from_start)
+    }
+
+    invariant every entry in replays {
+      if entry is some(replay)
+          and replay.ending is :finished
+          and places[..done].has(replay.place()) {
+        is_par(track.starting_at(replay.place()), others.get(replay.place()) else from_start)
+      }
+    }
+
     if place == track.start { continue }
 
     // If nobody finished from here, it only matters whether the place beats the start. So a slow

@@ -162,7 +162,14 @@ pub fn Track.places(self) -> List<Point> {
 }
 
 // The same race, as it is for someone who lines up at this place.
-pub fn Track.starting_at(self, place: Point) -> Track { Track { ..self, start: place } }
+pub fn Track.starting_at(self, place: Point) -> Track {
+  claim result.starting_counter() == Counter.at_rest(place) and result.checkpoints == @checkpoints
+  claim every from: Counter {
+    every to: Counter { is_move(result, from, to) == is_move(self, from, to) }
+  }
+
+  Track { ..self, start: place }
+}
 
 pub fn Track.is_finished(self, counter: Counter) -> Bool {
   // There's no checkpoint left to go to.

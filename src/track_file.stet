@@ -33,6 +33,12 @@ pub fn parse(file: Str) -> Track {
       }
     }
 
+    invariant every line in lines[..done] {
+      if line.first.text == "beside" { line.rest == places and not places.is_empty() }
+    }
+
+    invariant places.is_empty() or any line in lines[..done] { line.first.text == "beside" }
+
     first = statement.first
     keyword = Keyword.from_name(first.text) else fail first.mistake(
       "expected paper, limit, start, wall or checkpoint, but found \"{first.text}\""
