@@ -24,6 +24,7 @@ It has to come after the checkpoint before it, even within one move. The last on
     paper 44,30       # squares across and up. 0,0 is the bottom left corner
     limit 6           # the highest speed
     start 12,4
+    beside 12,3 12,5  # other places to line up. This line is optional
     wall 2,2 42,2 42,28 2,28
     wall 8,8.5 36,8.5
       36,22 8,22      # an indented line continues the one above
@@ -39,7 +40,7 @@ Put checkpoints on the far side of a lap, or the fastest run will back over the 
 cross it again. For several laps, list them again.
 
 ## Marking
-Each run is a name, a colon, the start, and then where the counter was after each turn:
+Each run is a name, a colon, where it began, and then where the counter was after each turn:
 
     Bo: 12,4 13,4 15,4 18,4 22,4 27,4 33,4 38,4 42,4
 
@@ -55,10 +56,26 @@ lines to leave it out. A file with no runs in it is a mistake.
 
 A crash can be avoided as long as the counter can still stop, finish, or circle forever.
 
+## Lining up side by side
+A run may begin at the start or at any place on the `beside` line, at rest and with no checkpoints
+passed. It's marked, coached and drawn from there, and its first line says so:
+
+    Bo: finished in 35 turns, 2 over par. Began at 12,5.
+
+A place that's nearer the finish, or farther from it, may have a different par. A run is always
+measured against the par from its own place, so nobody gains or loses by where they were put. That
+par is stated if it beats the start's, or if a run finished from there:
+
+    Par from the start is 4 turns.
+    Par from 9,0 is 2 turns.
+    Par from 2,0 is 5 turns.
+
+`solve` and the braking pictures show runs from the start, but they too name a place that beats it.
+
 ## Coaching
-A run's best finish is its moves so far, plus the fewest turns in which it could still finish. At the
-start that's par. A move loses as many turns as it adds to the best finish, and spoils the run if
-it's illegal or leaves no way to finish.
+A run's best finish is its moves so far, plus the fewest turns in which it could still finish.
+Before its first move that's par from its place. A move loses as many turns as it adds to the best
+finish, and spoils the run if it's illegal or leaves no way to finish.
 
 `coach` reads the same files as `mark`, and lists those moves. The better move is the nearest legal
 one that loses nothing. A run that didn't finish also gets a fastest way home, from its last move
@@ -79,7 +96,8 @@ The last paragraph totals the class. A move counts toward the checkpoint that wa
 purple, with the turns lost on yellow disks and a red cross on the move that spoiled the run. Better
 moves are dashed, and the best finish is blue. Exactly one run has to have that name.
 
-On a track that can't be finished, `coach` prints what `mark` does, and the picture has no advice.
+On a track that can't be finished, `coach` prints what `mark` does, and the picture has no advice. If
+only some places are cut off from the finish, that goes for the runs from them, with a line to say so.
 
 ## Braking
 A counter has to brake if a move that's shorter than its last one avoids a crash, and nothing else
@@ -96,9 +114,9 @@ begins on any run that ties for par. With `--velocity`, the disks show everywher
 with that velocity has to brake, on any run.
 
 ## Exit codes and sizes
-The exit code is 1 if `solve` finds that no run finishes, 2 for a mistake in a file or the command
-line, 3 if the output couldn't be written, 4 if the track is too large to search, and otherwise 0.
-If its reader goes away, as with `| head`, it ends quietly with 141.
+The exit code is 1 if `solve` finds that no run finishes from the start, 2 for a mistake in a file or
+the command line, 3 if the output couldn't be written, 4 if the track is too large to search, and
+otherwise 0. If its reader goes away, as with `| head`, it ends quietly with 141.
 
 The search keeps every position and velocity that it reaches in memory. The example takes a tenth of
 a second. Three laps of an A3 sheet (84 by 60, limit 10, 400 corners) take about 4 s and 300 MB, and
@@ -108,10 +126,15 @@ beyond one edge of the paper. `--velocity` always tries them all, so it takes tw
 long on those laps, and on large open paper it can need too much memory even for a race of three
 turns. An outer wall or a lower limit makes a search smaller.
 
-`coach` makes one search for the whole class, so 30 students take little longer than one. That
+`coach` makes one search for all the runs from a place, so 30 take little longer than one. That
 search takes two or three times as long as `solve`'s on an A3 sheet, and a student's picture does
 too. On large open paper it goes only as far as the runs need, but a student who speeds away from
 the finish can make it try every possibility. On 224 by 150, that takes a minute and 4 GB.
+
+Each place on the `beside` line adds one more search, however many students began there. With three
+places in all, those three laps take about 10 s to solve or mark, 20 s to coach, and up to 420 MB.
+Coaching a run from a place that's far from the finish, or cut off from it, takes as long as it would
+if the start were there.
 
 `par` stops with a message and exit code 4, and prints no answer, once it's using 80% of the
 computer's memory. That can take several minutes. To stop sooner, or to leave more for other
@@ -121,10 +144,14 @@ are using it, `par` ends with "stopped: Memory" and exit code 102, or the system
 
 ## What's proved, and what's tested
 These are proved for every track, whenever the program gives an answer:
-- No legal run beats par, and a track is only called impossible if no run finishes it.
-- The fastest run that's found is legal, finishes, and takes exactly par.
+- No legal run beats the par that's given for its place, which is the start's unless it has its own.
+  A track is only called impossible if no run finishes it from any place.
+- The fastest run that's found from the start is legal, finishes, and takes exactly the start's par.
 - A track has a wall for each `wall` line of its file, which joins that line's corners. Its paper,
-  speed limit and start are what their lines say.
+  speed limit, start and `beside` places are what their lines say. No place is on a wall or off the
+  paper.
+- A run is replayed exactly if it begins at the start or at a `beside` place. It's replayed and
+  coached from rest at that point, with no checkpoints passed.
 - A move counts as touching a wall exactly when the two have a point in common.
 - A move counts exactly the checkpoints that it crosses in order and in their direction, and no run
   finishes without crossing them all in order. A track has a checkpoint for each `checkpoint` line
@@ -133,15 +160,17 @@ These are proved for every track, whenever the program gives an answer:
 - Marking follows a student's own moves to the finish or the first illegal one, and gives the true
   reason. The move that it blames is the first after which a crash couldn't be avoided. There's
   always a move to suggest then, and it's the nearest safe one, as NOTES.md measures that.
-- The words "on par" or "2 over par" give the student's turns less par, which is never negative.
+- The words "on par" or "2 over par" give the student's turns less par from their own place, which
+  is never negative.
 - `mark` and `coach` only make a report if they've read at least one run, and it names every such run.
 - Coaching blames each move for exactly the turns that it lost, up to the first move that's illegal
   or leaves no way to finish, which is the one that it says spoiled the run. A finished run's losses
   add up to its turns over par.
 - A better move is legal and loses nothing, and is the nearest such move, as NOTES.md measures that.
-- Every marked run that didn't finish gets a best finish, if the track can be finished. Put after the
-  student's moves up to there, it finishes in the turns stated, and nothing from there is faster. It
-  begins with the better move after a spoiling one, and its other moves follow the order for ties.
+- Every marked run that didn't finish gets a best finish, if any run can finish from its place. Put
+  after the student's moves up to there, it finishes in the turns stated, and nothing from there is
+  faster. It begins with the better move after a spoiling one, and its other moves follow the order
+  for ties.
 - The braking places that are found are exactly those where a fastest run has to begin braking. With
   `--velocity`, they're exactly those where a run can arrive at that velocity and has to brake.
   So a counter that's safe without shrinking either part of its move is never said to have to brake.
@@ -150,6 +179,8 @@ These are proved for every track, whenever the program gives an answer:
 The proofs start from a file's words and numbers, and stop at the answers. These are only tested:
 - Splitting a file into lines and words, and reading its numbers and students' runs.
 - Handing each answer to its report, the reports' other wording, printing them, and the exit codes.
+- The lines that state par and the words "Began at", and that a slower place's par is left out if
+  nobody finished from there.
 - `coach`'s totals for the class, and that `coach` doesn't panic.
 - That a student's picture is of the run that was named, and agrees with `coach`. Both get their
   advice from the same proved code, but drawing it isn't proved.
@@ -158,4 +189,5 @@ The proofs start from a file's words and numbers, and stop at the answers. These
 - That the searches end, and that `par` keeps within its memory limit or stops with exit code 4.
 
 The proofs rest on the game's rules as the `spec fn`s in src/ state them. As a check on those,
-test/model.py compares every command with an independent model, on 200 random tracks.
+test/model.py compares every command with an independent model, on 200 random tracks, each with and
+without a `beside` line.
