@@ -111,7 +111,7 @@ table, the marks and the number on a disk all use speed.
 `solve` notes where braking has to begin on the run that it prints: where it's needed, and wasn't a
 turn before. `draw` prints an SVG picture of the track and that run, with an orange disk wherever it
 begins on any run that ties for par. With `--velocity`, the disks show everywhere that a counter
-with that velocity has to brake, on any run.
+with that velocity has to brake, on any run from the start.
 
 ## Exit codes and sizes
 The exit code is 1 if `solve` finds that no run finishes from the start, 2 for a mistake in a file or
@@ -143,49 +143,66 @@ limit is only about a third of what that allows. If memory runs out anyway, as w
 are using it, `par` ends with "stopped: Memory" and exit code 102, or the system kills it.
 
 ## What's proved, and what's tested
-These are proved for every track, whenever the program gives an answer:
-- No legal run beats the par that's given for its place, which is the start's unless it has its own.
-  A track is only called impossible if no run finishes it from any place.
-- The fastest run that's found from the start is legal, finishes, and takes exactly the start's par.
-- A track has a wall for each `wall` line of its file, which joins that line's corners. Its paper,
-  speed limit, start and `beside` places are what their lines say. No place is on a wall or off the
-  paper.
-- A run is replayed exactly if it begins at the start or at a `beside` place. It's replayed and
-  coached from rest at that point, with no checkpoints passed.
+These are proved for every track, whenever the program gives an answer.
+
+The track and the game:
+- The paper, the speed limit, the start, the `beside` places, the walls and the checkpoints are what
+  the file's lines say, with the checkpoints in the file's order. Nobody lines up on a wall or off
+  the paper.
 - A move counts as touching a wall exactly when the two have a point in common.
-- A move counts exactly the checkpoints that it crosses in order and in their direction, and no run
-  finishes without crossing them all in order. A track has a checkpoint for each `checkpoint` line
-  of its file, in the same order, and "behind" it is the side from which going `right`, `left`, `up`
-  or `down`, as that line says, leads to it.
+- A move counts just those checkpoints that it crosses in order and from behind, and no run finishes
+  without crossing them all in order. "Behind" is the side from which going in the checkpoint's
+  direction leads to its line.
+
+Par:
+- The fastest run that's found from the start is legal, finishes, and takes exactly the start's par.
+- No legal run beats the par for the place where it began. If a `beside` place is given no par of
+  its own, no run from there beats the start's par, though it may be that none can match it.
+- A track is only called impossible if no run finishes it from any place.
+
+Marking:
+- `mark` and `coach` only make a report if they've read at least one run, and it names every run
+  that they've read.
+- A run is judged if it begins at the start or at a `beside` place, and not otherwise. Its counter
+  begins at rest there, with no checkpoints passed.
 - Marking follows a student's own moves to the finish or the first illegal one, and gives the true
-  reason. The move that it blames is the first after which a crash couldn't be avoided. There's
-  always a move to suggest then, and it's the nearest safe one, as NOTES.md measures that.
-- The words "on par" or "2 over par" give the student's turns less par from their own place, which
-  is never negative.
-- `mark` and `coach` only make a report if they've read at least one run, and it names every such run.
-- Coaching blames each move for exactly the turns that it lost, up to the first move that's illegal
-  or leaves no way to finish, which is the one that it says spoiled the run. A finished run's losses
-  add up to its turns over par.
-- A better move is legal and loses nothing, and is the nearest such move, as NOTES.md measures that.
-- Every marked run that didn't finish gets a best finish, if any run can finish from its place. Put
-  after the student's moves up to there, it finishes in the turns stated, and nothing from there is
-  faster. It begins with the better move after a spoiling one, and its other moves follow the order
-  for ties.
+  reason why that one is illegal.
+- The move that's blamed for a crash is the first after which it couldn't be avoided. There's always
+  a move to suggest in its place, and it's the nearest safe one.
+- The words "on par" or "2 over par" compare the student's turns with the fewest that are possible
+  from their own place. Nobody is ever under par.
+
+Coaching:
+- A run is coached from where it began, unless no run can finish from there.
+- The move that's said to spoil a run is the first that's illegal or leaves no way to finish. Each
+  move before it is blamed for exactly the turns that it lost. A finished run's losses add up to its
+  turns over par.
+- A better move is legal and loses nothing, and is the nearest such move.
+- Every coached run that didn't finish gets a best finish. Put after the student's moves up to
+  there, it finishes in the turns stated, and nothing from there is faster. If a move spoiled the
+  run, the best finish begins with the better move.
+- "Nearest" is measured, and ties between moves are settled, as NOTES.md says. That goes for marking
+  too.
+
+Braking, which is worked out only for runs from the start, and not from a `beside` place:
 - The braking places that are found are exactly those where a fastest run has to begin braking. With
   `--velocity`, they're exactly those where a run can arrive at that velocity and has to brake.
-  So a counter that's safe without shrinking either part of its move is never said to have to brake.
-- Making sense of a file's text, and working out what `solve` and `mark` print, never panic.
+- A counter that's safe without shrinking either part of its move is never said to have to brake.
+
+It's also proved that making sense of a file's text, and working out what `solve` and `mark` print,
+never stop with an internal error (a panic). They can still run out of memory.
 
 The proofs start from a file's words and numbers, and stop at the answers. These are only tested:
-- Splitting a file into lines and words, and reading its numbers and students' runs.
-- Handing each answer to its report, the reports' other wording, printing them, and the exit codes.
-- The lines that state par and the words "Began at", and that a slower place's par is left out if
-  nobody finished from there.
-- `coach`'s totals for the class, and that `coach` doesn't panic.
+- Splitting a file into lines and words, reading its numbers and students' runs, and that a file
+  with no mistake in it is accepted.
+- Passing each run to the proved code, and putting each answer under the right student's name.
+- Which par lines are printed, the rest of the reports' wording, and the exit codes.
+- `coach`'s totals for the class.
 - That a student's picture is of the run that was named, and agrees with `coach`. Both get their
   advice from the same proved code, but drawing it isn't proved.
-- The picture: that it has a disk at each braking place that was found, with the lowest speed, that
-  it shows the fastest run and the checkpoints, and that drawing it doesn't panic.
+- That a braking picture has a disk at each place that was found, with the lowest speed, and shows
+  the fastest run and the checkpoints.
+- That `coach` and `draw` don't panic.
 - That the searches end, and that `par` keeps within its memory limit or stops with exit code 4.
 
 The proofs rest on the game's rules as the `spec fn`s in src/ state them. As a check on those,
