@@ -73,3 +73,52 @@ README.md or NOTES.md allows each of these, but they could hurt a user. The wors
 
 5. **A student can be left out without a word.** A run that's named `#1` is skipped if the file has
    other runs. In a file whose lines end with CR alone, so is every run after the first comment.
+
+## 2027-01-09, of 951b57b
+This one looked where the review above didn't. It found no wrong answer, and one cosmetic bug. The
+five questions above are still open.
+
+### What was tried
+- 17 pictures, rendered with librsvg in DejaVu Sans and looked at: the kidney, a figure of eight, a
+  slalom, up to ten laps, walls that overlap, cross themselves or run off the paper, wide and Arabic
+  names, and runs that stand still, leave the paper or aren't marked.
+- 90 runs in three lanes on five of those tracks. Each got the same coaching in a class as it did
+  alone with the start moved to its place. The totals added up, and each picture's disks summed to
+  `coach`'s losses. Swapping x and y swapped the braking disks, with and without `--velocity`.
+- Every hundredth from -11 to 10.99 as a wall's corner. Each was drawn where it was written.
+- Negative, repeated and misplaced options, and files in Latin-1 or UTF-16, which are refused.
+- Ctrl-C, SIGTERM, SIGHUP, and stopping and resuming, in the middle of a search.
+- Nine memory limits from 64M to 1700M. Each gave exit code 4, and used at most 85% of its limit.
+- An A3 sheet with ten laps, 48 checkpoints or 4,000 corners. The slowest command took 28 s.
+
+### Bugs
+1. **Cosmetic: on a race of many laps, a checkpoint's numbers can run off the picture.** `draw` this,
+   with the three checkpoint lines listed ten times:
+
+       paper 20,14
+       limit 4
+       start 10,1
+       wall 2,3 18,3 18,11 2,11
+       checkpoint 18,7 20,7 up
+       checkpoint 0,7 2,7 down
+       checkpoint 10,0 10,3 right
+
+   NOTES.md says that numbers that share a square are listed together, so the left checkpoint should
+   read "2,5,8,11,14,17,20,23,26,29". That's in the SVG's text, but the picture's edge cuts it to
+   "5,8,11,…", and no checkpoint 2 can be seen. How much is lost depends on the font.
+
+### For the owner to decide
+1. **`--name` can refuse a name that looks just like the one that `mark` prints.** It says "no run is
+   named" and exits with 2, so nobody gets a wrong picture.
+   - Join two runs files with `cat`, where the second begins with a byte-order mark and then
+     `Cy: 12,4 13,4`. The mark becomes an unseen part of the name, and `--name Cy` is refused.
+   - `--name José`, with é as one character, is refused if the file has an e and a separate accent.
+
+2. **More checkpoints on the same course cost as much as more laps.** README.md gives 4 s and 300 MB
+   for three laps of an A3 sheet, but doesn't say that this is with four checkpoints to a lap. With 16
+   to a lap on test/large.py's walls, par is still 87, but `solve` takes 12 s and 1 GB, and `coach`
+   takes 28 s and 1.5 GB. The message for too little memory doesn't suggest fewer checkpoints.
+
+3. **A wall along the paper's edge is hard to see.** With `wall 3,0 9,0`, it's only a little darker
+   than the rest of the edge, where a counter may drive. A student's picture then shows a crash with
+   no plain cause.
