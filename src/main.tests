@@ -885,3 +885,49 @@ test "a student's picture has its square where the run began, and says so" with 
     expect shown.contains(captions)
   })
 }
+
+const stray_line = "this indented line comes after a line that begins with #, so put a # on it too, or indent the comment"
+
+test "a # on only the first line of a wall is a mistake" with scenarios {
+  with_tool(() => {
+    write_file("t.track", kidney.replace("wall 8,8.5", "#wall 8,8.5"))
+    expect run_command("{each("solve", "draw")} t.track")
+      == CommandResult { exit_code: 2, stderr: "par: t.track:10: {stray_line}\n" }
+  })
+}
+
+test "a # on only the first line of a run is a mistake" with scenarios {
+  with_tool(() => {
+    runs = "Ada: 1,2 2,2 4,2\n#Bo: 1,2 2,2 4,2\n  7,3 10,5 12,7\n"
+    command = each("mark bend.track", "coach bend.track", "draw bend.track --name Ada --runs")
+    expect on_bend("{command} class.runs", "beside 1,1 1,3", runs)
+      == CommandResult { exit_code: 2, stderr: "par: class.runs:3: {stray_line}\n" }
+  })
+}
+
+test "a run goes on past blank lines, indented comments and comments after words" with scenarios {
+  with_tool(() => {
+    runs = """
+      # Period 3
+      Ada: 1,2 2,2 4,2  # the straight
+
+        # the bend
+        7,3 10,5 12,7
+      #Bo: 1,2 2,2 4,2
+        #7,3 10,5
+      #  12,7
+      Cy: 1,3 2,3
+        4,3
+
+      """
+    stdout = """
+      Par is 5 turns.
+
+      Ada: finished in 5 turns, on par.
+
+      Cy: didn't finish. The run ends after 2 turns, with 0 of 2 checkpoints passed. Began at 1,3.
+
+      """
+    expect on_bend("mark bend.track class.runs", "beside 1,1 1,3", runs) == CommandResult { stdout }
+  })
+}
