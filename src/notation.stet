@@ -13,9 +13,15 @@ pub data Statement { first: Word, rest: List<Word> }
 type TwoPlaces = Decimal(2)
 
 // Splits a file into statements, leaving out blank lines and anything after a #.
-pub fn statements(file: Str) -> List<Statement> {
+pub fn statements(file: Str) -> List<Statement> { join_lines(file.trim_prefix("\u{feff}").lines()) }
+
+fn join_lines(lines: [Str]) -> List<Statement> {
+  claim if succeeds {
+    every statement in result { is_unbroken(lines, statement) }
+  }
+
   var found = List<Statement>()
-  for index, line in file.trim_prefix("\u{feff}").lines() {
+  for index, line in lines {
     (content, _) = line.cut('#')
     words = content.words().map(text => Word { text, line: index + 1 })
     first = words.first() else continue
@@ -29,6 +35,16 @@ pub fn statements(file: Str) -> List<Statement> {
   }
 
   found
+}
+
+// No line that begins with # comes between the statement's first word and any other. So it has no
+// points from a wall or a run that was put aside.
+spec fn is_unbroken(lines: [Str], statement: Statement) -> Bool {
+  every word in statement.rest {
+    every index, line in lines {
+      if statement.first.line < index + 1 < word.line { not line.starts_with("#") }
+    }
+  }
 }
 
 pub fn Word.mistake(self, message: Str) -> Mistake { Mistake { line: @line, message } }
