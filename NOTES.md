@@ -29,6 +29,7 @@
 12. A student's picture and `coach` agree.
 13. A run is marked and coached from the place where it really began.
 14. A track with no `beside` line gives the same answers as it did before there were such lines.
+15. A `#` at the very start of a wall or run never gives its points to another.
 
 ## Other rules
 - A diagonal change is "one square". The two parts of the velocity may each change by one, so there

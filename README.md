@@ -39,6 +39,12 @@ and posts may have two decimals, and no coordinate may be beyond 1,000,000.
 Put checkpoints on the far side of a lap, or the fastest run will back over the finish line and
 cross it again. For several laps, list them again.
 
+To leave out a wall, put a `#` at the start of each of its lines. It's a mistake if a line whose
+first character is `#` comes anywhere between an indented line and the line that it would continue.
+So indent any comment that's in the middle of a wall. Blank lines and comments after a line's words
+are allowed there too, and an indented line with only a comment is never a mistake. All of that also
+goes for runs.
+
 ## Marking
 Each run is a name, a colon, where it began, and then where the counter was after each turn:
 
@@ -149,6 +155,7 @@ The track and the game:
 - The paper, the speed limit, the start, the `beside` places, the walls and the checkpoints are what
   the file's lines say, with the checkpoints in the file's order. Nobody lines up on a wall or off
   the paper.
+- A wall or a run never takes points from beyond a line that begins with `#`.
 - A move counts as touching a wall exactly when the two have a point in common.
 - A move counts just those checkpoints that it crosses in order and from behind, and no run finishes
   without crossing them all in order. "Behind" is the side from which going in the checkpoint's
@@ -192,7 +199,8 @@ Braking, which is worked out only for runs from the start, and not from a `besid
 It's also proved that making sense of a file's text, and working out what `solve` and `mark` print,
 never stop with an internal error (a panic). They can still run out of memory.
 
-The proofs start from a file's words and numbers, and stop at the answers. These are only tested:
+Apart from the rule about `#`, the proofs start from a file's words and numbers. They stop at the
+answers. These are only tested:
 - Splitting a file into lines and words, reading its numbers and students' runs, and that a file
   with no mistake in it is accepted.
 - Passing each run to the proved code, and putting each answer under the right student's name.

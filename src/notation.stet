@@ -12,6 +12,8 @@ pub data Statement { first: Word, rest: List<Word> }
 
 type TwoPlaces = Decimal(2)
 
+const stray_line = "this indented line comes after a line that begins with #, so put a # on it too, or indent the comment"
+
 // Splits a file into statements, leaving out blank lines and anything after a #.
 pub fn statements(file: Str) -> List<Statement> { join_lines(file.trim_prefix("\u{feff}").lines()) }
 
@@ -20,16 +22,25 @@ fn join_lines(lines: [Str]) -> List<Statement> {
     every statement in result { is_unbroken(lines, statement) }
   }
 
-  var found = List<Statement>()
+  var found = List<Statement>(), is_after_comment = false
   for index, line in lines {
+    invariant if not is_after_comment and found.last() is some(latest) {
+      every i in 0..index {
+        if latest.first.line <= i { not lines[i].starts_with("#") }
+      }
+    }
+
+    if line.starts_with("#") { is_after_comment = true }
     (content, _) = line.cut('#')
     words = content.words().map(text => Word { text, line: index + 1 })
     first = words.first() else continue
     if content.starts_with(first.text) {
       found.push(Statement { first, rest: words[1..] })
+      is_after_comment = false
     } else {
       edit above =
         found.last() else fail first.mistake("an indented line needs a line above it to continue")
+      if is_after_comment { fail first.mistake(stray_line) }
       above.rest.extend(words)
     }
   }
