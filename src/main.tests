@@ -931,3 +931,53 @@ test "a run goes on past blank lines, indented comments and comments after words
     expect on_bend("mark bend.track class.runs", "beside 1,1 1,3", runs) == CommandResult { stdout }
   })
 }
+
+test "no student is lost from files whose lines end with CR alone" with scenarios {
+  with_tool(() => {
+    write_file(
+      "t.track",
+      "# The bend\rpaper 12,9\rlimit 3\rstart 1,2\rbeside 1,1 1,3\rwall 0,4 8,4\r  8,9\r"
+        + "checkpoint 5,0 5,4 right\rcheckpoint 8,7 12,7 up\r",
+    )
+    write_file(
+      "class.runs",
+      "Ada: 1,2 2,2\r# Second table\rBo: 1,1 2,1 4,1  # the straight\r"
+        + "  7,2 10,4 12,7\r\nCy: 1,3 2,3\r",
+    )
+    stdout = """
+      Par is 5 turns.
+
+      Ada: didn't finish. The run ends after 1 turn, with 0 of 2 checkpoints passed.
+
+      Bo: finished in 5 turns, on par. Began at 1,1.
+
+      Cy: didn't finish. The run ends after 1 turn, with 0 of 2 checkpoints passed. Began at 1,3.
+
+      """
+    expect run_command("mark t.track class.runs") == CommandResult { stdout }
+  })
+}
+
+test "a comment on the first line ends at a CR" with scenarios {
+  with_tool(() => {
+    write_file("fence", fence)
+    write_file("class.runs", "# Period 3\rAda: 0,0 1,1\rBo: 0,0 1,0\r")
+    stdout = """
+      Par is 6 turns.
+
+      Ada: didn't finish. The run ends after 1 turn, with 0 of 1 checkpoint passed.
+
+      Bo: didn't finish. The run ends after 1 turn, with 0 of 1 checkpoint passed.
+
+      """
+    expect run_command("mark fence class.runs") == CommandResult { stdout }
+  })
+}
+
+test "a mistake's line is counted through any mix of line endings" with scenarios {
+  with_tool(() => {
+    runs = "Ada: 1,2 2,2\r\n  4,2\r#Bo: 1,2 2,2 4,2\n\r\n  # the bend\r\t7,3 10,5 12,7\n"
+    expect on_bend("coach bend.track class.runs", "beside 1,1 1,3", runs)
+      == CommandResult { exit_code: 2, stderr: "par: class.runs:6: {stray_line}\n" }
+  })
+}
