@@ -47,3 +47,23 @@ test "each word goes to the line that it was written under, or the file is refus
 ) {
   expect meaning(written(kinds).join("\n")) == intended(kinds)
 }
+
+table Ending | text: Str {
+  lf         | "\n"
+  cr_lf      | "\r\n"
+  cr         | "\r"
+}
+
+test "a file means the same whichever way its lines end" (lines: List<(Kind, Ending)>) {
+  kinds = lines.map(line => line.0)
+  var file: Text = each("", "\u{feff}")
+  for index, text in written(kinds) {
+    file.add(text)
+
+    // After a CR, an LF is part of the same ending, and can't end an empty line.
+    ending = lines[index].1
+    file.add(if file.ends_with("\r") and ending is :lf { "\r\n" } else { ending.text })
+  }
+
+  expect meaning(file) == intended(kinds)
+}
