@@ -30,6 +30,7 @@
 13. A run is marked and coached from the place where it really began.
 14. A track with no `beside` line gives the same answers as it did before there were such lines.
 15. A `#` at the very start of a wall or run never gives its points to another.
+16. A file means the same whichever way its lines end.
 
 ## Other rules
 - A diagonal change is "one square". The two parts of the velocity may each change by one, so there
@@ -64,8 +65,8 @@
   a line only if a run that's reported on finished from there. They're in the track's order.
 - If only a `beside` place can finish, `solve` says so and gives its par, but has no run to show, and
   exits with 1.
-- In both files, lines end with LF or CR LF, and `#` always begins a comment. So a name can't have
-  a `#`, and a run that's named `#1` is put aside without a word, if the file has other runs.
+- In both files, `#` always begins a comment. So a name can't have a `#`, and a run that's named
+  `#1` is put aside without a word, if it's on one line and the file has other runs.
 - A runs file with no run in it, even an empty one, is a mistake: `mark`, `coach` and `draw --runs`
   print nothing on standard output, and exit with 2. A mistake in the track is reported ahead of it.
 - Marking ignores any points after the finish or the first illegal move.

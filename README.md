@@ -43,7 +43,7 @@ To leave out a wall, put a `#` at the start of each of its lines. It's a mistake
 first character is `#` comes anywhere between an indented line and the line that it would continue.
 So indent any comment that's in the middle of a wall. Blank lines and comments after a line's words
 are allowed there too, and an indented line with only a comment is never a mistake. All of that also
-goes for runs.
+goes for runs. In both files, a line may end with LF, CR LF or CR alone, in any mix.
 
 ## Marking
 Each run is a name, a colon, where it began, and then where the counter was after each turn:

@@ -193,13 +193,9 @@ test "mark still marks runs on a track that can't be finished" with scenarios {
 
 test "mark and coach refuse a file with no runs" with scenarios {
   with_tool(() => {
-    write_file(
-      "class.runs",
-      each("#1: 0,0 1,1 3,3\n#2: 0,0 1,0\n", "# Period 3\rAda: 0,0 1,1\rBo: 0,0 1,0\r", ""),
-    )
+    write_file("class.runs", each("#1: 0,0 1,1 3,3\n#2: 0,0 1,0\n", "# Period 3\r#Ada: 0,0\r", ""))
     write_file("fence", each(fence, "{fence}wall 0,8 8,8"))  // The second can't be finished.
-    stderr =
-      "par: class.runs: there are no runs (# begins a comment, and lines end with LF or CR LF)\n"
+    stderr = "par: class.runs: there are no runs (# begins a comment)\n"
     expect run_command("{each("mark", "coach")} fence class.runs")
       == CommandResult { exit_code: 2, stderr }
   })

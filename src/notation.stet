@@ -15,7 +15,17 @@ type TwoPlaces = Decimal(2)
 const stray_line = "this indented line comes after a line that begins with #, so put a # on it too, or indent the comment"
 
 // Splits a file into statements, leaving out blank lines and anything after a #.
-pub fn statements(file: Str) -> List<Statement> { join_lines(file.trim_prefix("\u{feff}").lines()) }
+pub fn statements(file: Str) -> List<Statement> { join_lines(split_lines(file)) }
+
+// A line ends with LF, CR LF or CR alone. `Str.lines` only knows the first two.
+fn split_lines(file: Str) -> List<Str> {
+  var lines = List<Str>()
+  for part in file.trim_prefix("\u{feff}").lines() {
+    for line in part.split('\r') { lines.push(line) }
+  }
+
+  lines
+}
 
 fn join_lines(lines: [Str]) -> List<Statement> {
   claim if succeeds {

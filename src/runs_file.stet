@@ -5,7 +5,7 @@ import ./track { Point }
 // `points` has where the counter started, and where it was after each turn.
 pub data StudentRun { name: Text, points: List<Point> }
 
-const no_runs = "there are no runs (# begins a comment, and lines end with LF or CR LF)"
+const no_runs = "there are no runs (# begins a comment)"
 
 pub fn parse(file: Str) -> List<StudentRun> {
   claim if succeeds { not result.is_empty() }

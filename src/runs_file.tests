@@ -15,7 +15,7 @@ test "reads a name and its points, over several lines" {
 
 test "a file with no run in it is a mistake" {
   expect complaint(each("", "\u{feff}", "\n \t\r\n", "# Class 7\n  # Ada: 1,1\n"))
-    == "0: there are no runs (# begins a comment, and lines end with LF or CR LF)"
+    == "0: there are no runs (# begins a comment)"
 }
 
 test complaint {

@@ -66,6 +66,10 @@ def large_class(size):
     return "paper 2,2\nlimit 1\nstart 0,0\ncheckpoint 1,0 1,1 right", "Cy: 0,0 1,0\n" * 40_000 * size
 
 
+def many_lines(size):
+    return "paper 2,2\rlimit 1\rstart 0,0\rcheckpoint 1,0 1,1 right" + "\r" * 1_000_000 * size, ""
+
+
 def check(job, command):
     arguments = command.split()
     for size in [1, 2, 4, 8, 12, 16]:
@@ -94,6 +98,7 @@ check(long_race, "draw track")
 check(fast_student, "mark track runs")
 check(large_picture, "draw track")
 check(large_class, "mark track runs")
+check(many_lines, "solve track")
 check(stray_student, "coach track runs")
 check(stray_student, "draw track --runs runs --name Di")
 check(large_class, "coach track runs")
