@@ -874,11 +874,10 @@ test "a student's picture has its square where the run began, and says so" with 
       ("Shut in", "M-40,-40 ", "passed. Began at 0,0.|No legal run finishes from 0,0.|Square: "),
       ("Lost", "M260,-40 ", "doesn&#39;t begin at the start, 3,0.|Square: the start."),
     )
-    lines = run_command("draw lanes --runs runs --name '{name}'").stdout.lines()
-    squares = lines.filter(line => line.contains(`stroke="#263238" stroke-width="8"`))
+    picture = run_command("draw lanes --runs runs --name '{name}'").stdout
+    squares = picture.lines().filter(line => line.contains(`stroke="#263238" stroke-width="8"`))
     expect squares.size == 1 and squares[0].contains(square)
-    shown = lines.filter_map(line => line.cut_text(`"start">`).1?.trim_suffix("</text>")).join("|")
-    expect shown.contains(captions)
+    expect captions_of(picture).join("|").contains(captions)
   })
 }
 
@@ -975,5 +974,68 @@ test "a mistake's line is counted through any mix of line endings" with scenario
     runs = "Ada: 1,2 2,2\r\n  4,2\r#Bo: 1,2 2,2 4,2\n\r\n  # the bend\r\t7,3 10,5 12,7\n"
     expect on_bend("coach bend.track class.runs", "beside 1,1 1,3", runs)
       == CommandResult { exit_code: 2, stderr: "par: class.runs:6: {stray_line}\n" }
+  })
+}
+
+// Par is 3 from the start and from 4,0. It's 4 from 2,1, and 5 from 0,1 and 0,2.
+fn on_slow_lanes(command: Str) -> CommandResult {
+  write_file(
+    "t.track",
+    "paper 12,2\nlimit 3\nstart 4,1\nbeside 0,1 0,2 4,0 2,1\ncheckpoint 10,0 10,2 right\n",
+  )
+  write_file("class.runs", "Cy: 2,1 4,1\nBo: 0,1 1,1 3,1\nDi: 4,0 5,0\n")
+  run_command(command)
+}
+
+test "coach states the par of each slower place where a run began" with scenarios {
+  with_tool(() => {
+    stdout = """
+      Par is 3 turns.
+      Par from 0,1 is 5 turns.
+      Par from 2,1 is 4 turns.
+
+      Cy: broke a rule on move 1, with 0 of 1 checkpoint passed. Began at 2,1.
+        Move 1, to 4,1, changes the velocity from 0,0 to 2,0. Better was 3,1.
+        Best finish after move 0, for 4 turns in all: 3,1 5,1 7,1 10,1
+
+      Bo: didn't finish. The run ends after 2 turns, with 0 of 1 checkpoint passed. Began at 0,1.
+        Best finish after move 2, for 5 turns in all: 5,1 7,1 10,1
+
+      Di: didn't finish. The run ends after 1 turn, with 0 of 1 checkpoint passed. Began at 4,0.
+        Best finish after move 1, for 3 turns in all: 7,0 10,0
+
+      Toward the finish: 0 turns lost, 1 run spoiled.
+
+      """
+    expect on_slow_lanes("coach t.track class.runs") == CommandResult { stdout }
+  })
+}
+
+fn captions_of(picture: Str) -> List<Str> {
+  picture.lines().filter_map(line => line.cut_text(`"start">`).1?.trim_suffix("</text>"))
+}
+
+test "a student's picture states the par of their own slower place, and no other's" with scenarios {
+  with_tool(() => {
+    picture = on_slow_lanes("draw t.track --runs class.runs --name Bo").stdout
+    expect captions_of(picture).filter(line => line.starts_with("Par "))
+      == ["Par is 3 turns.", "Par from 0,1 is 5 turns."]
+  })
+}
+
+test "mark states no par for a slower place that nobody finished from" with scenarios {
+  with_tool(() => {
+    stdout = """
+      Par is 3 turns.
+
+      Cy: broke a rule on move 1, with 0 of 1 checkpoint passed. Began at 2,1.
+        The move from 2,1 to 4,1 changes the velocity from 0,0 to 2,0.
+
+      Bo: didn't finish. The run ends after 2 turns, with 0 of 1 checkpoint passed. Began at 0,1.
+
+      Di: didn't finish. The run ends after 1 turn, with 0 of 1 checkpoint passed. Began at 4,0.
+
+      """
+    expect on_slow_lanes("mark t.track class.runs") == CommandResult { stdout }
   })
 }
