@@ -42,6 +42,11 @@ pub fn advise_class(track: Track, replays: [Replay?]) -> Coaching {
   claim result.advice.size == replays.size
     and every index, entry in replays { is_coached(track, entry, result.advice[index]) }
 
+  // Each student is given the par from their own place, however their run ended.
+  claim every entry in replays {
+    if entry is some(replay) { result.pars.is_exact_for(track, replay.place()) }
+  }
+
   var advice = List<Advice?>.filled(replays.size, none), known = Map<Point, Int?>()
   places = track.places()
   for done, place in places {

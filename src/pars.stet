@@ -40,6 +40,11 @@ pub spec fn Pars.can_measure(self, track: Track, entry: Replay?) -> Bool {
     }
 }
 
+// If there's any way to finish from this place, the par that's stated for it is exactly its own.
+pub spec fn Pars.is_exact_for(self, track: Track, place: Point) -> Bool {
+  is_par(track.starting_at(place), @from(place)) or is_par(track.starting_at(place), none)
+}
+
 // Whether a run from some other place can do better than any from the start.
 pub fn Pars.is_start_beaten(self) -> Bool { @others.any((_, par) => beats(par, @from_start)) }
 

@@ -191,13 +191,16 @@ def check_solve(race):
 
 
 def heading(race, runs=()):
-    """The lines that state par. A place has its own if it beats the start's, or a run finished from there."""
+    """The lines that state par. A place has its own if it beats the start's, or is slower and one of these began there."""
     def beats_start(par): return par is not None and (race.par is None or par < race.par)
 
+    began_at = {points[0] for points, _, _ in runs}
     finished_from = {points[0] for points, _, ending in runs if ending == "finished"}
-    pars = {place: race.par_from(place) for place in race.beside}
-    own = {place: par for place, par in pars.items() if beats_start(par) or (place in finished_from and par != race.par)}
-    covered["a run that finished from a slower place"] += not all(map(beats_start, own.values()))
+    pars = {place: race.par_from(place) for place in race.beside if race.par_from(place)}
+    own = {place: par for place, par in pars.items() if beats_start(par) or (place in began_at and par != race.par)}
+    slower = {place for place, par in own.items() if not beats_start(par)}
+    covered["a run that finished from a slower place"] += bool(slower & finished_from)
+    covered["a slower place that nobody finished from"] += bool(slower - finished_from)
     if not any(map(beats_start, own.values())):
         first = f"Par is {counted(race.par, 'turn')}." if race.par else "No legal run finishes this track."
     elif race.par:
@@ -240,7 +243,7 @@ def check_mark(race, rng):
     with open("runs", "w") as file:
         file.writelines(f"Sam: {' '.join(map(written, points))}\n" for points, _, _ in runs)
     stated, *paragraphs = par("mark", "track", "runs").stdout.split("\n\n")
-    assert stated.splitlines() == heading(race, runs), stated
+    assert stated.splitlines() == heading(race, [run for run in runs if run[2] == "finished"]), stated
     for (points, states, ending), text in zip(runs, paragraphs, strict=True):
         covered[ending] += 1
         assert text.startswith(f"Sam: {ending}"), text
@@ -504,4 +507,4 @@ for seed in range(int(os.environ.get("TRACKS", 200))):
         raise
 
 print(dict(covered))
-assert len(covered) == 20 and min(covered.values()) >= 3, "the random tracks missed a kind of case"
+assert len(covered) == 21 and min(covered.values()) >= 3, "the random tracks missed a kind of case"
