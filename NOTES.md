@@ -1,10 +1,9 @@
 # Notes
 
 ## Open questions
-- What's par for a `beside` place that's nearer the finish than the start is, or farther? The ticket
-  has one par, but then a student could beat it (rule 1), or be over it with no move to blame (rule
-  10). So each place has its own par, which is stated where it matters, even by `solve`. If the class
-  should share one par whatever the lane, those two rules have to change.
+- Should a place whose par equals the start's get a line, when a third place beats them both? The
+  heading then says "Par from the start is 4 turns.", and a student in that lane has to take it as
+  theirs too (rule 17). The owner asked for lines only for faster and slower places, so it gets none.
 
 ## Rules that must always hold
 1. No legal run beats the par that's stated for the place where it began, and a track is only called
@@ -31,6 +30,7 @@
 14. A track with no `beside` line gives the same answers as it did before there were such lines.
 15. A `#` at the very start of a wall or run never gives its points to another.
 16. A file means the same whichever way its lines end.
+17. A coached student is told the par from their own place, if it has one.
 
 ## Other rules
 - A diagonal change is "one square". The two parts of the velocity may each change by one, so there
@@ -62,7 +62,8 @@
 - The message for an unknown kind of line doesn't list `beside`, because of rule 14.
 - A place that can beat the start's par gets a line of its own, such as "Par from 1,3 is 4 turns.",
   in every report and picture. The line above it then says "from the start". A slower place gets such
-  a line only if a run that's reported on finished from there. They're in the track's order.
+  a line from `mark` if a run finished from there, and from `coach` or in a student's picture if a run
+  that's reported on began there. They're in the track's order.
 - If only a `beside` place can finish, `solve` says so and gives its par, but has no run to show, and
   exits with 1.
 - In both files, `#` always begins a comment. So a name can't have a `#`, and a run that's named

@@ -70,7 +70,8 @@ passed. It's marked, coached and drawn from there, and its first line says so:
 
 A place that's nearer the finish, or farther from it, may have a different par. A run is always
 measured against the par from its own place, so nobody gains or loses by where they were put. That
-par is stated if it beats the start's, or if a run finished from there:
+par is always stated if it beats the start's. `mark` states a slower one if a run finished from
+there. `coach` and a student's picture state it if a run that they show began there, finished or not:
 
     Par from the start is 4 turns.
     Par from 9,0 is 2 turns.
@@ -180,7 +181,8 @@ Marking:
   from their own place. Nobody is ever under par.
 
 Coaching:
-- A run is coached from where it began, unless no run can finish from there.
+- A run is coached from where it began, and the par that's given for that place is exactly its own,
+  unless no run can finish from there. A place with no line of its own is given the start's.
 - The move that's said to spoil a run is the first that's illegal or leaves no way to finish. Each
   move before it is blamed for exactly the turns that it lost. A finished run's losses add up to its
   turns over par.

@@ -51,6 +51,10 @@ pub fn advise_class(track: Track, replays: [Replay?]) -> Coaching {
   places = track.places()
   for done, place in places {
     invariant advice.size == replays.size and are_known(track, known)
+    invariant every entry in replays {
+      if entry is some(replay) and places[..done].has(replay.place()) { known.has(replay.place()) }
+    }
+
     invariant every index, entry in replays {
       if entry is some(replay) and not places[..done].has(replay.place()) {
         advice[index] is none

@@ -63,10 +63,14 @@ fn beats(turns: Int, par: Int?) -> Bool {
   turns < best
 }
 
-// The pars to state in a report on these runs. `known` has any that the caller has already found.
+// The pars to state in a report on these runs. A slower place has its own only if a run finished
+// from there, or it's one of those that the caller has already found, in `known`.
 pub fn Pars.of(track: Track, replays: [Replay?], known: Map<Point, Int?>) -> Pars {
   proved require are_from_places(track, replays) and are_known(track, known)
   claim result.are_right(track) and every entry in replays { result.can_measure(track, entry) }
+  claim every place: Point {
+    if track.may_begin_at(place) and known.has(place) { result.is_exact_for(track, place) }
+  }
 
   from_start = if known.get(track.start) is some(par) { par } else { par_of(track) }
   var others = Map<Point, Int>()
@@ -91,22 +95,26 @@ pub fn Pars.of(track: Track, replays: [Replay?], known: Map<Point, Int?>) -> Par
       }
     }
 
+    invariant every other in places[..done] {
+      if known.get(other) is some(some(par)) { (others.get(other) else from_start) == par }
+    }
+
     if place == track.start { continue }
 
-    // If nobody finished from here, it only matters whether the place beats the start. So a slow
-    // place, or one that's cut off, isn't searched farther ahead than the start was.
-    has_finisher = replays.any(entry => {
+    // For any other place, it only matters whether it beats the start. So a slow one, or one that's
+    // cut off, isn't searched farther ahead than the start was.
+    is_wanted = known.has(place) or replays.any(entry => {
       entry is some(replay) and replay.ending is :finished and replay.place() == place
     })
 
-    most_turns = if has_finisher { none } else { from_start.map(turns => turns - 1) }
+    most_turns = if is_wanted { none } else { from_start.map(turns => turns - 1) }
     found = if known.get(place) is some(par) {
       par
     } else {
       par_of(track.starting_at(place), most_turns)
     }
 
-    if found is some(par) and par != from_start and (has_finisher or beats(par, from_start)) {
+    if found is some(par) and par != from_start and (is_wanted or beats(par, from_start)) {
       others[place] = par
     }
   }

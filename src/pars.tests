@@ -18,7 +18,7 @@ test "with no runs, only a place that beats the start has a par of its own" {
   expect not Pars.of(strip("beside 0,0 2,0"), [], Map()).is_start_beaten()
 }
 
-test "a slower place has a par of its own once a run finishes from there" {
+test "a slower place has a par of its own once a run finishes from there, or if it's known" {
   track = strip("beside 0,0 1,0 2,0")
   replays: List<Replay?> = [
     replay(track, at(0), [at(1), at(3), at(6), at(9), at(11), at(12)]),
@@ -27,14 +27,12 @@ test "a slower place has a par of its own once a run finishes from there" {
     none,
   ]
 
-  // It makes no difference whether the pars were known.
-  var known = Map<Point, Int?>()
-  if each(false, true) {
-    known = Map.of(track.places(), place => (place, par_of(track.starting_at(place))))
-  }
-
-  pars = Pars.of(track, replays, known)
+  pars = Pars.of(track, replays, Map())
   expect pars.from_start == 4 and pars.listed() == [(0, 5)] and not pars.is_start_beaten()
+
+  known = Map.of(track.places(), place => (place, par_of(track.starting_at(place))))
+  all = Pars.of(track, replays, known)
+  expect all.from_start == 4 and all.listed() == [(0, 5), (1, 5)] and not all.is_start_beaten()
 }
 
 test "any place that can finish beats a start that can't" {
