@@ -1039,3 +1039,15 @@ test "mark states no par for a slower place that nobody finished from" with scen
     expect on_slow_lanes("mark t.track class.runs") == CommandResult { stdout }
   })
 }
+
+test "a braking picture says that it leaves out other lanes, if there are any" with scenarios {
+  with_tool(() => {
+    track = "paper 9,1\nlimit 3\nstart 3,0\nwall 0,1 9,1\ncheckpoint 1,0 1,1 left\n"
+    (line, has_lanes) =
+      each(("beside 0,0", true), ("beside 3,0 0,0", true), ("beside 3,0 3,0", false), ("", false))
+    write_file("t.track", "{track}{line}")
+    picture = run_command("draw t.track{each(" --velocity 3,0", "")}").stdout
+    expect (captions_of(picture).last() == "Braking is shown only for runs from the start.")
+      == has_lanes
+  })
+}
