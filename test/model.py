@@ -470,25 +470,35 @@ def check_coaching(race, rng):
         check_student_picture(race, f"<{n}> & Co", runs[n], lesson, marks)
 
 
-def check_beside(race, rng):
-    """Once a track has more places, `solve` and `draw` show what they did, and only the heading may differ."""
-    def write_track_and_run():
-        with open("track", "w") as file:
-            file.write(race.file())
-        shapes = list(xml.fromstring(par("draw", "track").stdout))
+def check_braking_beside(race, *options):
+    """The picture shows just what it does with no other places, and says so if there are any."""
+    def captions_and_drawing(track):
+        shapes = list(xml.fromstring(par("draw", track, *options).stdout))
         captions = [shape.text for shape in shapes if shape.get("text-anchor") == "start"]
         drawing = [xml.tostring(s).strip() for s in shapes if not s.tag.endswith("rect") and s.get("text-anchor") != "start"]
-        return par("solve", "track"), captions, drawing
+        return captions, drawing
 
-    solved, captions, drawing = write_track_and_run()
-    race.line_up(rng)
-    new_solved, new_captions, new_drawing = write_track_and_run()
+    (captions, drawing), (new_captions, new_drawing) = map(captions_and_drawing, ["alone", "track"])
     first, *others = heading(race)
-    assert new_solved.returncode == solved.returncode and new_drawing == drawing
-    assert new_solved.stdout.splitlines() == [first, *others, *solved.stdout.splitlines()[1:]], new_solved.stdout
-    assert new_captions == [f"{first} The speed limit is {race.limit}.", *others, *captions[1:]], new_captions
+    caveat = ["Braking is shown only for runs from the start."] * any(place != race.start.at for place in race.beside)
+    assert new_drawing == drawing
+    assert new_captions == [f"{first} The speed limit is {race.limit}.", *others, *captions[1:], *caveat], new_captions
+
+
+def check_beside(race, rng):
+    """Once a track has more places, `solve` and `draw` still show runs from the start."""
+    os.replace("track", "alone")
+    race.line_up(rng)
+    with open("track", "w") as file:
+        file.write(race.file())
+
+    solved, new_solved = par("solve", "alone"), par("solve", "track")
+    assert new_solved.returncode == solved.returncode
+    assert new_solved.stdout.splitlines() == [*heading(race), *solved.stdout.splitlines()[1:]], new_solved.stdout
     check_mark(race, rng)
     check_coaching(race, rng)
+    check_braking_beside(race)
+    check_braking_beside(race, "--velocity", written(rng.choice(list(race.turns)).velocity))
 
 
 for seed in range(int(os.environ.get("TRACKS", 200))):
