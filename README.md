@@ -78,6 +78,8 @@ there. `coach` and a student's picture state it if a run that they show began th
     Par from 2,0 is 5 turns.
 
 `solve` and the braking pictures show runs from the start, but they too name a place that beats it.
+If a track has any place other than the start, both braking pictures end their captions with "Braking
+is shown only for runs from the start."
 
 ## Coaching
 A run's best finish is its moves so far, plus the fewest turns in which it could still finish.

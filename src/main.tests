@@ -623,14 +623,22 @@ test "a beside line that's wrong is a mistake in the track" with scenarios {
   })
 }
 
-test "places that don't beat the start leave solve and the braking pictures alone" with scenarios {
+test "places that don't beat the start only add a line to the braking pictures" with scenarios {
   with_tool(() => {
     // The second has a slower place, and one that's walled in.
     lines = each("beside 1,1 1,3", "beside 12,9 7,5")
     expect on_bend("solve bend.track", lines)
       == CommandResult { stdout: "Par is 5 turns.\n\n{fastest_on_bend}" }
+    caption = `<text x="0" y="500" font-size="65" text-anchor="start">`
+      + "Braking is shown only for runs from the start.</text>"
     for command in ["draw bend.track", "draw bend.track --velocity 3,0"] {
-      expect on_bend(command, lines) == on_bend(command, "")
+      // The picture is one line taller.
+      stdout = on_bend(command, "").stdout
+        .replace(`3600 1500"`, `3600 1600"`)
+        .replace(`height="1500"`, `height="1600"`)
+        .replace(`height="300"`, `height="320"`)
+        .replace("</svg>", "{caption}\n</svg>")
+      expect on_bend(command, lines) == CommandResult { stdout }
     }
   })
 }

@@ -267,6 +267,7 @@ pub fn captions(track: Track, pars: Pars, velocity: Velocity?, has_places: Bool)
     lines.push("None of the fastest runs ever has to brake to avoid a crash.")
   }
 
+  if track.places().size > 1 { lines.push("Braking is shown only for runs from the start.") }
   lines
 }
 
