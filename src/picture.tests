@@ -76,3 +76,44 @@ test "a student's picture is wide enough for a long name" {
   // None of these letters is wider than the font's size.
   expect width >= margin + 200 * 65
 }
+
+fn attribute(tag: Str, name: Str) -> Text {
+  (tag.cut_text(" {name}=\"").1 else panic("the tag should have that attribute")).cut('"').0
+}
+
+// The numbers that aren't wholly inside the picture in DejaVu Sans, which is a wide font. At size
+// 50, a digit is 32 across and 37 high, and a comma is 16 across and hangs down by 6.
+fn cut_off(picture: Str) -> List<Text> {
+  [left, top, width, height] = attribute(picture, "viewBox")
+      .words()
+      .filter_map(part => part.to_int())
+    else panic("the viewBox should have four numbers")
+
+  var found = List<Text>()
+  for tag in picture.lines().filter(line => line.contains("<text ") and line.contains(" fill=")) {
+    (some(x), some(y)) = (attribute(tag, "x").to_int(), attribute(tag, "y").to_int())
+      else panic("a number should have a place")
+    text = tag.trim_suffix("</text>").cut_last('>').1 else panic("the tag should end")
+    half = 16 * text.size - 8 * text.count(",")
+    if x - half < left or x + half > left + width or y - 37 < top or y + 6 > top + height {
+      found.push(text)
+    }
+  }
+
+  found
+}
+
+// A braking picture and a student's.
+fn both_pictures(file: Str) -> List<Text> {
+  track = track_file.parse(file)
+  [draw(track, [track.starting_counter()], [], []), draw_student(track, none, Advice {}, [])]
+}
+
+test "the numbers for ten laps are inside the picture" {
+  lap = "checkpoint 18,7 20,7 up\ncheckpoint 0,7 2,7 down\ncheckpoint 10,0 10,3 right\n"
+  file = "paper 20,14\nlimit 4\nstart 10,1\nwall 2,3 18,3 18,11 2,11\n{lap.repeat(10)}"
+  for picture in both_pictures(file) {
+    expect picture.contains(">2,5,8,11,14,17,20,23,26,29<")
+    expect cut_off(picture) == []
+  }
+}
