@@ -117,3 +117,25 @@ test "the numbers for ten laps are inside the picture" {
     expect cut_off(picture) == []
   }
 }
+
+type Side = Int where 1 <= it <= 60
+type Laps = Int where 1 <= it <= 60
+
+test "no number is cut off, on any paper and for any count of laps" (
+  width: Side,
+  height: Side,
+  column: u8,
+  laps: Laps,
+) {
+  lap = [0, column % width, width].map(x => "checkpoint {x},0 {x},{height} right\n").join("")
+  for picture in both_pictures("paper {width},{height}\nlimit 1\nstart 0,0\n{lap.repeat(laps)}") {
+    expect picture.count("F</text>") == 1
+    expect cut_off(picture) == []
+  }
+}
+
+test "no number is cut off on very long or very tall paper" {
+  paper = each("100000,1", "1,100000")
+  track = track_file.parse("paper {paper}\nlimit 1\nstart 0,0\ncheckpoint 1,0 1,1 right")
+  expect cut_off(draw(track, [track.starting_counter()], [], [])) == []
+}
