@@ -85,7 +85,8 @@
 - `mark` and `draw` work on a track that can't be finished, and say that it can't.
 - A file that's larger than 40% of the memory limit isn't read, and gets exit code 2.
 - The picture shows only the part of a checkpoint that's on the paper. Its number is in the square
-  just behind the middle of that part, and numbers that share a square are listed together.
+  just behind the middle of that part, and numbers that share a square are listed together. Every
+  picture grows to the left or the right as far as it must to hold its numbers, in a wide font.
 - A run's best finish is its moves so far, plus the fewest turns in which it could still finish. A
   move loses the turns that it adds to that, and spoils the run if it's illegal or leaves no way to
   finish. So a counter that can only circle forever is safe for `mark`, but spoiled for `coach`.

@@ -214,6 +214,7 @@ answers. These are only tested:
   advice from the same proved code, but drawing it isn't proved.
 - That a braking picture has a disk at each place that was found, with the lowest speed, and shows
   the fastest run and the checkpoints.
+- That every number is wholly inside its picture, by the widths of DejaVu Sans.
 - That `coach` and `draw` don't panic.
 - That the searches end, and that `par` keeps within its memory limit or stops with exit code 4.
 

@@ -10,6 +10,11 @@ import ./track { Counter, Point, Track, Wall, path }
 const units_per_pixel = 5
 const margin = 150
 const line_height = 100
+const caption_size = 65
+const label_size = 50
+
+// Where the numbers up the side of the paper are centered.
+const side_numbers_x = -65
 
 // The least width of the picture, which leaves room for the captions under a narrow track.
 const min_width = 3600
@@ -53,18 +58,30 @@ fn room_for(caption: Str) -> Int {
   })
 }
 
+// How far a label may reach on each side of its center, rounded up to a whole pixel.
+fn reach(text: Str) -> Int {
+  (room_for(text) * label_size / caption_size / 2).round_up(units_per_pixel)
+}
+
 // The track, with a drawing on it and captions below it.
 fn sheet(track: Track, drawing: Html, captions: [Text], least_width: Int) -> Text {
   corner = track.top_right.spot()
-  (left, top) = (-margin, -corner.y - margin)
-  width = max(corner.x + 2 * margin, least_width)
+  names = checkpoint_names(track)
+  var left = min(-margin, side_numbers_x - reach("{track.top_right.y}"))
+  var right = max(corner.x + margin, least_width - margin)
+  for name in names {
+    left = min(left, name.x - reach(name.text))
+    right = max(right, name.x + reach(name.text))
+  }
+
+  (top, width) = (-corner.y - margin, right - left)
   height = corner.y + 2 * margin + captions.size * line_height
 
   var lines = List<Html>()
   for index, caption in captions {
     y = margin + 50 + index * line_height
     lines.push("""
-      <text x="0" y="{y}" font-size="65" text-anchor="start">{caption}</text>
+      <text x="0" y="{y}" font-size="{caption_size}" text-anchor="start">{caption}</text>
 
       """)
   }
@@ -72,14 +89,14 @@ fn sheet(track: Track, drawing: Html, captions: [Text], least_width: Int) -> Tex
   picture: Html = """
     <svg xmlns="http://www.w3.org/2000/svg" viewBox="{left} {top} {width} {height}"
       width="{width / units_per_pixel}" height="{height / units_per_pixel}" font-family="sans-serif"
-      font-size="50" text-anchor="middle" stroke-linejoin="round" stroke-linecap="round">
+      font-size="{label_size}" text-anchor="middle" stroke-linejoin="round" stroke-linecap="round">
     <rect x="{left}" y="{top}" width="{width}" height="{height}" fill="#ffffff"/>
     <clipPath id="paper"><path d="{paper_outline(track)}"/></clipPath>
     <g clip-path="url(#paper)">
     {track.walls.map(wall => shading(track, wall))}{grid(track)}{track.walls.map(outline)}</g>
     {axes(track)}{checkpoint_lines(track)}{drawing}
     <g stroke="#ffffff" stroke-width="14" paint-order="stroke">
-    {checkpoint_names(track)}</g>
+    {names.map(name => label(name.x, name.y, name.text, "#2e7d32"))}</g>
     {lines}</svg>
 
     """
@@ -142,7 +159,7 @@ fn axes(track: Track) -> Html {
 
     """
   for x in 0..=track.top_right.x by 5 { html.add(label(x * 100, -60, "{x}", "#607d8b")) }
-  for y in 0..=track.top_right.y by 5 { html.add(label(-65, y * 100, "{y}", "#607d8b")) }
+  for y in 0..=track.top_right.y by 5 { html.add(label(side_numbers_x, y * 100, "{y}", "#607d8b")) }
   html
 }
 
@@ -171,9 +188,12 @@ fn checkpoint_line(line: Segment, shown: Segment) -> Html {
     """
 }
 
+// The numbers of the checkpoints that share a square, and that square's center.
+type Name { x: Int, y: Int, text: Text }
+
 // A checkpoint's number, or F for the finish, is in the square just behind the middle of its line.
 // The center of a square is clear of the dots and the disks.
-fn checkpoint_names(track: Track) -> List<Html> {
+fn checkpoint_names(track: Track) -> List<Name> {
   var names = Map<(Int, Int), List<Text>>()
   for index, checkpoint in track.checkpoints {
     Segment { from, to } = part_inside(checkpoint.line, track.paper()) else continue
@@ -184,7 +204,7 @@ fn checkpoint_names(track: Track) -> List<Html> {
     names.get_or_insert(place, []).push(name)
   }
 
-  names.map(((x, y), numbers) => label(x, y, numbers.join(","), "#2e7d32"))
+  names.map(((x, y), numbers) => Name { x, y, text: numbers.join(",") })
 }
 
 // The center of the nearest square, in a row or a column of this many.
