@@ -1059,3 +1059,11 @@ test "a braking picture says that it leaves out other lanes, if there are any" w
       == has_lanes
   })
 }
+
+test "a misspelled beside line is told the right word" with scenarios {
+  with_tool(() => {
+    message = `expected paper, limit, start, beside, wall or checkpoint, but found "besides"`
+    expect on_bend("solve bend.track", "besides 1,1 1,3")
+      == CommandResult { exit_code: 2, stderr: "par: bend.track:7: {message}\n" }
+  })
+}
