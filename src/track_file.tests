@@ -52,6 +52,11 @@ test "a checkpoint faces its direction, whichever post comes first" {
   expect passed_after(track.checkpoints, 0, path(to, from)) == 0
 }
 
+test "the message for an unknown kind of line lists every kind that there is" {
+  words = complaint("pepper 9,9").words().map(word => "{word.trim_suffix(",")}")
+  expect words.has(each(Keyword.all).name)
+}
+
 test complaint {
   ""                                         => "0: there's no paper line"
   "paper 9,9\nstart 1,1"                     => "0: there's no limit line"
