@@ -3,7 +3,7 @@
 ## Open questions
 - Should a place whose par equals the start's get a line, when a third place beats them both? The
   heading then says "Par from the start is 4 turns.", and a student in that lane has to take it as
-  theirs too (rule 17). The owner asked for lines only for faster and slower places, so it gets none.
+  theirs too (rule 16). The owner asked for lines only for faster and slower places, so it gets none.
 
 ## Rules that must always hold
 1. No legal run beats the par that's stated for the place where it began, and a track is only called
@@ -27,10 +27,9 @@
     there, finishes in the turns stated, and nothing from there is faster.
 12. A student's picture and `coach` agree.
 13. A run is marked and coached from the place where it really began.
-14. A track with no `beside` line gives the same answers as it did before there were such lines.
-15. A `#` at the very start of a wall or run never gives its points to another.
-16. A file means the same whichever way its lines end.
-17. A coached student is told the par from their own place, if it has one.
+14. A `#` at the very start of a wall or run never gives its points to another.
+15. A file means the same whichever way its lines end.
+16. A coached student is told the par from their own place, if it has one.
 
 ## Other rules
 - A diagonal change is "one square". The two parts of the velocity may each change by one, so there
@@ -59,7 +58,6 @@
 - A wall is only its outline. Walls may overlap, cross themselves or run off the paper.
 - A start or a `beside` place that's on a wall or off the paper is a mistake in the track. So is a
   checkpoint whose direction runs along its line, a `beside` line with no points, or a second one.
-- The message for an unknown kind of line doesn't list `beside`, because of rule 14.
 - A place that can beat the start's par gets a line of its own, such as "Par from 1,3 is 4 turns.",
   in every report and picture. The line above it then says "from the start". A slower place gets such
   a line from `mark` if a run finished from there, and from `coach` or in a student's picture if a run

@@ -41,7 +41,7 @@ pub fn parse(file: Str) -> Track {
 
     first = statement.first
     keyword = Keyword.from_name(first.text) else fail first.mistake(
-      "expected paper, limit, start, wall or checkpoint, but found \"{first.text}\""
+      "expected paper, limit, start, beside, wall or checkpoint, but found \"{first.text}\""
     )
 
     match keyword {

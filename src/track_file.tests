@@ -63,7 +63,7 @@ test complaint {
   "paper 9,9\nlimit 1"                       => "0: there's no start line"
   header                                     => "0: there's no checkpoint line"
   " paper 9,9"                               => "1: an indented line needs a line above it to continue"
-  "pepper 9,9"                               => `1: expected paper, limit, start, wall or checkpoint, but found "pepper"`
+  "pepper 9,9"                               => `1: expected paper, limit, start, beside, wall or checkpoint, but found "pepper"`
   "paper 9, 9"                               => "1: paper takes one value, with no spaces in it"
   "paper 0,9"                                => "1: the paper has to be at least one square each way"
   "paper 9,1000001"                          => "1: 9,1000001 is beyond 1,000,000 squares"
