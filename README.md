@@ -158,7 +158,8 @@ The track and the game:
 - The paper, the speed limit, the start, the `beside` places, the walls and the checkpoints are what
   the file's lines say, with the checkpoints in the file's order. Nobody lines up on a wall or off
   the paper.
-- A wall or a run never takes points from beyond a line that begins with `#`.
+- A wall or a run never takes points from beyond a line that begins with `#`. Finding which line
+  each point is on is only tested.
 - A move counts as touching a wall exactly when the two have a point in common.
 - A move counts just those checkpoints that it crosses in order and from behind, and no run finishes
   without crossing them all in order. "Behind" is the side from which going in the checkpoint's
@@ -205,8 +206,8 @@ never stop with an internal error (a panic). They can still run out of memory.
 
 Apart from the rule about `#`, the proofs start from a file's words and numbers. They stop at the
 answers. These are only tested:
-- Splitting a file into lines and words, reading its numbers and students' runs, and that a file
-  with no mistake in it is accepted.
+- Splitting a file into lines and words, whichever way its lines end, reading its numbers and
+  students' runs, and that a file with no mistake in it is accepted.
 - Passing each run to the proved code, and putting each answer under the right student's name.
 - Which par lines are printed, the rest of the reports' wording, and the exit codes.
 - `coach`'s totals for the class.

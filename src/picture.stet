@@ -48,7 +48,8 @@ pub fn draw_student(track: Track, replay: Replay?, advice: Advice, captions: [Te
   sheet(track, drawing, captions, width)
 }
 
-// The reader's font isn't known, so this allows for a wide one.
+// The width of text at a caption's size. The reader's font isn't known, so this allows for a wide
+// one.
 fn room_for(caption: Str) -> Int {
   caption.char_list().sum(char => match char {
     'm' | 'w' => 65
