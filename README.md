@@ -77,6 +77,8 @@ there. `coach` and a student's picture state it if a run that they show began th
     Par from 9,0 is 2 turns.
     Par from 2,0 is 5 turns.
 
+A place whose par equals the start's gets no line of its own, even when another place beats them both.
+
 `solve` and the braking pictures show runs from the start, but they too name a place that beats it.
 If a track has any place other than the start, both braking pictures end their captions with "Braking
 is shown only for runs from the start."
