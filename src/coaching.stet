@@ -6,7 +6,7 @@ import ./chart {
   needs, needs_one_count, one_move_earlier,
 }
 import ./marking { Replay, are_from_places, gentlest, is_nearer, nearest, place_in_tie }
-import ./pars { Pars, are_known }
+import ./pars { Pars, are_pars }
 import ./search { Run, is_finishing_run, is_par, is_reachable, is_run, is_run_to }
 import ./track { Counter, Fault, Point, Track, is_move }
 
@@ -47,12 +47,14 @@ pub fn advise_class(track: Track, replays: [Replay?]) -> Coaching {
     if entry is some(replay) { result.pars.is_exact_for(track, replay.place()) }
   }
 
-  var advice = List<Advice?>.filled(replays.size, none), known = Map<Point, Int?>()
+  var advice = List<Advice?>.filled(replays.size, none), searched = Map<Point, Int?>()
   places = track.places()
   for done, place in places {
-    invariant advice.size == replays.size and are_known(track, known)
+    invariant advice.size == replays.size and are_pars(track, searched)
     invariant every entry in replays {
-      if entry is some(replay) and places[..done].has(replay.place()) { known.has(replay.place()) }
+      if entry is some(replay) and places[..done].has(replay.place()) {
+        searched.has(replay.place())
+      }
     }
 
     invariant every index, entry in replays {
@@ -68,7 +70,7 @@ pub fn advise_class(track: Track, replays: [Replay?]) -> Coaching {
     if from_here.all(entry => entry is none) { continue }
 
     charted = chart_for(track.starting_at(place), from_here)
-    known[place] = charted?.par()
+    searched[place] = charted?.par()
     chart = charted else continue
     spec before = advice
     for index, entry in from_here {
@@ -84,7 +86,8 @@ pub fn advise_class(track: Track, replays: [Replay?]) -> Coaching {
     }
   }
 
-  Coaching { pars: Pars.of(track, replays, known), advice }
+  began_at = replays.filter_map(entry => entry?.place())
+  Coaching { pars: Pars.of(track, wanted: began_at, searched: searched), advice }
 }
 
 // A marked run is coached from the place where it began, unless no run can finish from there.

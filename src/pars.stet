@@ -1,20 +1,21 @@
 // Par from each place where a run may begin. Most places share the start's.
-import ./marking { Replay, are_from_places }
+import ./marking { Replay }
 import ./search { Run, is_finishing_run, is_par, par_of }
 import ./track { Point, Track }
 
 pub data Pars {
   from_start: Int?,
-  // The places that can't be given the start's par.
-  others: Map<Point, Int>,
+  // The places that get a line of their own, in the track's order. `Pars.of` says which those are.
+  // Any other is given the start's par, which it can't beat, but may be unable to match.
+  own_lines: Map<Point, Int>,
 }
 
-pub fn Pars.from(self, place: Point) -> Int? { @others.get(place) else @from_start }
+pub fn Pars.from(self, place: Point) -> Int? { @own_lines.get(place) else @from_start }
 
 // Each par is right, and no run beats the one that's stated for its place.
 pub spec fn Pars.are_right(self, track: Track) -> Bool {
   is_par(track, @from_start)
-    and (every place, par in @others {
+    and (every place, par in @own_lines {
       track.beside.has(place) and is_par(track.starting_at(place), par) and par != @from_start
     })
     and every place: Point {
@@ -46,7 +47,7 @@ pub spec fn Pars.is_exact_for(self, track: Track, place: Point) -> Bool {
 }
 
 // Whether a run from some other place can do better than any from the start.
-pub fn Pars.is_start_beaten(self) -> Bool { @others.any((_, par) => beats(par, @from_start)) }
+pub fn Pars.is_start_beaten(self) -> Bool { @own_lines.any((_, par) => beats(par, @from_start)) }
 
 // A report only leaves out "from the start" if what it says holds for every place. So it never
 // calls a track impossible that somebody can finish.
@@ -56,27 +57,29 @@ pub proof fn start_speaks_for_all(track: Track, pars: Pars, place: Point) {
   claim if pars.is_impossible() { is_par(track.starting_at(place), none) }
 }
 
-pub fn Pars.is_impossible(self) -> Bool { @from_start is none and @others.is_empty() }
+pub fn Pars.is_impossible(self) -> Bool { @from_start is none and @own_lines.is_empty() }
 
 fn beats(turns: Int, par: Int?) -> Bool {
   best = par else return true
   turns < best
 }
 
-// The pars to state in a report on these runs. A slower place has its own only if a run finished
-// from there, or it's one of those that the caller has already found, in `known`.
-pub fn Pars.of(track: Track, replays: [Replay?], known: Map<Point, Int?>) -> Pars {
-  proved require are_from_places(track, replays) and are_known(track, known)
-  claim result.are_right(track) and every entry in replays { result.can_measure(track, entry) }
-  claim every place: Point {
-    if track.may_begin_at(place) and known.has(place) { result.is_exact_for(track, place) }
+// The pars to state in a report. A place that beats the start always gets a line of its own, and a
+// slower one only if it's `wanted`. A place whose par equals the start's never does.
+//
+// `searched` has any pars that the caller has already found. It saves time, and changes no answer.
+pub fn Pars.of(track: Track, wanted: [Point], searched: Map<Point, Int?> = Map()) -> Pars {
+  proved require are_pars(track, searched)
+  claim result.are_right(track)
+  claim every place in wanted {
+    if track.may_begin_at(place) { result.is_exact_for(track, place) }
   }
 
-  from_start = if known.get(track.start) is some(par) { par } else { par_of(track) }
-  var others = Map<Point, Int>()
+  from_start = exact_par(track, track.start, searched)
+  var own_lines = Map<Point, Int>()
   places = track.places()
   for done, place in places {
-    invariant every other, par in others {
+    invariant every other, par in own_lines {
       other != track.start
         and track.beside.has(other)
         and is_par(track.starting_at(other), par)
@@ -84,42 +87,24 @@ pub fn Pars.of(track: Track, replays: [Replay?], known: Map<Point, Int?>) -> Par
     }
 
     invariant every other in places[..done] {
-      is_unbeaten(track.starting_at(other), others.get(other) else from_start)
-    }
-
-    invariant every entry in replays {
-      if entry is some(replay)
-          and replay.ending is :finished
-          and places[..done].has(replay.place()) {
-        is_par(track.starting_at(replay.place()), others.get(replay.place()) else from_start)
-      }
+      is_unbeaten(track.starting_at(other), own_lines.get(other) else from_start)
     }
 
     invariant every other in places[..done] {
-      if known.get(other) is some(some(par)) { (others.get(other) else from_start) == par }
+      if wanted.has(other) { Pars { from_start, own_lines }.is_exact_for(track, other) }
     }
 
     if place == track.start { continue }
-
-    // For any other place, it only matters whether it beats the start. So a slow one, or one that's
-    // cut off, isn't searched farther ahead than the start was.
-    is_wanted = known.has(place) or replays.any(entry => {
-      entry is some(replay) and replay.ending is :finished and replay.place() == place
-    })
-
-    most_turns = if is_wanted { none } else { from_start.map(turns => turns - 1) }
-    found = if known.get(place) is some(par) {
-      par
+    found = if wanted.has(place) {
+      exact_par(track, place, searched)
     } else {
-      par_of(track.starting_at(place), most_turns)
+      par_if_faster(track, place, from_start)
     }
 
-    if found is some(par) and par != from_start and (is_wanted or beats(par, from_start)) {
-      others[place] = par
-    }
+    if found is some(par) and par != from_start { own_lines[place] = par }
   }
 
-  Pars { from_start, others }
+  Pars { from_start, own_lines }
 }
 
 // The pars to state beside runs from the start, whose own par has been found.
@@ -127,9 +112,22 @@ pub fn Pars.given_start(track: Track, par: Int?) -> Pars {
   proved require is_par(track, par)
   claim result.are_right(track) and result.from_start == par
 
-  Pars.of(track, [], Map.of_pairs([(track.start, par)]))
+  Pars.of(track, wanted: [], searched: Map.of_pairs([(track.start, par)]))
 }
 
-pub spec fn are_known(track: Track, known: Map<Point, Int?>) -> Bool {
-  every place, par in known { is_par(track.starting_at(place), par) }
+pub spec fn are_pars(track: Track, searched: Map<Point, Int?>) -> Bool {
+  every place, par in searched { is_par(track.starting_at(place), par) }
+}
+
+fn exact_par(track: Track, place: Point, searched: Map<Point, Int?>) -> Int? {
+  proved require are_pars(track, searched)
+  claim is_par(track.starting_at(place), result)
+
+  if searched.get(place) is some(par) { par } else { par_of(track.starting_at(place)) }
+}
+
+// Returns none unless the place beats the start. So a slow place, or one that's cut off, isn't
+// searched farther ahead than the start was.
+fn par_if_faster(track: Track, place: Point, from_start: Int?) -> Int? {
+  par_of(track.starting_at(place), most_turns: from_start.map(turns => turns - 1))
 }

@@ -1,4 +1,3 @@
-import ./marking { replay }
 import ./track { Squares }
 import ./track_file
 
@@ -9,39 +8,39 @@ fn strip(more: Str) -> Track {
   track_file.parse("paper 30,1\nlimit 4\nstart 5,0\ncheckpoint 12,0 12,1 right\n{more}")
 }
 
-fn Pars.listed(self) -> List<(Int, Int)> { @others.map((place, par) => (Int(place.x), par)) }
+fn Pars.listed(self) -> List<(Int, Int)> { @own_lines.map((place, par) => (Int(place.x), par)) }
 
-test "with no runs, only a place that beats the start has a par of its own" {
-  pars = Pars.of(strip("beside 11,0 0,0 5,0 2,0 6,0 11,0"), [], Map())
+test "if none is wanted, only a place that beats the start has a par of its own" {
+  pars = Pars.of(strip("beside 11,0 0,0 5,0 2,0 6,0 11,0"), [])
   expect pars.from_start == 4 and pars.listed() == [(11, 1), (6, 3)] and pars.is_start_beaten()
   expect pars.from(at(6)) == 3 and pars.from(at(2)) == 4
-  expect not Pars.of(strip("beside 0,0 2,0"), [], Map()).is_start_beaten()
+  expect not Pars.of(strip("beside 0,0 2,0"), []).is_start_beaten()
 }
 
-test "a slower place has a par of its own once a run finishes from there, or if it's known" {
+test "a slower place has a par of its own only if it's wanted, whatever has been searched" {
   track = strip("beside 0,0 1,0 2,0")
-  replays: List<Replay?> = [
-    replay(track, at(0), [at(1), at(3), at(6), at(9), at(11), at(12)]),
-    replay(track, at(1), [at(2)]),
-    replay(track, at(2), [at(3), at(5), at(8), at(12)]),
-    none,
-  ]
+  every_par = Map.of(track.places(), place => (place, par_of(track.starting_at(place))))
+  searched = each(Map(), every_par)
 
-  pars = Pars.of(track, replays, Map())
+  pars = Pars.of(track, [at(0), at(2)], searched)
   expect pars.from_start == 4 and pars.listed() == [(0, 5)] and not pars.is_start_beaten()
 
-  known = Map.of(track.places(), place => (place, par_of(track.starting_at(place))))
-  all = Pars.of(track, replays, known)
+  all = Pars.of(track, track.places(), searched)
   expect all.from_start == 4 and all.listed() == [(0, 5), (1, 5)] and not all.is_start_beaten()
 }
 
+test "a place whose par equals the start's has no line, even if another beats them both" {
+  pars = Pars.of(strip("beside 2,0 6,0"), [at(2), at(6)])
+  expect pars.listed() == [(6, 3)] and pars.from(at(2)) == 4
+}
+
 test "any place that can finish beats a start that can't" {
-  pars = Pars.of(strip("beside 0,0 9,0\nwall 8,0 8,1"), [], Map())
+  pars = Pars.of(strip("beside 0,0 9,0\nwall 8,0 8,1"), [])
   expect pars.from_start == none and pars.listed() == [(9, 2)] and pars.is_start_beaten()
 }
 
 test "a place that's far away on very large paper isn't searched to the finish" {
   file = "paper 100000,100000\nlimit 99\nstart 3,0\nbeside 50000,50000\ncheckpoint 6,0 6,5 right"
-  pars = Pars.of(track_file.parse(file), [], Map())
-  expect pars.from_start == 2 and pars.others.is_empty()
+  pars = Pars.of(track_file.parse(file), [])
+  expect pars.from_start == 2 and pars.own_lines.is_empty()
 }

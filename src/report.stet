@@ -22,7 +22,7 @@ fn par_lines(pars: Pars) -> List<Text> {
     par_line(pars.from_start)
   }
 
-  [first] + pars.others.map((place, par) => par_from("{place}", par))
+  [first] + pars.own_lines.map((place, par) => par_from("{place}", par))
 }
 
 fn par_from(place: Str, par: Int?) -> Text {
@@ -76,7 +76,9 @@ pub fn marks(track: Track, runs: [StudentRun]) -> Text {
   claim never panics
 
   replays = runs.map(run => replay_student(track, run))
-  pars = Pars.of(track, replays, Map())
+  finished_from =
+    replays.filter_map(entry => if entry?.ending == :finished { entry?.place() } else { none })
+  pars = Pars.of(track, wanted: finished_from)
   var lookahead = Lookahead.new(track), text = heading(pars)
   for index, run in runs {
     text.add("\n{printf.replace_control_chars(run.name)}: ")
