@@ -1,5 +1,5 @@
 // Finds where braking has to begin.
-import ./lookahead { Lookahead, can_avoid_crash }
+import ./lookahead { Lookahead, can_avoid_crash, is_safe_move }
 import ./search { Solution, is_fastest_move, is_reachable, reachable }
 import ./track { Counter, Track, Velocity, is_move }
 
@@ -22,10 +22,6 @@ pub spec fn has_to_brake(track: Track, counter: Counter) -> Bool {
 
 // By Pythagoras. Of two moves, the shorter has the smaller square.
 spec fn squared_length(move: Velocity) -> Int { move.x * move.x + move.y * move.y }
-
-spec fn is_safe_move(track: Track, from: Counter, to: Counter) -> Bool {
-  is_move(track, from, to) and can_avoid_crash(track, to)
-}
 
 // Neither part of the move shrinks.
 spec fn keeps_up(last: Velocity, next: Velocity) -> Bool {

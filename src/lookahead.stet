@@ -21,6 +21,10 @@ pub spec fn can_avoid_crash(track: Track, counter: Counter) -> Bool {
   }
 }
 
+pub spec fn is_safe_move(track: Track, from: Counter, to: Counter) -> Bool {
+  is_move(track, from, to) and can_avoid_crash(track, to)
+}
+
 // It remembers the dead ends that it has found, so use one for all the questions about a track.
 pub type Lookahead { pub readonly track: Track, doomed: Set<Counter> }
   claim every counter in @doomed { not can_avoid_crash(@track, counter) }

@@ -1,18 +1,15 @@
 // Marks a student's run: how it ended, and where it went wrong.
-import ./lookahead { Lookahead, can_avoid_crash, only_dead_ends_follow, rest_is_safe }
+import ./lookahead { Lookahead, can_avoid_crash, is_safe_move, only_dead_ends_follow, rest_is_safe }
 import ./runs_file { StudentRun }
 import ./search { is_run_to }
-import ./track { Counter, Fault, Point, Track, changes, is_clear, is_legal, is_move }
+import ./track { Counter, Fault, Point, Track, changes, has_clear_places, is_legal }
 
-pub data Mark {
+// A student's run as far as it's legal, and why it stops there.
+pub data Replay {
   // The counter where it began and after each move, up to the finish or the first illegal move.
   run: List<Counter>,
   ending: Ending,
-  blunder: Blunder?,
 }
-
-// A student's run as far as it's legal, and why it stops there.
-pub data Replay { run: List<Counter>, ending: Ending }
 
 // Where the run began.
 pub fn Replay.place(self) -> Point { @run[0].at }
@@ -40,40 +37,29 @@ pub type Ending = finished | unfinished | illegal(Fault, to: Point)
 // Moves are numbered from 1. `instead` is the nearest point that would have been safe.
 pub data Blunder { move: Size, instead: Point }
 
-// The student's counter began at `place`, and `moves` has where it was after each turn.
-pub fn mark(edit lookahead: Lookahead, place: Point, moves: [Point]) -> Mark {
-  proved require is_clear(lookahead.track, place)
+pub fn first_blunder(edit lookahead: Lookahead, replay: Replay) -> Blunder? {
+  proved require has_clear_places(lookahead.track) and replay.is_from_a_place(lookahead.track)
   claim never panics
   claim lookahead.track == old lookahead.track
-  claim is_replay(lookahead.track, place, moves, result.run, result.ending)
-  claim is_first_blunder(lookahead.track, moves, result)
+  claim is_first_blunder(lookahead.track, replay, result)
 
-  proof rest_is_safe(lookahead.track, place)
-  Replay { run, ending } = replay(lookahead.track, place, moves)
+  proof rest_is_safe(lookahead.track, replay.place())
+  run = replay.run
   for move in 1..run.size {
     if not lookahead.is_safe(run[move]) {
       instead = nearest_safe_point(edit lookahead, run[move - 1], run[move].at)
-      return Mark { run, ending, blunder: Blunder { move, instead } }
+      return Blunder { move, instead }
     }
   }
 
-  if ending is :illegal(:hits_wall | :leaves_paper, to) {
-    instead = nearest_safe_point(edit lookahead, run[run.size - 1], to)
-    return Mark { run, ending, blunder: Blunder { move: run.size, instead } }
-  }
-
-  Mark { run, ending, blunder: none }
+  :illegal(:hits_wall | :leaves_paper, to) = replay.ending else return none
+  Blunder { move: run.size, instead: nearest_safe_point(edit lookahead, run[run.size - 1], to) }
 }
 
 // The run begins at rest at the place, is legal, has the student's own moves, and stops only for
 // the reason that's given.
-spec fn is_replay(
-  track: Track,
-  place: Point,
-  moves: [Point],
-  run: [Counter],
-  ending: Ending,
-) -> Bool {
+spec fn is_replay(track: Track, place: Point, moves: [Point], replay: Replay) -> Bool {
+  Replay { run, ending } = replay
   last = run.last() else return false
   run[0] == Counter.at_rest(place)
     and is_legal(track, run)
@@ -90,21 +76,22 @@ spec fn is_replay(
 }
 
 // A crash could be avoided after each earlier move, but not after this one, and the advice is good.
-spec fn is_first_blunder(track: Track, moves: [Point], mark: Mark) -> Bool {
-  run = mark.run
-  crashed = mark.ending is :illegal(:hits_wall | :leaves_paper, _)
-  blunder = mark.blunder
+pub spec fn is_first_blunder(track: Track, replay: Replay, found: Blunder?) -> Bool {
+  run = replay.run
+  crashed = replay.ending is :illegal(:hits_wall | :leaves_paper, _)
+  Blunder { move, instead } = found
     else return not crashed and every turn in 1..run.size { can_avoid_crash(track, run[turn]) }
 
-  1 <= blunder.move <= run.size
-    and (every turn in 1..blunder.move { can_avoid_crash(track, run[turn]) })
-    and (if blunder.move == run.size {
-      crashed
+  1 <= move <= run.size
+    and (every turn in 1..move { can_avoid_crash(track, run[turn]) })
+    and if move < run.size {
+      not can_avoid_crash(track, run[move])
+        and is_nearest_safe_point(track, run[move - 1], run[move].at, instead)
     } else {
-      not can_avoid_crash(track, run[blunder.move])
-    })
-    and moves.get(blunder.move - 1) is some(chosen)
-    and is_nearest_safe_point(track, run[blunder.move - 1], chosen, blunder.instead)
+      crashed
+        and replay.ending is :illegal(_, to)
+        and is_nearest_safe_point(track, run[move - 1], to, instead)
+    }
 }
 
 // Going to `point` is safe, and every other safe move is farther from `chosen`, or loses the tie.
@@ -125,10 +112,6 @@ pub spec fn is_nearer(from: Counter, chosen: Point, best: Counter, other: Counte
   distance(best.at, chosen) < distance(other.at, chosen)
     or (distance(best.at, chosen) == distance(other.at, chosen)
       and place_in_tie(from, best) < place_in_tie(from, other))
-}
-
-spec fn is_safe_move(track: Track, from: Counter, to: Counter) -> Bool {
-  is_move(track, from, to) and can_avoid_crash(track, to)
 }
 
 // The squares across, plus the squares up or down.
@@ -158,7 +141,7 @@ pub fn replay_student(track: Track, student: StudentRun) -> Replay? {
 
   claim if result is some(replay) {
     replay.is_from_a_place(track)
-      and is_replay(track, student.points[0], student.points[1..], replay.run, replay.ending)
+      and is_replay(track, student.points[0], student.points[1..], replay)
   }
 
   place = try student.points.first()
@@ -167,7 +150,7 @@ pub fn replay_student(track: Track, student: StudentRun) -> Replay? {
 }
 
 pub fn replay(track: Track, place: Point, moves: [Point]) -> Replay {
-  claim is_replay(track, place, moves, result.run, result.ending)
+  claim is_replay(track, place, moves, result)
 
   var run: List<Counter> = [Counter.at_rest(place)]
   loop {

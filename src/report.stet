@@ -4,11 +4,11 @@ import unicode
 import ./braking
 import ./coaching { Advice, Misstep, Coaching, Spoiler, advise_class }
 import ./lookahead { Lookahead }
-import ./marking { Replay, mark, replay_student }
+import ./marking { Blunder, Replay, first_blunder, replay_student }
 import ./pars { Pars }
 import ./runs_file { StudentRun }
 import ./search { Solution, is_par }
-import ./track { Counter, Fault, Point, Track, Velocity, has_clear_places, is_clear }
+import ./track { Counter, Fault, Point, Track, Velocity, has_clear_places }
 
 fn par_line(par: Int?) -> Text {
   if par is some(count) { "Par is {turns(count)}." } else { "No legal run finishes this track." }
@@ -83,35 +83,29 @@ pub fn marks(track: Track, runs: [StudentRun]) -> Text {
   for index, run in runs {
     text.add("\n{printf.replace_control_chars(run.name)}: ")
     text.add("{verdict(track, pars, replays[index])}\n")
-    if replays[index] is not none { text.add(describe_mishaps(edit lookahead, run)) }
+    replay = replays[index] else continue
+    text.add(describe_mishaps(track, replay, first_blunder(edit lookahead, replay)))
   }
 
   text
 }
 
 // The lines of a student's marks after the first.
-fn describe_mishaps(edit lookahead: Lookahead, student: StudentRun) -> Text {
-  proved require student.points.first() is some(place) and is_clear(lookahead.track, place)
-  claim lookahead.track == old lookahead.track
-
+fn describe_mishaps(track: Track, replay: Replay, blunder: Blunder?) -> Text {
   var text = ""
-  result = mark(edit lookahead, student.points[0], student.points[1..])
-  if result.ending is :illegal(fault, to) {
-    from = result.run[result.run.size - 1]
-    reason = describe_fault(lookahead.track, from, to, fault)
-    text.add("  The move from {from.at} to {to} {reason}.\n")
+  if replay.ending is :illegal(fault, to) {
+    from = replay.run[replay.run.size - 1]
+    text.add("  The move from {from.at} to {to} {describe_fault(track, from, to, fault)}.\n")
   }
 
-  if result.blunder is some(blunder) {
-    if result.run.get(blunder.move) is some(doomed) {
-      text.add("  After move {blunder.move}, to {doomed.at}, a crash could no longer be avoided.\n")
-    } else {
-      text.add("  Until that move, a crash could still be avoided.\n")
-    }
-
-    text.add("  On move {blunder.move}, going to {blunder.instead} would have been safe.\n")
+  Blunder { move, instead } = blunder else return text
+  if replay.run.get(move) is some(doomed) {
+    text.add("  After move {move}, to {doomed.at}, a crash could no longer be avoided.\n")
+  } else {
+    text.add("  Until that move, a crash could still be avoided.\n")
   }
 
+  text.add("  On move {move}, going to {instead} would have been safe.\n")
   text
 }
 
@@ -183,7 +177,7 @@ pub fn lessons(track: Track, runs: [StudentRun]) -> Text {
     text.add("{verdict(track, pars, replays[index])}\n")
     replay = replays[index] else continue
     advice = for_each_run[index] else {
-      text.add(describe_mishaps(edit lookahead, run))
+      text.add(describe_mishaps(track, replay, first_blunder(edit lookahead, replay)))
       if why_no_advice(pars, replay) is some(reason) { text.add("  {reason}\n") }
       continue
     }
