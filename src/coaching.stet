@@ -5,8 +5,7 @@ import ./chart {
   Chart, can_finish, finishers_need_no_turns, found_way_home, is_best_move, is_way_home, loses,
   needs, needs_one_count, one_move_earlier,
 }
-import ./marking { Replay, are_from_places, gentlest, is_nearer, nearest, place_in_tie }
-import ./pars { Pars, are_pars }
+import ./marking { Replay, gentlest, is_nearer, nearest, place_in_tie }
 import ./search { Run, is_finishing_run, is_par, is_reachable, is_run, is_run_to }
 import ./track { Counter, Fault, Point, Track, is_move }
 
@@ -30,100 +29,20 @@ pub data BestFinish { after: Size, way: List<Counter> }
 
 pub fn BestFinish.turns_in_all(self) -> Int { @after + @way.size - 1 }
 
-// `advice` has an entry for each run, which is none if it isn't marked or began with no way to
-// finish.
-pub data Coaching { pars: Pars, advice: List<Advice?> }
-
-// Makes one chart for each place where a run began, and holds just one at a time.
-pub fn advise_class(track: Track, replays: [Replay?]) -> Coaching {
-  proved require are_from_places(track, replays)
-  claim result.pars.are_right(track)
-    and every entry in replays { result.pars.can_measure(track, entry) }
-  claim result.advice.size == replays.size
-    and every index, entry in replays { is_coached(track, entry, result.advice[index]) }
-
-  // Each student is given the par from their own place, however their run ended.
-  claim every entry in replays {
-    if entry is some(replay) { result.pars.is_exact_for(track, replay.place()) }
-  }
-
-  var advice = List<Advice?>.filled(replays.size, none), searched = Map<Point, Int?>()
-  places = track.places()
-  for done, place in places {
-    invariant advice.size == replays.size and are_pars(track, searched)
-    invariant every entry in replays {
-      if entry is some(replay) and places[..done].has(replay.place()) {
-        searched.has(replay.place())
-      }
-    }
-
-    invariant every index, entry in replays {
-      if entry is some(replay) and not places[..done].has(replay.place()) {
-        advice[index] is none
-      } else {
-        is_coached(track, entry, advice[index])
-      }
-    }
-
-    from_here: List<Replay?> =
-      replays.map(entry => if entry?.place() == place { entry } else { none })
-    if from_here.all(entry => entry is none) { continue }
-
-    charted = chart_for(track.starting_at(place), from_here)
-    searched[place] = charted?.par()
-    chart = charted else continue
-    spec before = advice
-    for index, entry in from_here {
-      invariant advice.size == replays.size and every i in 0..replays.size {
-        if i < index and from_here[i] is not none {
-          is_coached(track, replays[i], advice[i])
-        } else {
-          advice[i] == before[i]
-        }
-      }
-
-      if entry is some(replay) { advice[index] = advise(chart, replay) }
-    }
-  }
-
-  began_at = replays.filter_map(entry => entry?.place())
-  Coaching { pars: Pars.of(track, wanted: began_at, searched: searched), advice }
-}
-
-// A marked run is coached from the place where it began, unless no run can finish from there.
-pub spec fn is_coached(track: Track, entry: Replay?, advice: Advice?) -> Bool {
-  replay = entry else return advice is none
-  if replay.run.is_empty() { return false }
-  from_there = track.starting_at(replay.place())
-  if advice is some(given) {
-    is_advice(from_there, replay, given)
-  } else {
-    is_par(from_there, none)
-  }
-}
-
 // Charts the track for runs from its start, or returns none if it can't be finished from there.
-fn chart_for(track: Track, replays: [Replay?]) -> Chart? {
-  proved require every entry in replays {
-    if entry is some(replay) { replay.is_on(track) }
-  }
-
+pub fn chart_for(track: Track, replays: [Replay]) -> Chart? {
+  proved require every replay in replays { replay.is_on(track) }
   claim if result is none { is_par(track, none) }
   claim if result is some(chart) {
-    chart.track == track and every entry in replays {
-      if entry is some(replay) { covers_run(chart, replay.run) }
-    }
+    chart.track == track and every replay in replays { covers_run(chart, replay.run) }
   }
 
   var wanted = List<Counter>()
-  for done, entry in replays {
+  for done, replay in replays {
     invariant every i in 0..done {
-      if replays[i] is some(replay) {
-        every counter in replay.run { wanted.has(counter) and is_reachable(track, counter) }
-      }
+      every counter in replays[i].run { wanted.has(counter) and is_reachable(track, counter) }
     }
 
-    replay = entry else continue
     proof run_is_reachable(track, replay)
     wanted.extend(replay.run)
   }
@@ -135,7 +54,7 @@ pub spec fn covers_run(chart: Chart, run: [Counter]) -> Bool {
   every counter in run { chart.covers(counter) }
 }
 
-fn advise(chart: Chart, replay: Replay) -> Advice {
+pub fn advise(chart: Chart, replay: Replay) -> Advice {
   proved require replay.is_on(chart.track) and covers_run(chart, replay.run)
   claim is_advice(chart.track, replay, result)
 

@@ -13,12 +13,13 @@ fn advice(moves: [Point], finish: Str = "9,0 9,2 right") -> Advice {
 
 fn along(xs: [Squares]) -> List<Point> { xs.map(x => at(x)) }
 
-fn Advice.blame(self) -> List<(Int, Int, Point)> {
-  @losses.map(loss => (Int(loss.step.move), loss.turns, loss.step.better.at))
+// The number of each move that lost turns, how many it lost, and where the better move ends.
+pub fn blame(given: Advice) -> List<(Int, Int, Point)> {
+  given.losses.map(loss => (Int(loss.step.move), loss.turns, loss.step.better.at))
 }
 
-fn Advice.way(self) -> List<Point> {
-  (@best_finish else panic("it should have a best finish")).way.map(counter => counter.at)
+pub fn best_way(given: Advice) -> List<Point> {
+  (given.best_finish else panic("it should have a best finish")).way.map(counter => counter.at)
 }
 
 test "a run that's on par needs no advice" {
@@ -27,22 +28,22 @@ test "a run that's on par needs no advice" {
 
 test "each move is blamed for the turns that it adds to the best finish" {
   result = advice(along([0, 1, 2, 3, 5, 7, 9]))
-  expect result.blame() == [(1, 1, at(1)), (3, 1, at(3)), (4, 1, at(4))]
+  expect blame(result) == [(1, 1, at(1)), (3, 1, at(3)), (4, 1, at(4))]
   expect result.spoiler == none and result.best_finish == none
 }
 
 test "a run that stops short is shown the gentlest of the fastest ways home" {
-  expect advice([]).way() == along([0, 1, 3, 6, 9])
+  expect best_way(advice([])) == along([0, 1, 3, 6, 9])
 
   // From 4, going to 7 would be as fast, but going to 6 keeps the velocity.
   result = advice(along([1, 2]))
-  expect result.way() == along([2, 4, 6, 9]) and result.best_finish?.turns_in_all() == 5
+  expect best_way(result) == along([2, 4, 6, 9]) and result.best_finish?.turns_in_all() == 5
 }
 
 test "an illegal move spoils a run, and the best finish begins with the move nearest to it" {
   result = advice([at(1), at(3), at(6, 5)])
   expect result.spoiler?.fault == :too_sharp and result.spoiler?.step.move == 3
-  expect result.way() == [at(3), at(6, 1), at(9, 2)] and result.best_finish?.after == 2
+  expect best_way(result) == [at(3), at(6, 1), at(9, 2)] and result.best_finish?.after == 2
 }
 
 test "a legal move spoils a run if it leaves no way to finish, and nothing after it is judged" {
@@ -52,28 +53,4 @@ test "a legal move spoils a run if it leaves no way to finish, and nothing after
     and result.spoiler is some(spoiler)
     and spoiler.fault == none
   expect result.losses.all(loss => loss.step.move < 5) and result.best_finish?.after == 4
-}
-
-test "each run of a class is coached from its own place" {
-  // Par is 4 from the start, and 2 from 9. From 0, a wall is in the way.
-  track = track_file.parse("""
-    paper 20,1
-    limit 3
-    start 3,0
-    beside 9,0 0,0
-    wall 1,0 1,1
-    checkpoint 12,0 12,1 right
-    """)
-  replays: List<Replay?> = [
-    replay(track, at(9), along([10, 11, 12])),
-    none,
-    replay(track, at(3), []),
-    replay(track, at(0), []),
-    replay(track, at(9), []),
-  ]
-
-  Coaching { pars, advice: given } = advise_class(track, replays)
-  expect pars.from_start == 4 and pars.from(at(9)) == 2
-  expect given[0]?.blame() == [(2, 1, at(12))] and given[1] == none and given[3] == none
-  expect given[2]?.way() == along([3, 4, 6, 9, 12]) and given[4]?.way() == along([9, 10, 12])
 }

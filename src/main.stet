@@ -1,18 +1,18 @@
 // The command line. Only this module reads files or prints.
 import cli
 import io
+import printf
 import runtime
 import serving
 import system
 import tasks
 import ./braking
-import ./coaching { Advice, advise_class }
-import ./marking
+import ./class { Class }
 import ./notation { Mistake }
 import ./pars { Pars }
 import ./picture
 import ./report
-import ./runs_file
+import ./runs_file { StudentRun }
 import ./search
 import ./track { Track, Velocity, has_clear_places }
 import ./track_file
@@ -100,8 +100,8 @@ fn run(command: Command) -> Output {
     :draw(file, drawing) => {
       track = load(file, track_file.parse)
       if drawing.runs is some(students) and drawing.name is some(name) {
-        student = load(students, text => runs_file.named(runs_file.parse(text), name.text()))
-        serving.yielding(() => draw_student(track, student))
+        one_run = load(students, text => runs_file.named(runs_file.parse(text), name.text()))
+        serving.yielding(() => draw_student(track, one_run))
       } else {
         serving.yielding(() => draw(track, drawing.velocity))
       }
@@ -118,19 +118,29 @@ fn solve(track: Track) -> Output {
   Output { text: "{heading}\n{report.fastest_run(found)}" }
 }
 
-fn mark(track: Track, runs: [runs_file.StudentRun]) -> Output {
+fn mark(track: Track, runs: [StudentRun]) -> Output {
   proved require has_clear_places(track)
   proved require not runs.is_empty()
+  claim every run in runs {
+    result.text.contains("\n{printf.replace_control_chars(run.name)}: ")
+  }
+
   claim never panics
 
-  Output { text: report.marks(track, runs) }
+  Output { text: report.marks(track, Class.marked(track, runs)) }
 }
 
-fn coach(track: Track, runs: [runs_file.StudentRun]) -> Output {
+fn coach(track: Track, runs: [StudentRun]) -> Output {
   proved require has_clear_places(track)
   proved require not runs.is_empty()
+  claim every run in runs {
+    result.text.contains("\n{printf.replace_control_chars(run.name)}: ")
+  }
 
-  Output { text: report.lessons(track, runs) }
+  // A run from a place that's cut off from the finish is marked instead.
+  var class = Class.coached(track, runs)
+  class.find_blunders(track)
+  Output { text: report.lessons(track, class, class.totals(track)) }
 }
 
 fn draw(track: Track, velocity: Velocity?) -> Output {
@@ -146,12 +156,12 @@ fn draw(track: Track, velocity: Velocity?) -> Output {
   }
 }
 
-fn draw_student(track: Track, student: runs_file.StudentRun) -> Output {
-  replay = marking.replay_student(track, student)
-  coached = advise_class(track, [replay])
-  advice = coached.advice[0]
-  captions = report.student_captions(track, coached.pars, student.name, replay, advice)
-  Output { text: picture.draw_student(track, replay, advice else Advice {}, captions) }
+fn draw_student(track: Track, one_run: StudentRun) -> Output {
+  runs = [one_run]
+  class = Class.coached(track, runs)
+  student = class.students[0]
+  captions = report.student_captions(track, class.pars, student)
+  Output { text: picture.draw_student(track, student, captions) }
 }
 
 fn load<T: Owned>(file: cli.File, parse: pure fn(Str) -> T fails Mistake) -> T {

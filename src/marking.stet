@@ -25,12 +25,6 @@ pub spec fn Replay.is_from_a_place(self, track: Track) -> Bool {
   @run.size > 0 and track.may_begin_at(@place()) and @is_on(track.starting_at(@place()))
 }
 
-pub spec fn are_from_places(track: Track, replays: [Replay?]) -> Bool {
-  every entry in replays {
-    if entry is some(replay) { replay.is_from_a_place(track) }
-  }
-}
-
 pub type Ending = finished | unfinished | illegal(Fault, to: Point)
 
 // The first move after which a crash could no longer be avoided, which may be the crash itself.
@@ -134,15 +128,20 @@ pub spec fn place_in_tie(from: Counter, to: Counter) -> Int {
   }
 }
 
-// Returns none if the run doesn't begin at the start, or at a place beside it.
-pub fn replay_student(track: Track, student: StudentRun) -> Replay? {
-  claim (result is not none)
-    == (student.points.first() is some(first) and (first == track.start or track.beside.has(first)))
+// There's a replay just if the run begins at the start or at a place beside it, and it's of that
+// run.
+pub spec fn is_replay_of(track: Track, student: StudentRun, found: Replay?) -> Bool {
+  (found is not none)
+      == (student.points.first() is some(first)
+        and (first == track.start or track.beside.has(first)))
+    and if found is some(replay) {
+      replay.is_from_a_place(track)
+        and is_replay(track, student.points[0], student.points[1..], replay)
+    }
+}
 
-  claim if result is some(replay) {
-    replay.is_from_a_place(track)
-      and is_replay(track, student.points[0], student.points[1..], replay)
-  }
+pub fn replay_student(track: Track, student: StudentRun) -> Replay? {
+  claim is_replay_of(track, student, result)
 
   place = try student.points.first()
   if not track.may_begin_at(place) { return none }

@@ -2,6 +2,7 @@
 // each y is negated.
 import markup
 import ./checkpoint { Checkpoint }
+import ./class { Student }
 import ./coaching { Advice, BestFinish, Loss, Misstep }
 import ./geometry { Area, Hundredths, Segment, Spot }
 import ./marking { Replay }
@@ -24,9 +25,10 @@ pub fn draw(track: Track, run: [Counter], braking: [Counter], captions: [Text]) 
   sheet(track, "{run_line(run)}{braking_disks(braking, run)}", captions, min_width)
 }
 
-// Draws the track, a student's moves and the advice on them. `replay` is none if it isn't marked.
-pub fn draw_student(track: Track, replay: Replay?, advice: Advice, captions: [Text]) -> Text {
-  began = replay?.place() else track.start
+// Draws the track, a student's moves and the advice on them.
+pub fn draw_student(track: Track, student: Student, captions: [Text]) -> Text {
+  began = student.place() else track.start
+  advice = student.advice?.value else Advice {}
   var drawing: Html = """
     <path d="{square_around(began.spot())}" fill="none" stroke="#263238" stroke-width="8"/>
 
@@ -34,7 +36,7 @@ pub fn draw_student(track: Track, replay: Replay?, advice: Advice, captions: [Te
 
   // These often overlap. So each line is thinner than the last, and a cross is wider than a disk.
   if advice.best_finish is some(best) { drawing.add(best_finish_line(best)) }
-  if replay is some(moves) { drawing.add(student_line(track, moves)) }
+  if student.replay is some(replay) { drawing.add(student_line(track, replay)) }
   for loss in advice.losses { drawing.add(better_line(loss.step)) }
   if advice.spoiler?.step is some(step) {
     drawing.add(better_line(step))

@@ -18,6 +18,8 @@ fn ring() -> Track {
     """)
 }
 
+fn unmarked() -> Student { Student { name: "Ada", replay: none } }
+
 fn drawn(braking: [Counter]) -> Text { draw(ring(), [counter(2, 4, 0)], braking, ["a < b"]) }
 
 test "the outside of the outer wall is shaded, and the inside of the island" {
@@ -70,7 +72,7 @@ test "any checkpoint can be drawn, and is named if it meets the paper's edge" (f
 }
 
 test "a student's picture is wide enough for a long name" {
-  picture = draw_student(ring(), none, Advice {}, [each("W", "m", "山").repeat(200)])
+  picture = draw_student(ring(), unmarked(), [each("W", "m", "山").repeat(200)])
   width = picture.split(' ').get(4)?.to_int() else panic("the viewBox should have a width")
 
   // None of these letters is wider than the font's size.
@@ -106,7 +108,7 @@ fn cut_off(picture: Str) -> List<Text> {
 // A braking picture and a student's.
 fn both_pictures(file: Str) -> List<Text> {
   track = track_file.parse(file)
-  [draw(track, [track.starting_counter()], [], []), draw_student(track, none, Advice {}, [])]
+  [draw(track, [track.starting_counter()], [], []), draw_student(track, unmarked(), [])]
 }
 
 test "the numbers for ten laps are inside the picture" {

@@ -2,13 +2,13 @@
 import printf
 import unicode
 import ./braking
-import ./coaching { Advice, Misstep, Coaching, Spoiler, advise_class }
+import ./class { Class, Student, Total }
+import ./coaching { Advice, Misstep, Spoiler }
 import ./lookahead { Lookahead }
-import ./marking { Blunder, Replay, first_blunder, replay_student }
+import ./marking { Blunder, Replay }
 import ./pars { Pars }
-import ./runs_file { StudentRun }
 import ./search { Solution, is_par }
-import ./track { Counter, Fault, Point, Track, Velocity, has_clear_places }
+import ./track { Counter, Fault, Point, Track, Velocity }
 
 fn par_line(par: Int?) -> Text {
   if par is some(count) { "Par is {turns(count)}." } else { "No legal run finishes this track." }
@@ -66,28 +66,49 @@ fn checkpoint_name(track: Track, index: Size) -> Text {
 
 fn turns(count: Int) -> Text { count.with_noun("turn", "turns") }
 
-// Marks each student's run, in a paragraph of its own.
-pub fn marks(track: Track, runs: [StudentRun]) -> Text {
-  proved require has_clear_places(track)
-  claim every run in runs {
-    result.contains("\n{printf.replace_control_chars(run.name)}: ")
+// The pars, and then a paragraph for each student.
+pub fn marks(track: Track, class: Class) -> Text {
+  proved require class.has_right_pars(track)
+  claim every student in class.students {
+    result.contains("\n{printf.replace_control_chars(student.name)}: ")
   }
 
   claim never panics
 
-  replays = runs.map(run => replay_student(track, run))
-  finished_from =
-    replays.filter_map(entry => if entry?.ending == :finished { entry?.place() } else { none })
-  pars = Pars.of(track, wanted: finished_from)
-  var lookahead = Lookahead.new(track), text = heading(pars)
-  for index, run in runs {
-    text.add("\n{printf.replace_control_chars(run.name)}: ")
-    text.add("{verdict(track, pars, replays[index])}\n")
-    replay = replays[index] else continue
-    text.add(describe_mishaps(track, replay, first_blunder(edit lookahead, replay)))
+  var text = heading(class.pars)
+  for student in class.students { add_paragraph(edit text, track, class.pars, student) }
+  text
+}
+
+// The same paragraphs, with the reason for any that has no advice, and then the class's totals.
+pub fn lessons(track: Track, class: Class, totals: [Total]) -> Text {
+  proved require class.has_right_pars(track)
+  claim every student in class.students {
+    result.contains("\n{printf.replace_control_chars(student.name)}: ")
   }
 
+  var text = heading(class.pars)
+  for student in class.students {
+    add_paragraph(edit text, track, class.pars, student)
+    if why_no_advice(class.pars, student) is some(reason) { text.add("  {reason}\n") }
+  }
+
+  if not class.pars.is_impossible() { text.add("\n{describe_totals(totals)}") }
   text
+}
+
+fn add_paragraph(edit text: Text, track: Track, pars: Pars, student: Student) {
+  proved require pars.can_measure(track, student.replay)
+  claim text.starts_with(old text)
+  claim text.contains("\n{printf.replace_control_chars(student.name)}: ")
+
+  text.add("\n{printf.replace_control_chars(student.name)}: ")
+  text.add("{verdict(track, pars, student.replay)}\n")
+  if student.advice is some(advice) {
+    text.add(describe_advice(track, advice.value))
+  } else if student.replay is some(replay) {
+    text.add(describe_mishaps(track, replay, student.blunder))
+  }
 }
 
 // The lines of a student's marks after the first.
@@ -157,38 +178,8 @@ fn describe_fault(track: Track, from: Counter, to: Point, fault: Fault) -> Text 
   }
 }
 
-// What the class's moves toward one checkpoint cost.
-type Total { turns_lost: Int = 0, runs_spoiled: Int = 0 }
-
-// Coaches each student's run in a paragraph of its own, and then totals the class.
-pub fn lessons(track: Track, runs: [StudentRun]) -> Text {
-  proved require has_clear_places(track)
-  claim every run in runs {
-    result.contains("\n{printf.replace_control_chars(run.name)}: ")
-  }
-
-  replays = runs.map(run => replay_student(track, run))
-  Coaching { pars, advice: for_each_run } = advise_class(track, replays)
-
-  var lookahead = Lookahead.new(track)
-  var text = heading(pars), totals = List.filled(track.checkpoints.size, Total {})
-  for index, run in runs {
-    text.add("\n{printf.replace_control_chars(run.name)}: ")
-    text.add("{verdict(track, pars, replays[index])}\n")
-    replay = replays[index] else continue
-    advice = for_each_run[index] else {
-      text.add(describe_mishaps(track, replay, first_blunder(edit lookahead, replay)))
-      if why_no_advice(pars, replay) is some(reason) { text.add("  {reason}\n") }
-      continue
-    }
-
-    text.add(describe_advice(track, advice))
-    for loss in advice.losses { totals[loss.step.from.passed].turns_lost += loss.turns }
-    if advice.spoiler is some(spoiler) { totals[spoiler.step.from.passed].runs_spoiled += 1 }
-  }
-
-  if pars.is_impossible() { return text }
-  text.add("\n")
+fn describe_totals(totals: [Total]) -> Text {
+  var text = ""
   for index, total in totals {
     goal = if index == totals.size - 1 { "the finish" } else { "checkpoint {index + 1}" }
     spoiled = total.runs_spoiled.with_noun("run", "runs")
@@ -208,8 +199,9 @@ fn verdict(track: Track, pars: Pars, entry: Replay?) -> Text {
 }
 
 // For a run that began with no way to finish. It's none if the heading says so of the whole track.
-fn why_no_advice(pars: Pars, replay: Replay) -> Text? {
-  if pars.is_impossible() { none } else { par_from("{replay.place()}", none) }
+fn why_no_advice(pars: Pars, student: Student) -> Text? {
+  if student.advice is not none or pars.is_impossible() { return none }
+  par_from("{try student.place()}", none)
 }
 
 fn describe_advice(track: Track, advice: Advice) -> Text {
@@ -267,28 +259,20 @@ pub fn captions(track: Track, pars: Pars, velocity: Velocity?, has_places: Bool)
   lines
 }
 
-// The lines that explain a student's picture. `replay` is none if the run isn't marked.
-pub fn student_captions(
-  track: Track,
-  pars: Pars,
-  name: Str,
-  replay: Replay?,
-  given: Advice?,
-) -> List<Text> {
-  proved require pars.can_measure(track, replay)
+// The lines that explain a student's picture.
+pub fn student_captions(track: Track, pars: Pars, student: Student) -> List<Text> {
+  proved require pars.can_measure(track, student.replay)
 
   var lines = par_lines(pars)
-  lines.push("{printf.replace_control_chars(name)}: {verdict(track, pars, replay)}")
-  if replay is some(moves) and given is none and why_no_advice(pars, moves) is some(reason) {
-    lines.push(reason)
-  }
+  lines.push("{printf.replace_control_chars(student.name)}: {verdict(track, pars, student.replay)}")
+  if why_no_advice(pars, student) is some(reason) { lines.push(reason) }
 
-  is_beside = replay is some(moves) and moves.place() != track.start
+  is_beside = student.place() is some(place) and place != track.start
   square = if is_beside { "where the run began" } else { "the start" }
   lines.push("Square: {square}. Green: the checkpoints, with F for the finish.")
-  if replay is not none { lines.push("Purple: the student's moves.") }
+  if student.replay is not none { lines.push("Purple: the student's moves.") }
 
-  advice = given else return lines
+  advice = student.advice else return lines
   if not advice.losses.is_empty() {
     lines.push("Yellow: the turns lost by the moves that end there.")
   }
