@@ -107,7 +107,7 @@ The last paragraph totals the class. A move counts toward the checkpoint that wa
 purple, with the turns lost on yellow disks and a red cross on the move that spoiled the run. Better
 moves are dashed, and the best finish is blue. Exactly one run has to have that name.
 
-On a track that can't be finished, `coach` prints what `mark` does, and the picture has no advice. If
+On a track that can't be finished, `coach` prints what `mark` does, and the picture has no coaching. If
 only some places are cut off from the finish, that goes for the runs from them, with a line to say so.
 
 ## Braking
@@ -214,7 +214,7 @@ answers. These are only tested:
 - Which par lines are printed, the rest of the reports' wording, and the exit codes.
 - `coach`'s totals for the class.
 - That a student's picture is of the run that was named, and agrees with `coach`. Both get their
-  advice from the same proved code, but drawing it isn't proved.
+  coaching from the same proved code, but drawing it isn't proved.
 - That a braking picture has a disk at each place that was found, with the lowest speed, and shows
   the fastest run and the checkpoints.
 - That every number is wholly inside its picture, by the widths of DejaVu Sans.

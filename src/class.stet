@@ -1,5 +1,5 @@
 // Marks or coaches all the runs in a file, and gathers what's found about each in one place.
-import ./coaching { Advice, advise, chart_for, is_advice }
+import ./coaching { Coaching, coach, chart_for, is_coaching }
 import ./lookahead { Lookahead }
 import ./marking { Blunder, Replay, first_blunder, is_first_blunder, is_replay_of, replay_student }
 import ./pars { Pars, are_pars }
@@ -14,7 +14,7 @@ pub data Student {
   replay: Replay?,
   blunder: Blunder? = none,
   // It's boxed so that a large class takes no room for it when it's only marked.
-  advice: Box<Advice>? = none,
+  coaching: Box<Coaching>? = none,
 }
 
 pub data Class { pars: Pars, students: List<Student> }
@@ -33,18 +33,18 @@ pub spec fn Class.has_right_pars(self, track: Track) -> Bool {
   @pars.are_right(track) and every student in @students { @pars.can_measure(track, student.replay) }
 }
 
-// A marked run is told of its first blunder, unless it gets advice instead.
+// A marked run is told of its first blunder, unless it gets coaching instead.
 pub spec fn Student.is_marked(self, track: Track) -> Bool {
-  if @replay is some(replay) and @advice is none { is_first_blunder(track, replay, @blunder) }
+  if @replay is some(replay) and @coaching is none { is_first_blunder(track, replay, @blunder) }
 }
 
 // A marked run is coached from the place where it began, unless no run can finish from there.
 pub spec fn Student.is_coached(self, track: Track) -> Bool {
-  replay = @replay else return @advice is none
+  replay = @replay else return @coaching is none
   if replay.run.is_empty() { return false }
   from_there = track.starting_at(replay.place())
-  if @advice is some(given) {
-    is_advice(from_there, replay, given.value)
+  if @coaching is some(given) {
+    is_coaching(from_there, replay, given.value)
   } else {
     is_par(from_there, none)
   }
@@ -54,7 +54,7 @@ pub spec fn Student.is_coached(self, track: Track) -> Bool {
 pub fn Class.marked(track: Track, runs: [StudentRun]) -> Class {
   proved require has_clear_places(track)
   claim are_students_for(track, runs, result.students) and result.has_right_pars(track)
-  claim every student in result.students { student.advice is none and student.is_marked(track) }
+  claim every student in result.students { student.coaching is none and student.is_marked(track) }
   claim never panics
 
   students = replay_all(track, runs)
@@ -85,7 +85,7 @@ pub fn Class.coached(track: Track, runs: [StudentRun]) -> Class {
 
     invariant every student in students {
       if student.place() is some(own) and not wanted[..done].has(own) {
-        student.advice is none
+        student.coaching is none
       } else {
         student.is_coached(track)
       }
@@ -97,7 +97,7 @@ pub fn Class.coached(track: Track, runs: [StudentRun]) -> Class {
   Class { pars: Pars.of(track, wanted, searched), students }
 }
 
-// Looks for a blunder in each marked run that has no advice.
+// Looks for a blunder in each marked run that has no coaching.
 pub fn Class.find_blunders(edit self, track: Track) {
   proved require has_clear_places(track) and @has_right_pars(track)
   claim every student in @students { student.is_marked(track) }
@@ -110,7 +110,7 @@ pub fn Class.find_blunders(edit self, track: Track) {
 
   var lookahead = Lookahead.new(track)
   for edit student in @students {
-    if student.advice is none and student.replay is some(replay) {
+    if student.coaching is none and student.replay is some(replay) {
       student.blunder = first_blunder(edit lookahead, replay)
     }
   }
@@ -120,9 +120,9 @@ pub fn Class.find_blunders(edit self, track: Track) {
 pub fn Class.totals(self, track: Track) -> List<Total> {
   var totals = List.filled(track.checkpoints.size, Total {})
   for student in @students {
-    advice = student.advice else continue
-    for loss in advice.losses { totals[loss.step.from.passed].turns_lost += loss.turns }
-    if advice.spoiler is some(spoiler) { totals[spoiler.step.from.passed].runs_spoiled += 1 }
+    coaching = student.coaching else continue
+    for loss in coaching.losses { totals[loss.step.from.passed].turns_lost += loss.turns }
+    if coaching.spoiler is some(spoiler) { totals[spoiler.step.from.passed].runs_spoiled += 1 }
   }
 
   totals
@@ -149,7 +149,7 @@ fn coach_from(track: Track, place: Point, edit students: [Student]) -> Int? {
   claim every index, student in students {
     before = (old students)[index]
     if before.place() == place and result is not none {
-      student == Student { ..before, advice: student.advice } and student.is_coached(track)
+      student == Student { ..before, coaching: student.coaching } and student.is_coached(track)
     } else {
       student == before
     }
@@ -160,7 +160,7 @@ fn coach_from(track: Track, place: Point, edit students: [Student]) -> Int? {
   chart = try chart_for(track.starting_at(place), replays)
   for edit student in students {
     if student.replay is some(replay) and replay.place() == place {
-      student.advice = Box.of(advise(chart, replay))
+      student.coaching = Box.of(coach(chart, replay))
     }
   }
 

@@ -7,8 +7,8 @@ fn at(x: Squares) -> Point { Point { x, y: 0 } }
 
 fn along(xs: [Squares]) -> List<Point> { xs.map(x => at(x)) }
 
-fn given_to(student: Student) -> Advice {
-  (student.advice else panic("the run should be coached")).value
+fn given_to(student: Student) -> Coaching {
+  (student.coaching else panic("the run should be coached")).value
 }
 
 test "each run of a class is coached from its own place" {
@@ -26,7 +26,7 @@ test "each run of a class is coached from its own place" {
   expect class.pars.from_start == 4 and class.pars.from(at(9)) == 2
 
   [ada, bo, cy, di, ed] = class.students else panic("there should be a student for each run")
-  expect blame(given_to(ada)) == [(2, 1, at(12))] and bo.advice is none and di.advice is none
+  expect blame(given_to(ada)) == [(2, 1, at(12))] and bo.coaching is none and di.coaching is none
   expect best_way(given_to(cy)) == along([3, 4, 6, 9, 12])
   expect best_way(given_to(ed)) == along([9, 10, 12])
   expect class.totals(track) == [Total { turns_lost: 1, runs_spoiled: 0 }]

@@ -9,7 +9,7 @@ import ./marking { Replay, gentlest, is_nearer, nearest, place_in_tie }
 import ./search { Run, is_finishing_run, is_par, is_reachable, is_run, is_run_to }
 import ./track { Counter, Fault, Point, Track, is_move }
 
-pub data Advice {
+pub data Coaching {
   losses: List<Loss> = [],
   spoiler: Spoiler? = none,
   // A run that finished doesn't need one.
@@ -54,9 +54,9 @@ pub spec fn covers_run(chart: Chart, run: [Counter]) -> Bool {
   every counter in run { chart.covers(counter) }
 }
 
-pub fn advise(chart: Chart, replay: Replay) -> Advice {
+pub fn coach(chart: Chart, replay: Replay) -> Coaching {
   proved require replay.is_on(chart.track) and covers_run(chart, replay.run)
-  claim is_advice(chart.track, replay, result)
+  claim is_coaching(chart.track, replay, result)
 
   run = replay.run
   par = chart.par()
@@ -85,36 +85,36 @@ pub fn advise(chart: Chart, replay: Replay) -> Advice {
   proof finishers_need_no_turns(chart.track)
   proof needs_one_count(chart.track, run[run.size - 1], before)
   match replay.ending {
-    :finished => Advice { losses }
+    :finished => Coaching { losses }
     :unfinished => {
       best_finish = BestFinish { after: run.size - 1, way: way_home(chart, run[run.size - 1]) }
-      Advice { losses, best_finish }
+      Coaching { losses, best_finish }
     }
     :illegal(fault, to) => spoiled(chart, run, losses, misstep(chart, run, run.size, to), fault)
   }
 }
 
-pub spec fn is_advice(track: Track, replay: Replay, advice: Advice) -> Bool {
+pub spec fn is_coaching(track: Track, replay: Replay, coaching: Coaching) -> Bool {
   opaque
 
   // The number of the last move that didn't spoil the run.
-  last = (advice.spoiler?.step.move else replay.run.size) - 1
-  is_spoiler(track, replay, advice.spoiler)
-    and are_losses(track, replay.run, last, advice.losses)
-    and (advice.best_finish is none) == (replay.ending is :finished)
-    and (if advice.best_finish is some(best) {
+  last = (coaching.spoiler?.step.move else replay.run.size) - 1
+  is_spoiler(track, replay, coaching.spoiler)
+    and are_losses(track, replay.run, last, coaching.losses)
+    and (coaching.best_finish is none) == (replay.ending is :finished)
+    and (if coaching.best_finish is some(best) {
       best.after == last
         and is_best_finish(track, replay.run, best)
-        and (if advice.spoiler is some(spoiler) { best.way.get(1) == spoiler.step.better })
-        and is_gentlest_way(track, best.way, if advice.spoiler is none { 0 } else { 1 })
+        and (if coaching.spoiler is some(spoiler) { best.way.get(1) == spoiler.step.better })
+        and is_gentlest_way(track, best.way, if coaching.spoiler is none { 0 } else { 1 })
     })
-    and if replay.ending is :finished { adds_up(track, replay.run, advice) }
+    and if replay.ending is :finished { adds_up(track, replay.run, coaching) }
 }
 
 // A finished run's losses add up to its turns over par.
-pub spec fn adds_up(track: Track, run: [Counter], advice: Advice) -> Bool {
-  advice.spoiler is none and any par: Int {
-    is_par(track, par) and advice.losses.sum(loss => loss.turns) == run.size - 1 - par
+pub spec fn adds_up(track: Track, run: [Counter], coaching: Coaching) -> Bool {
+  coaching.spoiler is none and any par: Int {
+    is_par(track, par) and coaching.losses.sum(loss => loss.turns) == run.size - 1 - par
   }
 }
 
@@ -199,7 +199,7 @@ fn spoiled(
   take losses: List<Loss>,
   step: Misstep,
   fault: Fault?,
-) -> Advice {
+) -> Coaching {
   proved require is_run(chart.track, run)
     and is_misstep(chart.track, run, step)
     and chart.covers(step.better)
@@ -213,7 +213,7 @@ fn spoiled(
   rest = way_home(chart, step.better)
   proof loses_nothing(chart.track, step.from, step.better, rest.size - 1)
   best_finish = BestFinish { after: step.move - 1, way: [step.from] + rest }
-  Advice { losses, spoiler: Spoiler { step, fault }, best_finish }
+  Coaching { losses, spoiler: Spoiler { step, fault }, best_finish }
 }
 
 fn misstep(chart: Chart, run: [Counter], move: Size, to: Point) -> Misstep {

@@ -5,50 +5,51 @@ import ./track_file
 fn at(x: Squares, y: Squares = 0) -> Point { Point { x, y } }
 
 // Coaches a run that starts at 0,0 on a strip. Par is 4, and the paper ends at 12.
-fn advice(moves: [Point], finish: Str = "9,0 9,2 right") -> Advice {
+fn coached(moves: [Point], finish: Str = "9,0 9,2 right") -> Coaching {
   track = track_file.parse("paper 12,2\nlimit 3\nstart 0,0\ncheckpoint {finish}")
   replayed = replay(track, track.start, moves)
-  advise(chart_for(track, [replayed]) else panic("it can be finished"), replayed)
+  coach(chart_for(track, [replayed]) else panic("it can be finished"), replayed)
 }
 
 fn along(xs: [Squares]) -> List<Point> { xs.map(x => at(x)) }
 
 // The number of each move that lost turns, how many it lost, and where the better move ends.
-pub fn blame(given: Advice) -> List<(Int, Int, Point)> {
+pub fn blame(given: Coaching) -> List<(Int, Int, Point)> {
   given.losses.map(loss => (Int(loss.step.move), loss.turns, loss.step.better.at))
 }
 
-pub fn best_way(given: Advice) -> List<Point> {
+pub fn best_way(given: Coaching) -> List<Point> {
   (given.best_finish else panic("it should have a best finish")).way.map(counter => counter.at)
 }
 
-test "a run that's on par needs no advice" {
-  expect advice(along([1, 3, 6, 9, 99])) == Advice { losses: [], spoiler: none, best_finish: none }
+test "a run that's on par needs no coaching" {
+  expect coached(along([1, 3, 6, 9, 99]))
+    == Coaching { losses: [], spoiler: none, best_finish: none }
 }
 
 test "each move is blamed for the turns that it adds to the best finish" {
-  result = advice(along([0, 1, 2, 3, 5, 7, 9]))
+  result = coached(along([0, 1, 2, 3, 5, 7, 9]))
   expect blame(result) == [(1, 1, at(1)), (3, 1, at(3)), (4, 1, at(4))]
   expect result.spoiler == none and result.best_finish == none
 }
 
 test "a run that stops short is shown the gentlest of the fastest ways home" {
-  expect best_way(advice([])) == along([0, 1, 3, 6, 9])
+  expect best_way(coached([])) == along([0, 1, 3, 6, 9])
 
   // From 4, going to 7 would be as fast, but going to 6 keeps the velocity.
-  result = advice(along([1, 2]))
+  result = coached(along([1, 2]))
   expect best_way(result) == along([2, 4, 6, 9]) and result.best_finish?.turns_in_all() == 5
 }
 
 test "an illegal move spoils a run, and the best finish begins with the move nearest to it" {
-  result = advice([at(1), at(3), at(6, 5)])
+  result = coached([at(1), at(3), at(6, 5)])
   expect result.spoiler?.fault == :too_sharp and result.spoiler?.step.move == 3
   expect best_way(result) == [at(3), at(6, 1), at(9, 2)] and result.best_finish?.after == 2
 }
 
 test "a legal move spoils a run if it leaves no way to finish, and nothing after it is judged" {
   // From 11 at speed 3, a counter can't stay on the paper.
-  result = advice(along([1, 3, 5, 8, 11, 13]), "2,0 2,2 left")
+  result = coached(along([1, 3, 5, 8, 11, 13]), "2,0 2,2 left")
   expect result.spoiler?.step.to == at(11)
     and result.spoiler is some(spoiler)
     and spoiler.fault == none

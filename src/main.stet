@@ -140,7 +140,7 @@ fn coach(track: Track, runs: [StudentRun]) -> Output {
   // A run from a place that's cut off from the finish is marked instead.
   var class = Class.coached(track, runs)
   class.find_blunders(track)
-  Output { text: report.lessons(track, class, class.totals(track)) }
+  Output { text: report.coaching(track, class, class.totals(track)) }
 }
 
 fn draw(track: Track, velocity: Velocity?) -> Output {

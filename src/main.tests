@@ -529,7 +529,7 @@ test "a spoiling move has its cross on the paper, and the best finish is blue" w
   })
 }
 
-test "on a track that can't be finished, a student's picture has no advice" with scenarios {
+test "on a track that can't be finished, a student's picture has no coaching" with scenarios {
   with_tool(() => {
     picture = picture_of("1,1 3,1 6,1 8,1 9,1", "wall 8,0 8,2")
     expect picture.contains(`"student" d="M0,-100 L100,-100 L300,-100 L600,-100 L800,-100"`)

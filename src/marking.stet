@@ -69,7 +69,7 @@ spec fn is_replay(track: Track, place: Point, moves: [Point], replay: Replay) ->
     }
 }
 
-// A crash could be avoided after each earlier move, but not after this one, and the advice is good.
+// A crash could be avoided after each earlier move, but not after this one, and `instead` is right.
 pub spec fn is_first_blunder(track: Track, replay: Replay, found: Blunder?) -> Bool {
   run = replay.run
   crashed = replay.ending is :illegal(:hits_wall | :leaves_paper, _)

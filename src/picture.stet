@@ -3,7 +3,7 @@
 import markup
 import ./checkpoint { Checkpoint }
 import ./class { Student }
-import ./coaching { Advice, BestFinish, Loss, Misstep }
+import ./coaching { Coaching, BestFinish, Loss, Misstep }
 import ./geometry { Area, Hundredths, Segment, Spot }
 import ./marking { Replay }
 import ./track { Counter, Point, Track, Wall, path }
@@ -25,25 +25,25 @@ pub fn draw(track: Track, run: [Counter], braking: [Counter], captions: [Text]) 
   sheet(track, "{run_line(run)}{braking_disks(braking, run)}", captions, min_width)
 }
 
-// Draws the track, a student's moves and the advice on them.
+// Draws the track, a student's moves and the coaching on them.
 pub fn draw_student(track: Track, student: Student, captions: [Text]) -> Text {
   began = student.place() else track.start
-  advice = student.advice?.value else Advice {}
+  coaching = student.coaching?.value else Coaching {}
   var drawing: Html = """
     <path d="{square_around(began.spot())}" fill="none" stroke="#263238" stroke-width="8"/>
 
     """
 
   // These often overlap. So each line is thinner than the last, and a cross is wider than a disk.
-  if advice.best_finish is some(best) { drawing.add(best_finish_line(best)) }
+  if coaching.best_finish is some(best) { drawing.add(best_finish_line(best)) }
   if student.replay is some(replay) { drawing.add(student_line(track, replay)) }
-  for loss in advice.losses { drawing.add(better_line(loss.step)) }
-  if advice.spoiler?.step is some(step) {
+  for loss in coaching.losses { drawing.add(better_line(loss.step)) }
+  if coaching.spoiler?.step is some(step) {
     drawing.add(better_line(step))
     drawing.add(cross(end_on_paper(track, step.from.at, step.to)))
   }
 
-  drawing.add("{loss_disks(advice.losses)}")
+  drawing.add("{loss_disks(coaching.losses)}")
 
   var width = min_width
   for caption in captions { width = max(width, room_for(caption) + 2 * margin) }

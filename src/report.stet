@@ -3,7 +3,7 @@ import printf
 import unicode
 import ./braking
 import ./class { Class, Student, Total }
-import ./coaching { Advice, Misstep, Spoiler }
+import ./coaching { Coaching, Misstep, Spoiler }
 import ./lookahead { Lookahead }
 import ./marking { Blunder, Replay }
 import ./pars { Pars }
@@ -80,8 +80,8 @@ pub fn marks(track: Track, class: Class) -> Text {
   text
 }
 
-// The same paragraphs, with the reason for any that has no advice, and then the class's totals.
-pub fn lessons(track: Track, class: Class, totals: [Total]) -> Text {
+// The same paragraphs, with the reason for any that has no coaching, and then the class's totals.
+pub fn coaching(track: Track, class: Class, totals: [Total]) -> Text {
   proved require class.has_right_pars(track)
   claim every student in class.students {
     result.contains("\n{printf.replace_control_chars(student.name)}: ")
@@ -90,7 +90,7 @@ pub fn lessons(track: Track, class: Class, totals: [Total]) -> Text {
   var text = heading(class.pars)
   for student in class.students {
     add_paragraph(edit text, track, class.pars, student)
-    if why_no_advice(class.pars, student) is some(reason) { text.add("  {reason}\n") }
+    if why_not_coached(class.pars, student) is some(reason) { text.add("  {reason}\n") }
   }
 
   if not class.pars.is_impossible() { text.add("\n{describe_totals(totals)}") }
@@ -104,8 +104,8 @@ fn add_paragraph(edit text: Text, track: Track, pars: Pars, student: Student) {
 
   text.add("\n{printf.replace_control_chars(student.name)}: ")
   text.add("{verdict(track, pars, student.replay)}\n")
-  if student.advice is some(advice) {
-    text.add(describe_advice(track, advice.value))
+  if student.coaching is some(coaching) {
+    text.add(describe_coaching(track, coaching.value))
   } else if student.replay is some(replay) {
     text.add(describe_mishaps(track, replay, student.blunder))
   }
@@ -199,23 +199,23 @@ fn verdict(track: Track, pars: Pars, entry: Replay?) -> Text {
 }
 
 // For a run that began with no way to finish. It's none if the heading says so of the whole track.
-fn why_no_advice(pars: Pars, student: Student) -> Text? {
-  if student.advice is not none or pars.is_impossible() { return none }
+fn why_not_coached(pars: Pars, student: Student) -> Text? {
+  if student.coaching is not none or pars.is_impossible() { return none }
   par_from("{try student.place()}", none)
 }
 
-fn describe_advice(track: Track, advice: Advice) -> Text {
+fn describe_coaching(track: Track, coaching: Coaching) -> Text {
   var text = ""
-  for loss in advice.losses {
+  for loss in coaching.losses {
     text.add(misstep_line(loss.step, "lost {turns(loss.turns)}"))
   }
 
-  if advice.spoiler is some(Spoiler { step, fault }) {
+  if coaching.spoiler is some(Spoiler { step, fault }) {
     reason = fault.map(kind => describe_fault(track, step.from, step.to, kind))
     text.add(misstep_line(step, reason else "left no way to finish"))
   }
 
-  if advice.best_finish is some(best) {
+  if coaching.best_finish is some(best) {
     points = best.way[1..].map(counter => "{counter.at}").join(" ")
     text.add(
       "  Best finish after move {best.after}, for {turns(best.turns_in_all())} in all: {points}\n"
@@ -265,24 +265,24 @@ pub fn student_captions(track: Track, pars: Pars, student: Student) -> List<Text
 
   var lines = par_lines(pars)
   lines.push("{printf.replace_control_chars(student.name)}: {verdict(track, pars, student.replay)}")
-  if why_no_advice(pars, student) is some(reason) { lines.push(reason) }
+  if why_not_coached(pars, student) is some(reason) { lines.push(reason) }
 
   is_beside = student.place() is some(place) and place != track.start
   square = if is_beside { "where the run began" } else { "the start" }
   lines.push("Square: {square}. Green: the checkpoints, with F for the finish.")
   if student.replay is not none { lines.push("Purple: the student's moves.") }
 
-  advice = student.advice else return lines
-  if not advice.losses.is_empty() {
+  coaching = student.coaching else return lines
+  if not coaching.losses.is_empty() {
     lines.push("Yellow: the turns lost by the moves that end there.")
   }
 
-  if advice.spoiler is not none { lines.push("Red cross: the move that spoiled the run.") }
-  if not advice.losses.is_empty() or advice.spoiler is not none {
+  if coaching.spoiler is not none { lines.push("Red cross: the move that spoiled the run.") }
+  if not coaching.losses.is_empty() or coaching.spoiler is not none {
     lines.push("Dashed: a better move, which ends in a ring.")
   }
 
-  if advice.best_finish is some(best) {
+  if coaching.best_finish is some(best) {
     lines.push(
       "Blue: the best finish after move {best.after}, for {turns(best.turns_in_all())} in all."
     )

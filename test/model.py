@@ -19,7 +19,7 @@ DIRECTIONS = {"right": (1, 0), "left": (-1, 0), "up": (0, 1), "down": (0, -1)}
 CHANGES = [(x, y) for x in (-1, 0, 1) for y in (-1, 0, 1)]
 TIE_ORDER = [(0, 0), (1, 0), (0, 1), (-1, 0), (0, -1), (1, 1), (-1, 1), (-1, -1), (1, -1)]
 State = collections.namedtuple("State", "at velocity passed")
-Lesson = collections.namedtuple("Lesson", "losses spoiler finish")
+Coaching = collections.namedtuple("Coaching", "losses spoiler finish")
 Misstep = collections.namedtuple("Misstep", "move before to better lost")
 covered = collections.Counter()
 
@@ -260,8 +260,8 @@ def check_mark(race, rng):
         covered["doomed before the last move"] += doomed is not None and doomed < len(states) - 1
         assert re.findall(r"After move (\d+), to (\S+),", text) == ([(str(doomed), written(states[doomed].at))] if doomed else [])
         blunder = doomed or (len(states) if ending == "crashed" else None)
-        advice = [(str(blunder), written(nearest_safe_point(race, states[blunder - 1], points[blunder])))] if blunder else []
-        assert re.findall(r"On move (\d+), going to (\S+) ", text) == advice, text
+        safe = [(str(blunder), written(nearest_safe_point(race, states[blunder - 1], points[blunder])))] if blunder else []
+        assert re.findall(r"On move (\d+), going to (\S+) ", text) == safe, text
 
 
 def check_disks(race, states, *options):
@@ -354,11 +354,11 @@ def check_draw(race, rng):
 def counted(count, noun): return f"{count} {noun}{'s' * (count != 1)}"
 
 
-def lesson_for(race, points, states):
+def coaching_for(race, points, states):
     """The best finish, if there is one, is the number of a move and the states from then on."""
     losses, spoiler, last = [], None, len(states) - 1
     if states[0] not in race.left:
-        return Lesson([], None, None)
+        return Coaching([], None, None)
 
     for move, (before, to) in enumerate(zip(states, points[1:]), 1):
         distances = {s: sum(map(abs, minus(s.at, to))) for s in race.best_moves(before)}
@@ -373,20 +373,20 @@ def lesson_for(race, points, states):
     way = [states[last]] + ([spoiler.better] if spoiler else [])
     while not race.finished(way[-1]):
         way.append(race.best_moves(way[-1])[0])
-    return Lesson(losses, spoiler, (last, way) if len(way) > 1 else None)
+    return Coaching(losses, spoiler, (last, way) if len(way) > 1 else None)
 
 
 def check_coach(race, runs, marks):
-    """Returns the lessons that `coach` was found to give. `marks` is what `mark` printed."""
+    """Returns the coaching that `coach` was found to give each run. `marks` is what `mark` printed."""
     result = par("coach", "track", "runs")
     if not race.left:
         assert (result.returncode, result.stdout) == (0, marks)
-        return [Lesson([], None, None)] * len(runs)
+        return [Coaching([], None, None)] * len(runs)
 
-    lessons = [lesson_for(race, points, states) for points, states, _ in runs]
+    coached = [coaching_for(race, points, states) for points, states, _ in runs]
     _, *paragraphs = marks.split("\n\n")
     lines = [*heading(race, runs), ""]
-    for (points, states, ending), (losses, spoiler, finish), marked in zip(runs, lessons, paragraphs, strict=True):
+    for (points, states, ending), (losses, spoiler, finish), marked in zip(runs, coached, paragraphs, strict=True):
         if states[0] not in race.left:
             covered["a run from a place that's cut off"] += 1
             lines += [*marked.splitlines(), f"  No legal run finishes from {written(points[0])}.", ""]
@@ -410,16 +410,16 @@ def check_coach(race, runs, marks):
         lines.append("")
 
     for index in range(len(race.checkpoints)):
-        lost = sum(step.lost for lesson in lessons for step in lesson.losses if step.before.passed == index)
-        spoiled = sum(lesson.spoiler.before.passed == index for lesson in lessons if lesson.spoiler)
+        lost = sum(step.lost for coaching in coached for step in coaching.losses if step.before.passed == index)
+        spoiled = sum(coaching.spoiler.before.passed == index for coaching in coached if coaching.spoiler)
         goal = f"checkpoint {index + 1}" if index + 1 < len(race.checkpoints) else "the finish"
         lines.append(f"Toward {goal}: {counted(lost, 'turn')} lost, {counted(spoiled, 'run')} spoiled.")
 
     assert (result.returncode, result.stdout) == (0, "\n".join(lines) + "\n"), (result.stdout, lines)
-    return lessons
+    return coached
 
 
-def check_student_picture(race, name, run, lesson, marks):
+def check_student_picture(race, name, run, coaching, marks):
     def spot(point): return (point[0] * 100, point[1] * 100)
     def of_class(kind): return [shape for shape in shapes if shape.get("class") == kind]
 
@@ -442,22 +442,22 @@ def check_student_picture(race, name, run, lesson, marks):
     assert line[:-1] == list(map(spot, points[:-1])) and is_shown_end(line[-1], points[-2:][0], points[-1]), line
 
     lost = collections.Counter()
-    for step in lesson.losses:
+    for step in coaching.losses:
         lost[spot(step.to)] += step.lost
-    covered["losses that share a point"] += len(lost) < len(lesson.losses)
+    covered["losses that share a point"] += len(lost) < len(coaching.losses)
     disks = [(disk, label) for disk, label in zip(shapes, shapes[1:]) if disk.get("class") == "loss"]
     assert [((int(disk.get("cx")), -int(disk.get("cy"))), int(label.text)) for disk, label in disks] == list(lost.items())
 
-    spoilers = [lesson.spoiler] if lesson.spoiler else []
+    spoilers = [coaching.spoiler] if coaching.spoiler else []
     for step, arms in zip(spoilers, map(corners, of_class("spoiled")), strict=True):
         middle = tuple(part / 2 for part in plus(arms[0], arms[1]))
         covered["a cross at the paper's edge"] += middle != spot(step.to)
         assert is_shown_end(middle, step.before.at, step.to), arms
 
     dashed = [corners(shape) for shape in shapes if shape.get("stroke-dasharray")]
-    assert dashed == [[spot(step.before.at), spot(step.better.at)] for step in lesson.losses + spoilers], dashed
+    assert dashed == [[spot(step.before.at), spot(step.better.at)] for step in coaching.losses + spoilers], dashed
     blue = [corners(shape) for shape in shapes if shape.get("stroke") == "#1565c0"]
-    assert blue == ([[spot(state.at) for state in lesson.finish[1]]] if lesson.finish else []), blue
+    assert blue == ([[spot(state.at) for state in coaching.finish[1]]] if coaching.finish else []), blue
 
 
 def check_coaching(race, rng):
@@ -466,8 +466,8 @@ def check_coaching(race, rng):
     with open("runs", "w") as file:
         file.writelines(f"<{n}> & Co: {' '.join(map(written, points))}\n" for n, (points, _, _) in enumerate(runs))
     marks = par("mark", "track", "runs").stdout
-    for n, lesson in enumerate(check_coach(race, runs, marks)[:3]):
-        check_student_picture(race, f"<{n}> & Co", runs[n], lesson, marks)
+    for n, coaching in enumerate(check_coach(race, runs, marks)[:3]):
+        check_student_picture(race, f"<{n}> & Co", runs[n], coaching, marks)
 
 
 def check_braking_beside(race, *options):
