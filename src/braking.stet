@@ -64,11 +64,25 @@ fn must_brake(edit lookahead: Lookahead, counter: Counter) -> Bool {
 }
 
 // Whether a move ends where braking has to begin: it's needed after the move, and wasn't before.
-pub fn begins_after(edit lookahead: Lookahead, from: Counter, to: Counter) -> Bool {
+fn begins_after(edit lookahead: Lookahead, from: Counter, to: Counter) -> Bool {
   claim result == (has_to_brake(lookahead.track, to) and not has_to_brake(lookahead.track, from))
   claim lookahead.track == old lookahead.track
 
   must_brake(edit lookahead, to) and not must_brake(edit lookahead, from)
+}
+
+// Returns the turns of a run after which braking has to begin.
+pub fn turns_on(track: Track, run: [Counter]) -> Set<Int> {
+  claim every turn in 1..run.size {
+    result.has(turn) == (has_to_brake(track, run[turn]) and not has_to_brake(track, run[turn - 1]))
+  }
+
+  var lookahead = Lookahead.new(track), turns = Set<Int>()
+  for turn in 1..run.size {
+    if begins_after(edit lookahead, run[turn - 1], run[turn]) { turns.add(turn) }
+  }
+
+  turns
 }
 
 // Whether one of the fastest runs has to brake at this counter, and didn't a turn before.

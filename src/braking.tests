@@ -39,6 +39,9 @@ test "braking begins once, however long it goes on" {
   expect not begins_after(edit lookahead, rightward(5, 4), rightward(9, 4))
   expect begins_after(edit lookahead, rightward(9, 4), rightward(13, 4))
   expect not begins_after(edit lookahead, rightward(13, 4), rightward(16, 3))
+
+  run = [rightward(5, 4), rightward(9, 4), rightward(13, 4), rightward(16, 3)]
+  expect turns_on(course(there_and_back), run) == Set.of([2])
 }
 
 fn xs_of(counters: [Counter]) -> List<Int> {

@@ -115,7 +115,8 @@ fn solve(track: Track) -> Output {
   solution = search.solve(track)
   heading = report.heading(Pars.given_start(track, solution?.par()))
   found = solution else return Output { text: heading, exit_code: exit_no_finish }
-  Output { text: "{heading}\n{report.fastest_run(found)}" }
+  rows = report.fastest_run(found, braking.turns_on(track, found.run))
+  Output { text: "{heading}\n{rows}" }
 }
 
 fn mark(track: Track, runs: [StudentRun]) -> Output {

@@ -1,10 +1,8 @@
-// The text that the commands print.
+// The text that the commands print. It's given their answers, and makes no search of its own.
 import printf
 import unicode
-import ./braking
 import ./class { Class, Student, Total }
 import ./coaching { Coaching, Misstep, Spoiler }
-import ./lookahead { Lookahead }
 import ./marking { Blunder, Replay }
 import ./pars { Pars }
 import ./search { Solution, is_par }
@@ -32,10 +30,9 @@ fn par_from(place: Str, par: Int?) -> Text {
 
 pub fn heading(pars: Pars) -> Text { "{par_lines(pars).join("\n")}\n" }
 
-// Lists a fastest run, with a row for each turn.
-pub fn fastest_run(solution: Solution) -> Text {
+// Lists a fastest run, with a row for each turn. `braking` has the turns where that has to begin.
+pub fn fastest_run(solution: Solution, braking: Set<Int>) -> Text {
   (track, run) = (solution.track, solution.run)
-  var lookahead = Lookahead.new(track)
   var rows: List<List<Text>> = [["turn", "position", "velocity", "speed"]]
   for turn, counter in run {
     var notes = List<Text>()
@@ -46,9 +43,7 @@ pub fn fastest_run(solution: Solution) -> Text {
         notes.push(checkpoint_name(track, index))
       }
 
-      if braking.begins_after(edit lookahead, run[turn - 1], counter) {
-        notes.push("braking has to begin")
-      }
+      if braking.has(turn) { notes.push("braking has to begin") }
     }
 
     velocity = counter.velocity
