@@ -32,25 +32,28 @@ fn join_lines(lines: [Str]) -> List<Statement> {
     every statement in result { is_unbroken(lines, statement) }
   }
 
-  var found = List<Statement>(), is_after_comment = false
+  // Whether a line that begins with # has come since the latest statement began. Other comments
+  // don't count.
+  var is_after_hash_line = false
+  var found = List<Statement>()
   for index, line in lines {
-    invariant if not is_after_comment and found.last() is some(latest) {
+    invariant if not is_after_hash_line and found.last() is some(latest) {
       every i in 0..index {
         if latest.first.line <= i { not lines[i].starts_with("#") }
       }
     }
 
-    if line.starts_with("#") { is_after_comment = true }
+    if line.starts_with("#") { is_after_hash_line = true }
     (content, _) = line.cut('#')
     words = content.words().map(text => Word { text, line: index + 1 })
     first = words.first() else continue
     if content.starts_with(first.text) {
       found.push(Statement { first, rest: words[1..] })
-      is_after_comment = false
+      is_after_hash_line = false
     } else {
       edit above =
         found.last() else fail first.mistake("an indented line needs a line above it to continue")
-      if is_after_comment { fail first.mistake(stray_line) }
+      if is_after_hash_line { fail first.mistake(stray_line) }
       above.rest.extend(words)
     }
   }

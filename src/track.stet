@@ -81,15 +81,14 @@ pub spec fn stays_clear(track: Track, move: Segment) -> Bool {
   }
 }
 
-// Whether a counter may stand still at the start, as it may on any track that's read from a file.
-pub spec fn has_clear_start(track: Track) -> Bool { is_clear(track, track.start) }
-
+// Whether a counter may stand still at this place.
 pub spec fn is_clear(track: Track, place: Point) -> Bool {
   may_move(track, Counter.at_rest(place), place)
 }
 
+// This holds for any track that's read from a file.
 pub spec fn has_clear_places(track: Track) -> Bool {
-  has_clear_start(track) and every place in track.beside { is_clear(track, place) }
+  is_clear(track, track.start) and every place in track.beside { is_clear(track, place) }
 }
 
 // Whether each counter in the list comes from the one before it by a legal move.

@@ -6,38 +6,37 @@ import ./track { Point, Track, Wall, has_clear_places, is_clear, path }
 
 type Keyword = paper | limit | start | beside | wall | checkpoint
 
+// The words after each keyword that a file may have only once.
+type Settings = Map<Keyword, List<Word>>
+
 pub fn parse(file: Str) -> Track {
   claim if succeeds {
     statements(file) returns all
       and lists_walls(all, result.walls)
       and lists_checkpoints(all, result.checkpoints)
       and has_settings(all, result)
-      and lists_places(all, result.beside)
+      and lists_beside(all, result.beside)
       and has_clear_places(result)
   }
 
   claim never panics
 
   lines = statements(file)
-  var settings = Map<Keyword, Word>(), walls = List<Wall>(), checkpoints = List<Checkpoint>()
-  var places = List<Word>()
+  var settings = Settings(), walls = List<Wall>(), checkpoints = List<Checkpoint>()
   for done, statement in lines {
     invariant every line in lines[..done] {
-      every word in line.rest {
-        match line.first.text {
-          "paper" => settings.get(:paper) == word
-          "limit" => settings.get(:limit) == word
-          "start" => settings.get(:start) == word
-          else => true
-        }
+      match line.first.text {
+        "paper" => settings.get(:paper) == line.rest
+        "limit" => settings.get(:limit) == line.rest
+        "start" => settings.get(:start) == line.rest
+        "beside" => settings.get(:beside) == line.rest
+        else => true
       }
     }
 
-    invariant every line in lines[..done] {
-      if line.first.text == "beside" { line.rest == places and not places.is_empty() }
+    invariant if settings.has(:beside) {
+      any line in lines[..done] { line.first.text == "beside" }
     }
-
-    invariant places.is_empty() or any line in lines[..done] { line.first.text == "beside" }
 
     first = statement.first
     keyword = Keyword.from_name(first.text) else fail first.mistake(
@@ -47,32 +46,47 @@ pub fn parse(file: Str) -> Track {
     match keyword {
       :wall => walls.push(read_wall(statement))
       :checkpoint => checkpoints.push(read_checkpoint(statement))
-      :beside => {
-        if not places.is_empty() { fail first.mistake("there's already a beside line") }
-        if statement.rest.is_empty() { fail first.mistake("beside needs at least one point") }
-        places = statement.rest
-      }
       :paper | :limit | :start => {
-        [value] =
-          statement.rest else fail first.mistake("{keyword} takes one value, with no spaces in it")
-        if settings.has(keyword) { fail first.mistake("there's already a {keyword} line") }
-        settings[keyword] = value
+        if statement.rest.size != 1 {
+          fail first.mistake("{keyword} takes one value, with no spaces in it")
+        }
+
+        add_setting(edit settings, keyword, statement)
+      }
+      :beside => {
+        add_setting(edit settings, keyword, statement)
+        if statement.rest.is_empty() { fail first.mistake("beside needs at least one point") }
       }
     }
   }
 
-  top_right = read_paper(settings.get(:paper) else fail missing(:paper))
-  speed_limit = read_limit(settings.get(:limit) else fail missing(:limit))
-  start = settings.get(:start) else fail missing(:start)
-  beside = places.map(word => word.point())
-  track = Track { top_right, speed_limit, start: start.point(), beside, walls, checkpoints }
+  top_right = read_paper(only_word(settings, :paper))
+  speed_limit = read_limit(only_word(settings, :limit))
+  start_word = only_word(settings, :start)
+  beside_words = settings.get(:beside) else []
+  beside = beside_words.map(word => word.point())
+  track = Track { top_right, speed_limit, start: start_word.point(), beside, walls, checkpoints }
   if track.checkpoints.is_empty() { fail missing(:checkpoint) }
-  check_place(track, track.start, start, "the start")
-  for index, word in places {
+  check_place(track, track.start, start_word, "the start")
+  for index, word in beside_words {
     check_place(track, beside[index], word, "the place {word.text}")
   }
 
   track
+}
+
+fn add_setting(edit settings: Settings, keyword: Keyword, statement: Statement) {
+  if settings.has(keyword) {
+    fail statement.first.mistake("there's already a {keyword} line")
+  }
+
+  settings[keyword] = statement.rest
+}
+
+// The value of a setting that every track needs.
+fn only_word(settings: Settings, keyword: Keyword) -> Word {
+  some([word]) = settings.get(keyword) else fail missing(keyword)
+  word
 }
 
 // Fails unless a counter can line up at the place that this word gives.
@@ -83,12 +97,12 @@ fn check_place(track: Track, place: Point, word: Word, name: Str) {
   if track.touches_wall(path(place, place)) { fail word.mistake("{name} is on a wall") }
 }
 
-// The places are the points of the beside line, and there are none if there's no such line.
-spec fn lists_places(lines: [Statement], places: [Point]) -> Bool {
-  (places.is_empty() or any line in lines { line.first.text == "beside" }) and every line in lines {
+// These are the points of the beside line, and there are none if there's no such line.
+spec fn lists_beside(lines: [Statement], beside: [Point]) -> Bool {
+  (beside.is_empty() or any line in lines { line.first.text == "beside" }) and every line in lines {
     if line.first.text == "beside" {
-      places.size == line.rest.size
-        and every index, word in line.rest { word.point() returns place and place == places[index] }
+      beside.size == line.rest.size
+        and every index, word in line.rest { word.point() returns place and place == beside[index] }
     }
   }
 }

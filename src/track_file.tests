@@ -30,6 +30,7 @@ test "a mistake in a beside line is reported, with any point that it's about" {
   (lines, message) = each(
     ("beside", "5: beside needs at least one point"),
     ("beside 1,2\nbeside 1,3", "6: there's already a beside line"),
+    ("beside 1,2\nbeside", "6: there's already a beside line"),
     ("beside 1,2\n  1,-1", "6: the place 1,-1 is off the paper"),
     ("beside 1,2 21,1", "5: the place 21,1 is off the paper"),
     ("beside 1,2 1,4\nwall 0,4 8,4", "5: the place 1,4 is on a wall"),
