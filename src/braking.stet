@@ -79,6 +79,13 @@ pub fn turns_on(track: Track, run: [Counter]) -> Set<Int> {
 
   var lookahead = Lookahead.new(track), turns = Set<Int>()
   for turn in 1..run.size {
+    invariant every other in 1..run.size {
+      turns.has(other)
+        == (other < turn
+          and has_to_brake(track, run[other])
+          and not has_to_brake(track, run[other - 1]))
+    }
+
     if begins_after(edit lookahead, run[turn - 1], run[turn]) { turns.add(turn) }
   }
 

@@ -58,7 +58,19 @@ pub fn Class.marked(track: Track, runs: [StudentRun]) -> Class {
   claim never panics
 
   students = replay_all(track, runs)
-  wanted = track.places().filter(place => students.any(student => student.finished_from(place)))
+  var wanted = List<Point>()
+  for done, student in students {
+    invariant every earlier in students[..done] {
+      if earlier.replay is some(replay) and replay.ending is :finished {
+        wanted.has(replay.place())
+      }
+    }
+
+    if student.replay is some(replay) and replay.ending is :finished {
+      wanted.push_unique(replay.place())
+    }
+  }
+
   var class = Class { pars: Pars.of(track, wanted), students }
   class.find_blunders(track)
   class
@@ -131,11 +143,12 @@ pub fn Class.totals(self, track: Track) -> List<Total> {
 // Where the run began, if it's marked.
 pub fn Student.place(self) -> Point? { @replay?.place() }
 
-fn Student.finished_from(self, place: Point) -> Bool {
-  @replay is some(replay) and replay.ending is :finished and replay.place() == place
-}
-
 fn replay_all(track: Track, runs: [StudentRun]) -> List<Student> {
+  claim are_students_for(track, runs, result)
+  claim every student in result {
+    student.coaching is none and if student.replay is some(replay) { replay.is_from_a_place(track) }
+  }
+
   runs.map(run => Student { name: run.name, replay: replay_student(track, run) })
 }
 

@@ -64,6 +64,7 @@ fn turns(count: Int) -> Text { count.with_noun("turn", "turns") }
 // The pars, and then a paragraph for each student.
 pub fn marks(track: Track, class: Class) -> Text {
   proved require class.has_right_pars(track)
+  proved require every student in class.students { student.coaching is none }
   claim every student in class.students {
     result.contains("\n{printf.replace_control_chars(student.name)}: ")
   }
