@@ -8,17 +8,47 @@ import ./geometry { Area, Hundredths, Segment, Spot }
 import ./marking { Replay }
 import ./track { Counter, Point, Track, Wall, path }
 
+const units_per_square = 100
+const half_square = units_per_square / 2
 const units_per_pixel = 5
 const margin = 150
 const line_height = 100
 const caption_size = 65
 const label_size = 50
 
-// Where the numbers up the side of the paper are centered.
+// How far a label's baseline is below its center.
+const baseline_drop = 18
+
+// Where the numbers along the bottom of the paper, and those up its side, are centered.
+const bottom_numbers_y = -60
 const side_numbers_x = -65
 
 // The least width of the picture, which leaves room for the captions under a narrow track.
 const min_width = 3600
+
+// The paper, the walls and the numbers.
+const white = "#ffffff"
+const black = "#000000"
+const charcoal = "#263238"
+const slate = "#607d8b"
+const pale_gray = "#e0e5e8"
+const pale_blue = "#b3cde0"
+
+// The captions call these by name, apart from amber, which is for the dashed lines.
+const blue = "#1565c0"
+const green = "#2e7d32"
+const orange = "#ffb74d"
+const purple = "#8e24aa"
+const yellow = "#fff176"
+const red = "#d50000"
+const amber = "#ff8f00"
+
+// The room that a character gets at a caption's size. The reader's font isn't known, so these allow
+// for a wide one.
+const small_char_width = 42
+const wide_small_char_width = 65
+const other_ascii_width = 70
+const non_ascii_width = 130
 
 // Draws the track, a run on it, and a disk wherever one of the `braking` counters is.
 pub fn draw(track: Track, run: [Counter], braking: [Counter], captions: [Text]) -> Text {
@@ -30,7 +60,7 @@ pub fn draw_student(track: Track, student: Student, captions: [Text]) -> Text {
   began = student.place() else track.start
   coaching = student.coaching?.value else Coaching {}
   var drawing: Html = """
-    <path d="{square_around(began.spot())}" fill="none" stroke="#263238" stroke-width="8"/>
+    <path d="{square_around(began.spot())}" fill="none" stroke="{charcoal}" stroke-width="8"/>
 
     """
 
@@ -50,14 +80,13 @@ pub fn draw_student(track: Track, student: Student, captions: [Text]) -> Text {
   sheet(track, drawing, captions, width)
 }
 
-// The width of text at a caption's size. The reader's font isn't known, so this allows for a wide
-// one.
+// The width of text at a caption's size.
 fn room_for(caption: Str) -> Int {
   caption.char_list().sum(char => match char {
-    'm' | 'w' => 65
-    'a'..='z' | '0'..='9' | ' ' | ',' | '.' => 42
-    ' '..='~' => 70
-    else => 130
+    'm' | 'w' => wide_small_char_width
+    'a'..='z' | '0'..='9' | ' ' | ',' | '.' => small_char_width
+    ' '..='~' => other_ascii_width
+    else => non_ascii_width
   })
 }
 
@@ -69,12 +98,12 @@ fn reach(text: Str) -> Int {
 // The track, with a drawing on it and captions below it.
 fn sheet(track: Track, drawing: Html, captions: [Text], least_width: Int) -> Text {
   corner = track.top_right.spot()
-  names = checkpoint_names(track)
+  labels = checkpoint_labels(track)
   var left = min(-margin, side_numbers_x - reach("{track.top_right.y}"))
   var right = max(corner.x + margin, least_width - margin)
-  for name in names {
-    left = min(left, name.x - reach(name.text))
-    right = max(right, name.x + reach(name.text))
+  for numbers in labels {
+    left = min(left, numbers.x - reach(numbers.text))
+    right = max(right, numbers.x + reach(numbers.text))
   }
 
   (top, width) = (-corner.y - margin, right - left)
@@ -82,7 +111,7 @@ fn sheet(track: Track, drawing: Html, captions: [Text], least_width: Int) -> Tex
 
   var lines = List<Html>()
   for index, caption in captions {
-    y = margin + 50 + index * line_height
+    y = margin + line_height / 2 + index * line_height
     lines.push("""
       <text x="0" y="{y}" font-size="{caption_size}" text-anchor="start">{caption}</text>
 
@@ -93,13 +122,13 @@ fn sheet(track: Track, drawing: Html, captions: [Text], least_width: Int) -> Tex
     <svg xmlns="http://www.w3.org/2000/svg" viewBox="{left} {top} {width} {height}"
       width="{width / units_per_pixel}" height="{height / units_per_pixel}" font-family="sans-serif"
       font-size="{label_size}" text-anchor="middle" stroke-linejoin="round" stroke-linecap="round">
-    <rect x="{left}" y="{top}" width="{width}" height="{height}" fill="#ffffff"/>
+    <rect x="{left}" y="{top}" width="{width}" height="{height}" fill="{white}"/>
     <clipPath id="paper"><path d="{paper_outline(track)}"/></clipPath>
     <g clip-path="url(#paper)">
     {track.walls.map(wall => shading(track, wall))}{grid(track)}{track.walls.map(outline)}</g>
     {axes(track)}{checkpoint_lines(track)}{drawing}
-    <g stroke="#ffffff" stroke-width="14" paint-order="stroke">
-    {names.map(name => label(name.x, name.y, name.text, "#2e7d32"))}</g>
+    <g stroke="{white}" stroke-width="14" paint-order="stroke">
+    {labels.map(numbers => label(numbers.x, numbers.y, numbers.text, green))}</g>
     {lines}</svg>
 
     """
@@ -119,7 +148,7 @@ fn wall_outline(wall: Wall) -> Text {
 
 fn outline(wall: Wall) -> Html {
   """
-    <path d="{wall_outline(wall)}" fill="none" stroke="#263238" stroke-width="10"/>
+    <path d="{wall_outline(wall)}" fill="none" stroke="{charcoal}" stroke-width="10"/>
 
     """
 }
@@ -129,7 +158,7 @@ fn shading(track: Track, wall: Wall) -> Html {
   var shape = wall_outline(wall)
   if encloses(wall, track.start.spot()) { shape.add(" {paper_outline(track)}") }
   """
-    <path d="{shape}" fill="#e0e5e8" fill-rule="evenodd"/>
+    <path d="{shape}" fill="{pale_gray}" fill-rule="evenodd"/>
 
     """
 }
@@ -147,10 +176,10 @@ fn encloses(wall: Wall, spot: Spot) -> Bool {
 fn grid(track: Track) -> Html {
   corner = track.top_right.spot()
   var lines = ""
-  for x in 0..=corner.x by 100 { lines.add("M{x},0 L{x},{-corner.y} ") }
-  for y in 0..=corner.y by 100 { lines.add("M0,{-y} L{corner.x},{-y} ") }
+  for x in 0..=corner.x by units_per_square { lines.add("M{x},0 L{x},{-corner.y} ") }
+  for y in 0..=corner.y by units_per_square { lines.add("M0,{-y} L{corner.x},{-y} ") }
   """
-    <path d="{lines}" fill="none" stroke="#b3cde0" stroke-width="3"/>
+    <path d="{lines}" fill="none" stroke="{pale_blue}" stroke-width="3"/>
 
     """
 }
@@ -158,18 +187,24 @@ fn grid(track: Track) -> Html {
 // The paper's edge, with a number at every fifth line.
 fn axes(track: Track) -> Html {
   var html: Html = """
-    <path d="{paper_outline(track)}" fill="none" stroke="#607d8b" stroke-width="5"/>
+    <path d="{paper_outline(track)}" fill="none" stroke="{slate}" stroke-width="5"/>
 
     """
-  for x in 0..=track.top_right.x by 5 { html.add(label(x * 100, -60, "{x}", "#607d8b")) }
-  for y in 0..=track.top_right.y by 5 { html.add(label(side_numbers_x, y * 100, "{y}", "#607d8b")) }
+  for x in 0..=track.top_right.x by 5 {
+    html.add(label(x * units_per_square, bottom_numbers_y, "{x}", slate))
+  }
+
+  for y in 0..=track.top_right.y by 5 {
+    html.add(label(side_numbers_x, y * units_per_square, "{y}", slate))
+  }
+
   html
 }
 
 // Text that's centered on a place in the track's own coordinates.
 fn label(x: Int, y: Int, text: Str, color: Str) -> Html {
   """
-    <text x="{x}" y="{18 - y}" fill="{color}">{text}</text>
+    <text x="{x}" y="{baseline_drop - y}" fill="{color}">{text}</text>
 
     """
 }
@@ -185,34 +220,34 @@ fn checkpoint_lines(track: Track) -> List<Html> {
 fn checkpoint_line(line: Segment, shown: Segment) -> Html {
   Segment { from, to } = shown
   """
-    <path d="M{coordinates(from)} L{coordinates(to)}" stroke="#2e7d32" stroke-width="10"/>
-    <path d="{arrowhead(from, line)} {arrowhead(to, line)}" fill="#2e7d32"/>
+    <path d="M{coordinates(from)} L{coordinates(to)}" stroke="{green}" stroke-width="10"/>
+    <path d="{arrowhead(from, line)} {arrowhead(to, line)}" fill="{green}"/>
 
     """
 }
 
 // The numbers of the checkpoints that share a square, and that square's center.
-type Name { x: Int, y: Int, text: Text }
+type CheckpointLabel { x: Int, y: Int, text: Text }
 
 // A checkpoint's number, or F for the finish, is in the square just behind the middle of its line.
 // The center of a square is clear of the dots and the disks.
-fn checkpoint_names(track: Track) -> List<Name> {
-  var names = Map<(Int, Int), List<Text>>()
+fn checkpoint_labels(track: Track) -> List<CheckpointLabel> {
+  var in_square = Map<(Int, Int), List<Text>>()
   for index, checkpoint in track.checkpoints {
     Segment { from, to } = part_inside(checkpoint.line, track.paper()) else continue
     middle = Spot { x: (from.x + to.x) / 2, y: (from.y + to.y) / 2 }
-    (x, y) = offset(middle, checkpoint.line, 0, -50)
+    (x, y) = offset(middle, checkpoint.line, 0, -half_square)
     place = (square_center(x, track.top_right.x), square_center(y, track.top_right.y))
-    name = if index == track.checkpoints.size - 1 { "F" } else { "{index + 1}" }
-    names.get_or_insert(place, []).push(name)
+    number = if index == track.checkpoints.size - 1 { "F" } else { "{index + 1}" }
+    in_square.get_or_insert(place, []).push(number)
   }
 
-  names.map(((x, y), numbers) => Name { x, y, text: numbers.join(",") })
+  in_square.map(((x, y), numbers) => CheckpointLabel { x, y, text: numbers.join(",") })
 }
 
 // The center of the nearest square, in a row or a column of this many.
 fn square_center(position: Int, squares: Int) -> Int {
-  (position / 100).clamp(0, squares - 1) * 100 + 50
+  (position / units_per_square).clamp(0, squares - 1) * units_per_square + half_square
 }
 
 // Returns the part of a line that's inside an area, to the nearest unit, or none if no part is.
@@ -261,8 +296,8 @@ fn run_line(run: [Counter]) -> Html {
   spots = run.map(counter => counter.at.spot())
   shape = "{line_through(spots)} {square_around(spots[0])}"
   """
-    <path d="{shape}" fill="none" stroke="#1565c0" stroke-width="8"/>
-    {dots(spots, 15, "#1565c0")}
+    <path d="{shape}" fill="none" stroke="{blue}" stroke-width="8"/>
+    {dots(spots, 15, blue)}
     """
 }
 
@@ -295,9 +330,9 @@ fn braking_disks(braking: [Counter], run: [Counter]) -> List<Html> {
 
 fn disk(spot: Spot, speed: Int, rim: Int) -> Html {
   """
-    <circle class="braking" cx="{spot.x}" cy="{-spot.y}" r="38" fill="#ffb74d"
-      stroke="#1565c0" stroke-width="{rim}"/>
-    {label(spot.x, spot.y, "{speed}", "#000000")}
+    <circle class="braking" cx="{spot.x}" cy="{-spot.y}" r="38" fill="{orange}"
+      stroke="{blue}" stroke-width="{rim}"/>
+    {label(spot.x, spot.y, "{speed}", black)}
     """
 }
 
@@ -309,8 +344,8 @@ fn student_line(track: Track, replay: Replay) -> Html {
   }
 
   """
-    <path class="student" d="{line_through(spots)}" fill="none" stroke="#8e24aa" stroke-width="12"/>
-    {dots(spots, 15, "#8e24aa")}
+    <path class="student" d="{line_through(spots)}" fill="none" stroke="{purple}" stroke-width="12"/>
+    {dots(spots, 15, purple)}
     """
 }
 
@@ -322,8 +357,8 @@ fn end_on_paper(track: Track, from: Point, to: Point) -> Spot {
 fn best_finish_line(best: BestFinish) -> Html {
   spots = best.way.map(counter => counter.at.spot())
   """
-    <path class="best" d="{line_through(spots)}" fill="none" stroke="#1565c0" stroke-width="22"/>
-    {dots(spots, 21, "#1565c0")}
+    <path class="best" d="{line_through(spots)}" fill="none" stroke="{blue}" stroke-width="22"/>
+    {dots(spots, 21, blue)}
     """
 }
 
@@ -332,7 +367,7 @@ fn best_finish_line(best: BestFinish) -> Html {
 fn better_line(step: Misstep) -> Html {
   (from, to) = (step.from.at.spot(), step.better.at.spot())
   """
-    <g fill="none" stroke="#ff8f00" stroke-width="8">
+    <g fill="none" stroke="{amber}" stroke-width="8">
     <path class="better" d="{line_through([from, to])}" stroke-dasharray="16 20"/>
     <circle cx="{to.x}" cy="{-to.y}" r="{if from == to { 48 } else { 27 }}"/></g>
 
@@ -343,7 +378,7 @@ fn cross(spot: Spot) -> Html {
   (x, y) = (spot.x, -spot.y)
   arms = "M{x - 42},{y - 42} L{x + 42},{y + 42} M{x - 42},{y + 42} L{x + 42},{y - 42}"
   """
-    <path class="spoiled" d="{arms}" stroke="#d50000" stroke-width="14"/>
+    <path class="spoiled" d="{arms}" stroke="{red}" stroke-width="14"/>
 
     """
 }
@@ -357,8 +392,8 @@ fn loss_disks(losses: [Loss]) -> List<Html> {
 
 fn loss_disk(spot: Spot, turns: Int) -> Html {
   """
-    <circle class="loss" cx="{spot.x}" cy="{-spot.y}" r="38" fill="#fff176"
-      stroke="#8e24aa" stroke-width="5"/>
-    {label(spot.x, spot.y, "{turns}", "#000000")}
+    <circle class="loss" cx="{spot.x}" cy="{-spot.y}" r="38" fill="{yellow}"
+      stroke="{purple}" stroke-width="5"/>
+    {label(spot.x, spot.y, "{turns}", black)}
     """
 }

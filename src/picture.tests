@@ -27,7 +27,7 @@ test "the outside of the outer wall is shaded, and the inside of the island" {
   expect drawn([]).contains(`"M400,-400 L500,-300 L600,-400 L500,-500 Z" fill="#e0e5e8"`)
 }
 
-test "a checkpoint's arrows point its way, and it's named for each lap" {
+test "a checkpoint's arrows point its way, and it's numbered for each lap" {
   expect drawn([]).contains("M570,-400 L600,-455 L630,-400 Z")
   expect drawn([]).contains("M430,-400 L400,-345 L370,-400 Z")
   expect drawn([]).contains(">1,F</text>") and drawn([]).contains(">2</text>")
@@ -41,29 +41,32 @@ test "a braking place has one disk, with the lowest of its speeds" {
 
 expect drawn([]).contains(">a &lt; b</text>")
 
-// Where a checkpoint's name is centered, on paper of 20 by 10 that has these lines.
-fn name_spot(lines: Str, name: Str) -> (Int, Int) {
+// Where a checkpoint's number is centered, on paper of 20 by 10 that has these lines.
+fn number_spot(lines: Str, number: Str) -> (Int, Int) {
   track = track_file.parse("paper 20,10\nlimit 3\nstart 1,2\n{lines}")
   picture = draw(track, [track.starting_counter()], [], [])
-  [tag] = picture.lines().filter(line => line.contains("#2e7d32") and line.contains(">{name}<"))
-    else panic("the name should be drawn once")
+  [tag] = picture.lines().filter(line => line.contains("#2e7d32") and line.contains(">{number}<"))
+    else panic("the number should be drawn once")
   [x, baseline, ..] =
-    tag.split('"').filter_map(part => part.to_int()) else panic("a name should have a place")
+    tag.split('"').filter_map(part => part.to_int()) else panic("a number should have a place")
   (x, 18 - baseline)
 }
 
-test "the names on the two sides of a hairpin are each in their own lane" {
+test "the numbers on the two sides of a hairpin are each in their own lane" {
   hairpin = "wall 0,5 15,5\ncheckpoint 10,0 10,5 right\ncheckpoint 10,5 10,10 left"
-  expect 0 < name_spot(hairpin, "1").1 < 500
-  expect 500 < name_spot(hairpin, "F").1 < 1000
+  expect 0 < number_spot(hairpin, "1").1 < 500
+  expect 500 < number_spot(hairpin, "F").1 < 1000
 }
 
-test "a name is on the paper, even if the posts are at its edges or beyond them" {
-  (x, y) = name_spot("checkpoint {each("0,5 20,5 up", "10,-3 10,13 right")}", "F")
+test "a number is on the paper, even if the posts are at its edges or beyond them" {
+  (x, y) = number_spot("checkpoint {each("0,5 20,5 up", "10,-3 10,13 right")}", "F")
   expect 0 < x < 2000 and 0 < y < 1000
 }
 
-test "any checkpoint can be drawn, and is named if it meets the paper's edge" (far: Spot, x: u8) {
+test "any checkpoint can be drawn, and is numbered if it meets the paper's edge" (
+  far: Spot,
+  x: u8,
+) {
   line = Segment { from: far, to: Spot { x, y: 0 } }
   if line.from == line.to { return }  // A track's file can't have this.
   checkpoint = Checkpoint { line: each(line, Segment { from: line.to, to: line.from }) }
