@@ -3,7 +3,7 @@
 import markup
 import ./checkpoint { Checkpoint }
 import ./class { Student }
-import ./coaching { Coaching, BestFinish, Loss, Misstep }
+import ./coaching { Coaching, Loss, Misstep }
 import ./geometry { Area, Hundredths, Segment, Spot }
 import ./marking { Replay }
 import ./track { Counter, Point, Track, Wall, path }
@@ -52,7 +52,8 @@ const non_ascii_width = 130
 
 // Draws the track, a run on it, and a disk wherever one of the `braking` counters is.
 pub fn draw(track: Track, run: [Counter], braking: [Counter], captions: [Text]) -> Text {
-  sheet(track, "{run_line(run)}{braking_disks(braking, run)}", captions, min_width)
+  fastest = trail(:fastest_run, spots_of(run), also: " {square_around(run[0].at.spot())}")
+  sheet(track, "{fastest}{braking_disks(braking, run)}", captions, min_width)
 }
 
 // Draws the track, a student's moves and the coaching on them.
@@ -65,8 +66,8 @@ pub fn draw_student(track: Track, student: Student, captions: [Text]) -> Text {
     """
 
   // These often overlap. So each line is thinner than the last, and a cross is wider than a disk.
-  if coaching.best_finish is some(best) { drawing.add(best_finish_line(best)) }
-  if student.replay is some(replay) { drawing.add(student_line(track, replay)) }
+  if coaching.best_finish is some(best) { drawing.add(trail(:best_finish, spots_of(best.way))) }
+  if student.replay is some(replay) { drawing.add(trail(:student, student_spots(track, replay))) }
   for loss in coaching.losses { drawing.add(better_line(loss.step)) }
   if coaching.spoiler?.step is some(step) {
     drawing.add(better_line(step))
@@ -291,15 +292,33 @@ fn offset(spot: Spot, line: Segment, along: Int, leftward: Int) -> (Int, Int) {
   (spot.x + (dx * along - dy * leftward) / length, spot.y + (dy * along + dx * leftward) / length)
 }
 
-// The run has a dot for each turn, and a square around its start.
-fn run_line(run: [Counter]) -> Html {
-  spots = run.map(counter => counter.at.spot())
-  shape = "{line_through(spots)} {square_around(spots[0])}"
-  """
-    <path d="{shape}" fill="none" stroke="{blue}" stroke-width="8"/>
-    {dots(spots, 15, blue)}
-    """
+// A series of moves, with a dot for each turn. A student's is drawn over their best finish, so it's
+// thinner.
+table Trail   | class: Str? | color: Str | width: Int | dot_radius: Int {
+  fastest_run | none        | blue       | 8          | 15
+  student     | "student"   | purple     | 12         | 15
+  best_finish | "best"      | blue       | 22         | 21
 }
+
+// `also` is more of the path, in the same pen.
+fn trail(kind: Trail, spots: [Spot], also: Str = "") -> Html {
+  (shape, color, width) = ("{line_through(spots)}{also}", kind.color, kind.width)
+
+  // An optional attribute would leave its space behind when it's none.
+  line: Html = if kind.class is some(class) {
+    """
+      <path class="{class}" d="{shape}" fill="none" stroke="{color}" stroke-width="{width}"/>
+      """
+  } else {
+    """
+      <path d="{shape}" fill="none" stroke="{color}" stroke-width="{width}"/>
+      """
+  }
+
+  "{line}\n{dots(spots, kind.dot_radius, color)}"
+}
+
+fn spots_of(run: [Counter]) -> List<Spot> { run.map(counter => counter.at.spot()) }
 
 fn line_through(spots: [Spot]) -> Text { "M{spots.map(coordinates).join(" L")}" }
 
@@ -325,41 +344,36 @@ fn braking_disks(braking: [Counter], run: [Counter]) -> List<Html> {
   }
 
   on_run = Set.of(run.map(counter => counter.at))
-  speeds.map((point, speed) => disk(point.spot(), speed, if on_run.has(point) { 8 } else { 0 }))
+  speeds.map((point, speed) => disk(:braking, point, speed, if on_run.has(point) { 8 } else { 0 }))
 }
 
-fn disk(spot: Spot, speed: Int, rim: Int) -> Html {
+table Disk | fill: Str | rim: Str {
+  braking  | orange    | blue
+  loss     | yellow    | purple
+}
+
+fn disk(kind: Disk, point: Point, number: Int, rim_width: Int) -> Html {
+  spot = point.spot()
   """
-    <circle class="braking" cx="{spot.x}" cy="{-spot.y}" r="38" fill="{orange}"
-      stroke="{blue}" stroke-width="{rim}"/>
-    {label(spot.x, spot.y, "{speed}", black)}
+    <circle class="{kind.name}" cx="{spot.x}" cy="{-spot.y}" r="38" fill="{kind.fill}"
+      stroke="{kind.rim}" stroke-width="{rim_width}"/>
+    {label(spot.x, spot.y, "{number}", black)}
     """
 }
 
 // A student's moves, through the finish or the first illegal one.
-fn student_line(track: Track, replay: Replay) -> Html {
-  var spots = replay.run.map(counter => counter.at.spot())
+fn student_spots(track: Track, replay: Replay) -> List<Spot> {
+  var spots = spots_of(replay.run)
   if replay.ending is :illegal(_, to) {
     spots.push(end_on_paper(track, replay.run[replay.run.size - 1].at, to))
   }
 
-  """
-    <path class="student" d="{line_through(spots)}" fill="none" stroke="{purple}" stroke-width="12"/>
-    {dots(spots, 15, purple)}
-    """
+  spots
 }
 
 // Where a move ends, or else where it leaves the paper.
 fn end_on_paper(track: Track, from: Point, to: Point) -> Spot {
   (part_inside(path(from, to), track.paper()) else panic("a move begins on the paper")).to
-}
-
-fn best_finish_line(best: BestFinish) -> Html {
-  spots = best.way.map(counter => counter.at.spot())
-  """
-    <path class="best" d="{line_through(spots)}" fill="none" stroke="{blue}" stroke-width="22"/>
-    {dots(spots, 21, blue)}
-    """
 }
 
 // A ring shows where the better move ends. If that's to stand still, there's no line to see, so the
@@ -387,13 +401,5 @@ fn cross(spot: Spot) -> Html {
 fn loss_disks(losses: [Loss]) -> List<Html> {
   var lost = Map<Point, Int>()
   for loss in losses { lost.get_or_insert(loss.step.to, 0) += loss.turns }
-  lost.map((point, turns) => loss_disk(point.spot(), turns))
-}
-
-fn loss_disk(spot: Spot, turns: Int) -> Html {
-  """
-    <circle class="loss" cx="{spot.x}" cy="{-spot.y}" r="38" fill="{yellow}"
-      stroke="{purple}" stroke-width="5"/>
-    {label(spot.x, spot.y, "{turns}", black)}
-    """
+  lost.map((point, turns) => disk(:loss, point, turns, 5))
 }
