@@ -53,7 +53,7 @@ const non_ascii_width = 130
 // Draws the track, a run on it, and a disk wherever one of the `braking` counters is.
 pub fn draw(track: Track, run: [Counter], braking: [Counter], captions: [Text]) -> Text {
   fastest = trail(:fastest_run, spots_of(run), also: " {square_around(run[0].at.spot())}")
-  sheet(track, "{fastest}{braking_disks(braking, run)}", captions, min_width)
+  sheet(track, "{fastest}{braking_disks(braking, run)}", captions, grows_for_captions: false)
 }
 
 // Draws the track, a student's moves and the coaching on them.
@@ -76,9 +76,55 @@ pub fn draw_student(track: Track, student: Student, captions: [Text]) -> Text {
 
   drawing.add("{loss_disks(coaching.losses)}")
 
-  var width = min_width
-  for caption in captions { width = max(width, room_for(caption) + 2 * margin) }
-  sheet(track, drawing, captions, width)
+  // A caption has the student's name, which may be long.
+  sheet(track, drawing, captions, grows_for_captions: true)
+}
+
+// The track, with a drawing on it and captions below it.
+fn sheet(track: Track, drawing: Html, captions: [Text], grows_for_captions: Bool) -> Text {
+  labels = checkpoint_labels(track)
+  Frame { left, top, width, height } = frame_for(track, labels, captions, grows_for_captions)
+  picture: Html = """
+    <svg xmlns="http://www.w3.org/2000/svg" viewBox="{left} {top} {width} {height}"
+      width="{width / units_per_pixel}" height="{height / units_per_pixel}" font-family="sans-serif"
+      font-size="{label_size}" text-anchor="middle" stroke-linejoin="round" stroke-linecap="round">
+    <rect x="{left}" y="{top}" width="{width}" height="{height}" fill="{white}"/>
+    <clipPath id="paper"><path d="{paper_outline(track)}"/></clipPath>
+    <g clip-path="url(#paper)">
+    {track.walls.map(wall => shading(track, wall))}{grid(track)}{track.walls.map(outline)}</g>
+    {axes(track)}{checkpoint_lines(track)}{drawing}
+    <g stroke="{white}" stroke-width="14" paint-order="stroke">
+    {labels.map(numbers => label(numbers.x, numbers.y, numbers.text, green))}</g>
+    {caption_lines(captions)}</svg>
+
+    """
+  picture.xml()
+}
+
+// The edges of the whole picture, in SVG's coordinates.
+type Frame { left: Int, top: Int, width: Int, height: Int }
+
+// It holds the paper, its margins, every number and a line for each caption.
+fn frame_for(
+  track: Track,
+  labels: [CheckpointLabel],
+  captions: [Text],
+  grows_for_captions: Bool,
+) -> Frame {
+  corner = track.top_right.spot()
+  var left = min(-margin, side_numbers_x - reach("{track.top_right.y}"))
+  var right = max(corner.x + margin, min_width - margin)
+  for numbers in labels {
+    left = min(left, numbers.x - reach(numbers.text))
+    right = max(right, numbers.x + reach(numbers.text))
+  }
+
+  if grows_for_captions {
+    for caption in captions { right = max(right, room_for(caption) + margin) }
+  }
+
+  height = corner.y + 2 * margin + captions.size * line_height
+  Frame { left, top: -corner.y - margin, width: right - left, height }
 }
 
 // The width of text at a caption's size.
@@ -96,44 +142,14 @@ fn reach(text: Str) -> Int {
   (room_for(text) * label_size / caption_size / 2).round_up(units_per_pixel)
 }
 
-// The track, with a drawing on it and captions below it.
-fn sheet(track: Track, drawing: Html, captions: [Text], least_width: Int) -> Text {
-  corner = track.top_right.spot()
-  labels = checkpoint_labels(track)
-  var left = min(-margin, side_numbers_x - reach("{track.top_right.y}"))
-  var right = max(corner.x + margin, least_width - margin)
-  for numbers in labels {
-    left = min(left, numbers.x - reach(numbers.text))
-    right = max(right, numbers.x + reach(numbers.text))
-  }
-
-  (top, width) = (-corner.y - margin, right - left)
-  height = corner.y + 2 * margin + captions.size * line_height
-
-  var lines = List<Html>()
-  for index, caption in captions {
+fn caption_lines(captions: [Text]) -> List<Html> {
+  List.filled_by(captions.size, index => {
     y = margin + line_height / 2 + index * line_height
-    lines.push("""
-      <text x="0" y="{y}" font-size="{caption_size}" text-anchor="start">{caption}</text>
-
-      """)
-  }
-
-  picture: Html = """
-    <svg xmlns="http://www.w3.org/2000/svg" viewBox="{left} {top} {width} {height}"
-      width="{width / units_per_pixel}" height="{height / units_per_pixel}" font-family="sans-serif"
-      font-size="{label_size}" text-anchor="middle" stroke-linejoin="round" stroke-linecap="round">
-    <rect x="{left}" y="{top}" width="{width}" height="{height}" fill="{white}"/>
-    <clipPath id="paper"><path d="{paper_outline(track)}"/></clipPath>
-    <g clip-path="url(#paper)">
-    {track.walls.map(wall => shading(track, wall))}{grid(track)}{track.walls.map(outline)}</g>
-    {axes(track)}{checkpoint_lines(track)}{drawing}
-    <g stroke="{white}" stroke-width="14" paint-order="stroke">
-    {labels.map(numbers => label(numbers.x, numbers.y, numbers.text, green))}</g>
-    {lines}</svg>
-
     """
-  picture.xml()
+      <text x="0" y="{y}" font-size="{caption_size}" text-anchor="start">{captions[index]}</text>
+
+      """
+  })
 }
 
 fn coordinates(spot: Spot) -> Text { "{spot.x},{-spot.y}" }
