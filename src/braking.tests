@@ -1,10 +1,7 @@
+import ./helpers { counter }
 import ./search
-import ./track { Point, Squares, SquaresPerTurn, Velocity }
+import ./track { SquaresPerTurn, Velocity }
 import ./track_file
-
-fn rightward(x: Squares, speed: SquaresPerTurn) -> Counter {
-  Counter { at: Point { x, y: 5 }, velocity: Velocity { x: speed, y: 0 }, passed: 0 }
-}
 
 fn course(more: Str) -> Track { track_file.parse("paper 30,10\nlimit 4\nstart 0,5\n{more}") }
 
@@ -14,7 +11,7 @@ const there_and_back = "wall 20,0 20,10\ncheckpoint 18,0 18,10 right\ncheckpoint
 fn braking_xs(track: Track, speed: SquaresPerTurn) -> List<Int> {
   var lookahead = Lookahead.new(track), xs = List<Int>()
   for x in 0..20 {
-    if must_brake(edit lookahead, rightward(x, speed)) { xs.push(x) }
+    if must_brake(edit lookahead, counter(x, 5, speed, 0)) { xs.push(x) }
   }
 
   xs
@@ -36,11 +33,11 @@ test "there's no need to brake for the finish, or for a wall that can be steered
 
 test "braking begins once, however long it goes on" {
   var lookahead = Lookahead.new(course(there_and_back))
-  expect not begins_after(edit lookahead, rightward(5, 4), rightward(9, 4))
-  expect begins_after(edit lookahead, rightward(9, 4), rightward(13, 4))
-  expect not begins_after(edit lookahead, rightward(13, 4), rightward(16, 3))
+  expect not begins_after(edit lookahead, counter(5, 5, 4, 0), counter(9, 5, 4, 0))
+  expect begins_after(edit lookahead, counter(9, 5, 4, 0), counter(13, 5, 4, 0))
+  expect not begins_after(edit lookahead, counter(13, 5, 4, 0), counter(16, 5, 3, 0))
 
-  run = [rightward(5, 4), rightward(9, 4), rightward(13, 4), rightward(16, 3)]
+  run = [counter(5, 5, 4, 0), counter(9, 5, 4, 0), counter(13, 5, 4, 0), counter(16, 5, 3, 0)]
   expect turns_on(course(there_and_back), run) == Set.of([2])
 }
 

@@ -1,45 +1,42 @@
+import ./helpers { counter }
 import ./search { par_of, reachable }
-import ./track { Point, Squares, SquaresPerTurn, Velocity }
 import ./track_file
-
-fn counter(x: Squares, y: Squares, across: SquaresPerTurn, passed: Size = 0) -> Counter {
-  Counter { at: Point { x, y }, velocity: Velocity { x: across, y: 0 }, passed }
-}
 
 fn charted(file: Str, wanted: [Counter]) -> Chart {
   Chart.of(track_file.parse(file), wanted) else panic("it can be finished")
 }
 
-const strip = "paper 12,2\nlimit 3\nstart 0,0\ncheckpoint 9,0 9,2 right\n"
+const short_strip = "paper 12,2\nlimit 3\nstart 0,0\ncheckpoint 9,0 9,2 right\n"
 
 test "the turns left depend on the velocity, and are none if the finish is out of reach" {
   wanted: List<Counter> = [
-    counter(3, 0, 2),
-    counter(3, 0, 0),
-    counter(2, 0, -3),
-    counter(9, 0, 3, 1),
+    counter(3, 0, 2, 0),
+    counter(3, 0, 0, 0),
+    counter(2, 0, -3, 0),
+    counter(9, 0, 3, 0, passed: 1),
   ]
-  chart = charted(strip, wanted)
+  chart = charted(short_strip, wanted)
   expect chart.par() == 4
   expect wanted.map(each => chart.turns_left(each)) == [2, 3, none, 0]
 }
 
 test "the best moves are those that lose nothing" {
-  chart = charted(strip, [counter(3, 0, 2), counter(2, 0, -3)])
-  expect chart.best_moves(counter(3, 0, 2)).map(to => "{to.at}") == ["6,0", "6,1"]
-  expect chart.best_moves(counter(2, 0, -3)).is_empty()
+  chart = charted(short_strip, [counter(3, 0, 2, 0), counter(2, 0, -3, 0)])
+  expect chart.best_moves(counter(3, 0, 2, 0)).map(to => "{to.at}") == ["6,0", "6,1"]
+  expect chart.best_moves(counter(2, 0, -3, 0)).is_empty()
 }
 
 test "a track that can't be finished has no chart" {
-  track = track_file.parse("{strip}{each("wall 7,0 7,2", "checkpoint 13,0 13,2 right")}")
+  track = track_file.parse("{short_strip}{each("wall 7,0 7,2", "checkpoint 13,0 13,2 right")}")
   expect Chart.of(track, [track.starting_counter()]) is none
 }
 
 test "a short race is charted on very large paper, with a detour and a certain crash" {
   file = "paper 100000,100000\nlimit 99\nstart 3,0\ncheckpoint 6,0 6,5 right"
-  chart = charted(file, [counter(2, 0, -1), counter(0, 0, -2)])
+  chart = charted(file, [counter(2, 0, -1, 0), counter(0, 0, -2, 0)])
   expect chart.par() == 2
-  expect chart.turns_left(counter(2, 0, -1)) == 4 and chart.turns_left(counter(0, 0, -2)) == none
+  expect chart.turns_left(counter(2, 0, -1, 0)) == 4
+    and chart.turns_left(counter(0, 0, -2, 0)) == none
 }
 
 test "a chart that's cut short agrees with one of the whole track" {

@@ -1,42 +1,39 @@
-import ./geometry { Hundredths, Spot }
-
-fn segment(x1: Hundredths, y1: Hundredths, x2: Hundredths, y2: Hundredths) -> Segment {
-  Segment { from: Spot { x: x1, y: y1 }, to: Spot { x: x2, y: y2 } }
-}
+import ./geometry { Hundredths }
+import ./helpers { segment }
 
 // An upright line from y = 0 to y = 4, to be crossed going right.
-fn rightward(x: Hundredths) -> Checkpoint { Checkpoint { line: segment(x, 4, x, 0) } }
+fn gate(x: Hundredths) -> Checkpoint { Checkpoint { line: segment(x, 4, x, 0) } }
 
 test "a checkpoint counts only in its direction" {
-  expect passed_after([rightward(5)], 0, segment(4, 2, 6, 2)) == 1
-  expect passed_after([rightward(5)], 0, segment(6, 2, 4, 2)) == 0
+  expect passed_after([gate(5)], 0, segment(4, 2, 6, 2)) == 1
+  expect passed_after([gate(5)], 0, segment(6, 2, 4, 2)) == 0
 }
 
 test "landing on the line counts, and setting off from it or running along it doesn't" {
-  expect passed_after([rightward(5)], 0, segment(4, 2, 5, 2)) == 1
-  expect passed_after([rightward(5)], 0, segment(5, 2, 6, 2)) == 0
-  expect passed_after([rightward(5)], 0, segment(5, 1, 5, 3)) == 0
+  expect passed_after([gate(5)], 0, segment(4, 2, 5, 2)) == 1
+  expect passed_after([gate(5)], 0, segment(5, 2, 6, 2)) == 0
+  expect passed_after([gate(5)], 0, segment(5, 1, 5, 3)) == 0
 }
 
 test "a move may go through a post, but not outside it" {
-  expect passed_after([rightward(5)], 0, segment(4, 3, 6, 5)) == 1
-  expect passed_after([rightward(5)], 0, segment(4, 4, 6, 5)) == 0
+  expect passed_after([gate(5)], 0, segment(4, 3, 6, 5)) == 1
+  expect passed_after([gate(5)], 0, segment(4, 4, 6, 5)) == 0
 }
 
 test "one move counts several checkpoints, as far as it meets them in order" {
   move = segment(0, 2, 9, 2)
-  expect passed_after([rightward(2), rightward(4), rightward(9)], 0, move) == 3
-  expect passed_after([rightward(2), rightward(6), rightward(4)], 0, move) == 2
-  expect passed_after([rightward(6), rightward(2), rightward(8)], 0, move) == 1
-  expect passed_after([rightward(6), rightward(2), rightward(8)], 1, move) == 3
-  expect passed_after([rightward(20), rightward(2)], 0, move) == 0
+  expect passed_after([gate(2), gate(4), gate(9)], 0, move) == 3
+  expect passed_after([gate(2), gate(6), gate(4)], 0, move) == 2
+  expect passed_after([gate(6), gate(2), gate(8)], 0, move) == 1
+  expect passed_after([gate(6), gate(2), gate(8)], 1, move) == 3
+  expect passed_after([gate(20), gate(2)], 0, move) == 0
 }
 
 test "of two checkpoints that are reached at the same instant, only the first counts" {
-  expect passed_after([rightward(5), rightward(5)], 0, segment(4, 2, 6, 2)) == 1
+  expect passed_after([gate(5), gate(5)], 0, segment(4, 2, 6, 2)) == 1
   slanted = Checkpoint { line: segment(3, 4, 7, 0) }
-  expect passed_after([rightward(5), slanted], 0, segment(4, 2, 6, 2)) == 1
-  expect passed_after([rightward(5), slanted], 0, segment(4, 1, 6, 1)) == 2
+  expect passed_after([gate(5), slanted], 0, segment(4, 2, 6, 2)) == 1
+  expect passed_after([gate(5), slanted], 0, segment(4, 1, 6, 1)) == 2
 }
 
 test "the order is exact on the largest paper" {
@@ -51,7 +48,7 @@ test "the order is exact on the largest paper" {
 test "a checkpoint can't face along its own line" {
   expect Checkpoint.facing(segment(5, 0, 5, 4), each(:up, :down)) == none
   expect Checkpoint.facing(segment(0, 5, 4, 5), each(:right, :left)) == none
-  expect Checkpoint.facing(segment(5, 0, 5, 4), :right) == rightward(5)
+  expect Checkpoint.facing(segment(5, 0, 5, 4), :right) == gate(5)
 }
 
 test "a slanted checkpoint counts any move from behind it, even one that heads the other way" {

@@ -1,11 +1,7 @@
 import ./coaching { best_way, blame }
+import ./helpers { along, point }
 import ./runs_file
-import ./track { Squares }
 import ./track_file
-
-fn at(x: Squares) -> Point { Point { x, y: 0 } }
-
-fn along(xs: [Squares]) -> List<Point> { xs.map(x => at(x)) }
 
 fn given_to(student: Student) -> Coaching {
   (student.coaching else panic("the run should be coached")).value
@@ -23,10 +19,12 @@ test "each run of a class is coached from its own place" {
     """)
   runs = runs_file.parse("Ada: 9,0 10,0 11,0 12,0\nBo: 5,0\nCy: 3,0\nDi: 0,0\nEd: 9,0")
   class = Class.coached(track, runs)
-  expect class.pars.from_start == 4 and class.pars.from(at(9)) == 2
+  expect class.pars.from_start == 4 and class.pars.from(point(9, 0)) == 2
 
   [ada, bo, cy, di, ed] = class.students else panic("there should be a student for each run")
-  expect blame(given_to(ada)) == [(2, 1, at(12))] and bo.coaching is none and di.coaching is none
+  expect blame(given_to(ada)) == [(2, 1, point(12, 0))]
+    and bo.coaching is none
+    and di.coaching is none
   expect best_way(given_to(cy)) == along([3, 4, 6, 9, 12])
   expect best_way(given_to(ed)) == along([9, 10, 12])
   expect class.totals(track) == [Total { turns_lost: 1, runs_spoiled: 0 }]
@@ -47,6 +45,7 @@ test "marking states a slower place's par if a run finished from there, and coac
     Cy: 2,0 3,0 5,0 8,0 12,0
     Di: 3,0
     """)
-  expect Class.marked(track, runs).pars.own_lines == Map.of_pairs([(at(0), 5)])
-  expect Class.coached(track, runs).pars.own_lines == Map.of_pairs([(at(0), 5), (at(1), 5)])
+  expect Class.marked(track, runs).pars.own_lines == Map.of_pairs([(point(0, 0), 5)])
+  expect Class.coached(track, runs).pars.own_lines
+    == Map.of_pairs([(point(0, 0), 5), (point(1, 0), 5)])
 }

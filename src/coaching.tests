@@ -1,8 +1,6 @@
+import ./helpers { along, point }
 import ./marking { replay }
-import ./track { Squares }
 import ./track_file
-
-fn at(x: Squares, y: Squares = 0) -> Point { Point { x, y } }
 
 // Coaches a run that starts at 0,0 on a strip. Par is 4, and the paper ends at 12.
 fn coached(moves: [Point], finish: Str = "9,0 9,2 right") -> Coaching {
@@ -10,8 +8,6 @@ fn coached(moves: [Point], finish: Str = "9,0 9,2 right") -> Coaching {
   replayed = replay(track, track.start, moves)
   coach(chart_for(track, [replayed]) else panic("it can be finished"), replayed)
 }
-
-fn along(xs: [Squares]) -> List<Point> { xs.map(x => at(x)) }
 
 // The number of each move that lost turns, how many it lost, and where the better move ends.
 pub fn blame(given: Coaching) -> List<(Int, Int, Point)> {
@@ -29,7 +25,7 @@ test "a run that's on par needs no coaching" {
 
 test "each move is blamed for the turns that it adds to the best finish" {
   result = coached(along([0, 1, 2, 3, 5, 7, 9]))
-  expect blame(result) == [(1, 1, at(1)), (3, 1, at(3)), (4, 1, at(4))]
+  expect blame(result) == [(1, 1, point(1, 0)), (3, 1, point(3, 0)), (4, 1, point(4, 0))]
   expect result.spoiler == none and result.best_finish == none
 }
 
@@ -42,15 +38,16 @@ test "a run that stops short is shown the gentlest of the fastest ways home" {
 }
 
 test "an illegal move spoils a run, and the best finish begins with the move nearest to it" {
-  result = coached([at(1), at(3), at(6, 5)])
+  result = coached([point(1, 0), point(3, 0), point(6, 5)])
   expect result.spoiler?.fault == :too_sharp and result.spoiler?.step.move == 3
-  expect best_way(result) == [at(3), at(6, 1), at(9, 2)] and result.best_finish?.after == 2
+  expect best_way(result) == [point(3, 0), point(6, 1), point(9, 2)]
+    and result.best_finish?.after == 2
 }
 
 test "a legal move spoils a run if it leaves no way to finish, and nothing after it is judged" {
   // From 11 at speed 3, a counter can't stay on the paper.
   result = coached(along([1, 3, 5, 8, 11, 13]), "2,0 2,2 left")
-  expect result.spoiler?.step.to == at(11)
+  expect result.spoiler?.step.to == point(11, 0)
     and result.spoiler is some(spoiler)
     and spoiler.fault == none
   expect result.losses.all(loss => loss.step.move < 5) and result.best_finish?.after == 4

@@ -1,6 +1,4 @@
-fn segment(x1: Hundredths, y1: Hundredths, x2: Hundredths, y2: Hundredths) -> Segment {
-  Segment { from: Spot { x: x1, y: y1 }, to: Spot { x: x2, y: y2 } }
-}
+import ./helpers { segment }
 
 test "segments touch if they cross, meet at an end or overlap" {
   expect touches(segment(0, 0, 4, 4), segment(0, 4, 4, 0))

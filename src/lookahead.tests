@@ -1,10 +1,7 @@
 import ./geometry { Spot }
-import ./track { Point, Squares, SquaresPerTurn, Velocity, Wall }
+import ./helpers { counter }
+import ./track { Wall }
 import ./track_file
-
-fn counter(x: Squares, y: Squares, across: SquaresPerTurn, up: SquaresPerTurn) -> Counter {
-  Counter { at: Point { x, y }, velocity: Velocity { x: across, y: up }, passed: 0 }
-}
 
 fn lookahead(more: Str) -> Lookahead {
   Lookahead.new(track_file.parse("paper 30,30\nlimit 6\nstart 1,1\n{more}"))
@@ -28,7 +25,7 @@ test "steering can avoid a crash that braking can't" {
 
 test "finishing avoids a crash, but only once the other checkpoints are passed" {
   var ahead = lookahead("{far_finish}checkpoint 18,0 18,30 right\nwall 20,0 20,30")
-  expect ahead.is_safe(Counter { ..counter(14, 9, 4, 0), passed: 1 })
+  expect ahead.is_safe(counter(14, 9, 4, 0, passed: 1))
   expect not ahead.is_safe(counter(14, 9, 4, 0))
 }
 

@@ -1,28 +1,26 @@
-import ./track { Squares }
+import ./helpers { point }
 import ./track_file
 
-fn at(x: Squares) -> Point { Point { x, y: 0 } }
-
 // Par is 4 from the start at 5, and from 2 to 5. It's 3 from 6 to 8, and 5 from 0 or 1.
-fn strip(more: Str) -> Track {
+fn lined_up(more: Str) -> Track {
   track_file.parse("paper 30,1\nlimit 4\nstart 5,0\ncheckpoint 12,0 12,1 right\n{more}")
 }
 
 fn Pars.listed(self) -> List<(Int, Int)> { @own_lines.map((place, par) => (Int(place.x), par)) }
 
 test "if none is wanted, only a place that beats the start has a par of its own" {
-  pars = Pars.of(strip("beside 11,0 0,0 5,0 2,0 6,0 11,0"), [])
+  pars = Pars.of(lined_up("beside 11,0 0,0 5,0 2,0 6,0 11,0"), [])
   expect pars.from_start == 4 and pars.listed() == [(11, 1), (6, 3)] and pars.is_start_beaten()
-  expect pars.from(at(6)) == 3 and pars.from(at(2)) == 4
-  expect not Pars.of(strip("beside 0,0 2,0"), []).is_start_beaten()
+  expect pars.from(point(6, 0)) == 3 and pars.from(point(2, 0)) == 4
+  expect not Pars.of(lined_up("beside 0,0 2,0"), []).is_start_beaten()
 }
 
 test "a slower place has a par of its own only if it's wanted, whatever has been searched" {
-  track = strip("beside 0,0 1,0 2,0")
+  track = lined_up("beside 0,0 1,0 2,0")
   every_par = Map.of(track.places(), place => (place, par_of(track.starting_at(place))))
   searched = each(Map(), every_par)
 
-  pars = Pars.of(track, [at(0), at(2)], searched)
+  pars = Pars.of(track, [point(0, 0), point(2, 0)], searched)
   expect pars.from_start == 4 and pars.listed() == [(0, 5)] and not pars.is_start_beaten()
 
   all = Pars.of(track, track.places(), searched)
@@ -30,12 +28,12 @@ test "a slower place has a par of its own only if it's wanted, whatever has been
 }
 
 test "a place whose par equals the start's has no line, even if another beats them both" {
-  pars = Pars.of(strip("beside 2,0 6,0"), [at(2), at(6)])
-  expect pars.listed() == [(6, 3)] and pars.from(at(2)) == 4
+  pars = Pars.of(lined_up("beside 2,0 6,0"), [point(2, 0), point(6, 0)])
+  expect pars.listed() == [(6, 3)] and pars.from(point(2, 0)) == 4
 }
 
 test "any place that can finish beats a start that can't" {
-  pars = Pars.of(strip("beside 0,0 9,0\nwall 8,0 8,1"), [])
+  pars = Pars.of(lined_up("beside 0,0 9,0\nwall 8,0 8,1"), [])
   expect pars.from_start == none and pars.listed() == [(9, 2)] and pars.is_start_beaten()
 }
 

@@ -1,9 +1,5 @@
-import ./track { Squares, SquaresPerTurn, Velocity }
+import ./helpers { counter }
 import ./track_file
-
-fn counter(x: Squares, y: Squares, speed: SquaresPerTurn) -> Counter {
-  Counter { at: Point { x, y }, velocity: Velocity { x: speed, y: 0 }, passed: 0 }
-}
 
 fn ring() -> Track {
   track_file.parse("""
@@ -20,7 +16,7 @@ fn ring() -> Track {
 
 fn unmarked() -> Student { Student { name: "Ada", replay: none } }
 
-fn drawn(braking: [Counter]) -> Text { draw(ring(), [counter(2, 4, 0)], braking, ["a < b"]) }
+fn drawn(braking: [Counter]) -> Text { draw(ring(), [counter(2, 4, 0, 0)], braking, ["a < b"]) }
 
 test "the outside of the outer wall is shaded, and the inside of the island" {
   expect drawn([]).contains(`L100,-700 Z M0,0 L1000,0 L1000,-800 L0,-800 Z" fill="#e0e5e8"`)
@@ -34,7 +30,7 @@ test "a checkpoint's arrows point its way, and it's numbered for each lap" {
 }
 
 test "a braking place has one disk, with the lowest of its speeds" {
-  picture = drawn([counter(7, 2, 3), counter(7, 2, 2), counter(7, 2, 3)])
+  picture = drawn([counter(7, 2, 3, 0), counter(7, 2, 2, 0), counter(7, 2, 3, 0)])
   expect picture.count(`"braking"`) == 1 and picture.contains(`"braking" cx="700" cy="-200"`)
   expect picture.contains(`<text x="700" y="-182" fill="#000000">2</text>`)
 }
@@ -70,7 +66,7 @@ test "any checkpoint can be drawn, and is numbered if it meets the paper's edge"
   line = Segment { from: far, to: Spot { x, y: 0 } }
   if line.from == line.to { return }  // A track's file can't have this.
   checkpoint = Checkpoint { line: each(line, Segment { from: line.to, to: line.from }) }
-  picture = draw(Track { ..ring(), checkpoints: [checkpoint] }, [counter(2, 4, 0)], [], [])
+  picture = draw(Track { ..ring(), checkpoints: [checkpoint] }, [counter(2, 4, 0, 0)], [], [])
   expect picture.count(">F</text>") == 1
 }
 

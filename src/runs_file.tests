@@ -1,7 +1,6 @@
-fn complaint(file: Str) -> Text {
-  _ = parse(file) catch mistake { return "{mistake.line else 0}: {mistake.message}" }
-  "no mistake"
-}
+import ./helpers { complaint }
+
+fn runs_complaint(file: Str) -> Text { complaint(parse, file) }
 
 test "reads a name and its points, over several lines" {
   expect parse("# Class 7\nZoë van Dam: 1,1 2,1\n  4,-1\n\nBo :\n") == [
@@ -14,11 +13,11 @@ test "reads a name and its points, over several lines" {
 }
 
 test "a file with no run in it is a mistake" {
-  expect complaint(each("", "\u{feff}", "\n \t\r\n", "# Class 7\n  # Ada: 1,1\n"))
+  expect runs_complaint(each("", "\u{feff}", "\n \t\r\n", "# Class 7\n  # Ada: 1,1\n"))
     == "0: there are no runs (# begins a comment)"
 }
 
-test complaint {
+test runs_complaint {
   "Ada:"                => "no mistake"
   "Ada: 1,1\n2,1"       => "2: expected a name, a colon and a space, and then the run's points"
   "Ada 1,1\n  Bo: 1,1"  => "1: expected a name, a colon and a space, and then the run's points"

@@ -1,8 +1,4 @@
-fn point(x: Squares, y: Squares) -> Point { Point { x, y } }
-
-fn counter(x: Squares, y: Squares, across: SquaresPerTurn, up: SquaresPerTurn) -> Counter {
-  Counter { at: point(x, y), velocity: Velocity { x: across, y: up }, passed: 0 }
-}
+import ./helpers { counter, point }
 
 // A sheet of 20 by 10, with a block from 8,4 to 9,6 and a finish line at x = 5.
 fn sheet() -> Track {
@@ -60,11 +56,11 @@ test "the paper includes its edges" {
 
 test "a move sets the velocity, and counts checkpoints" {
   after = sheet().moved(counter(3, 2, 2, 0), point(6, 1))
-  expect after == Counter { ..counter(6, 1, 3, -1), passed: 1 }
+  expect after == counter(6, 1, 3, -1, passed: 1)
   expect sheet().is_finished(after) and not sheet().is_finished(sheet().starting_counter())
 }
 
 test "a move can be traced back, whether or not it counted a checkpoint" {
-  from = Counter { ..counter(3, 2, 2, 0), passed: each(0, 1) }
+  from = counter(3, 2, 2, 0, passed: each(0, 1))
   for to in sheet().moves(from) { expect sheet().possible_origins(to).has(from) }
 }

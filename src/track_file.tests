@@ -1,13 +1,11 @@
 import ./checkpoint { passed_after }
 import ./geometry { Spot }
+import ./helpers { complaint }
 
 const header = "paper 20,10\nlimit 3\nstart 1,1\n"
 const finish = "checkpoint 5,0 5,4 right\n"
 
-fn complaint(file: Str) -> Text {
-  _ = parse(file) catch mistake { return "{mistake.line else 0}: {mistake.message}" }
-  "no mistake"
-}
+fn track_complaint(file: Str) -> Text { complaint(parse, file) }
 
 test "reads every kind of line, in any order" {
   track =
@@ -37,7 +35,7 @@ test "a mistake in a beside line is reported, with any point that it's about" {
     ("beside 1,1000001", "5: 1,1000001 is beyond 1,000,000 squares"),
     ("beside 1,2.5", `5: expected two whole numbers such as 3,4, but found "1,2.5"`),
   )
-  expect complaint("{header}{finish}{lines}") == message
+  expect track_complaint("{header}{finish}{lines}") == message
 }
 
 test "a checkpoint faces its direction, whichever post comes first" {
@@ -54,11 +52,11 @@ test "a checkpoint faces its direction, whichever post comes first" {
 }
 
 test "the message for an unknown kind of line lists every kind that there is" {
-  words = complaint("pepper 9,9").words().map(word => "{word.trim_suffix(",")}")
+  words = track_complaint("pepper 9,9").words().map(word => "{word.trim_suffix(",")}")
   expect words.has(each(Keyword.all).name)
 }
 
-test complaint {
+test track_complaint {
   ""                                         => "0: there's no paper line"
   "paper 9,9\nstart 1,1"                     => "0: there's no limit line"
   "paper 9,9\nlimit 1"                       => "0: there's no start line"
