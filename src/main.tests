@@ -1,19 +1,21 @@
 // These tests run the real main on a simulated machine.
 import server/scenarios { CommandResult, run_command, start_command, write_file }
+import ./commands/tracks { bend, fence, kidney, kidney_runs, lane_runs, lanes, strip }
 
-const kidney: Str = embed "../examples/kidney.track"
-const kidney_runs: Str = embed "../examples/kidney.runs"
+// Runs a command on a machine that has the files t.track and class.runs.
+pub fn run_par(command: Str, track: Str, runs: Str = "") -> CommandResult {
+  var result = CommandResult {}
+  with_files(track, runs, () => { result = run_command(command) })
+  result
+}
 
-const strip = """
-  paper 30,2
-  limit 4
-  start 0,1
-  checkpoint 4,0 4,2 right
-  checkpoint 5,0 5,2 right
-  checkpoint 14,0 14,2 right
-  """
-
-const fence = "paper 8,11\nlimit 2\nstart 0,0\nwall 0,8 7,8\ncheckpoint 0,11 8,11 up\n"
+fn with_files(track: Str, runs: Str, scene: fn()) {
+  scenarios.run(main, autostart: false, scene: () => {
+    write_file("t.track", track)
+    write_file("class.runs", runs)
+    scene()
+  })
+}
 
 fn with_tool(scene: fn()) {
   scenarios.run(
@@ -22,108 +24,6 @@ fn with_tool(scene: fn()) {
     files: [("kidney", kidney.bytes), ("strip", strip.bytes)],
     scene,
   )
-}
-
-test "solve prints par and a fastest run" with scenarios {
-  with_tool(() => {
-    stdout = """
-      Par is 5 turns.
-
-      turn  position  velocity  speed
-         0       0,1       0,0      0  start
-         1       1,1       1,0      1
-         2       3,1       2,0      2
-         3       6,1       3,0      3  checkpoint 1, checkpoint 2
-         4      10,1       4,0      4
-         5      14,1       4,0      4  finish
-
-      """
-    expect run_command("solve strip") == CommandResult { stdout }
-  })
-}
-
-test "solve notes braking that leaves the speed as it was" with scenarios {
-  with_tool(() => {
-    write_file("fence", fence)
-    stdout = """
-      Par is 6 turns.
-
-      turn  position  velocity  speed
-         0       0,0       0,0      0  start
-         1       1,1       1,1      1
-         2       3,3       2,2      2
-         3       5,5       2,2      2
-         4       7,7       2,2      2  braking has to begin
-         5       8,9       1,2      2
-         6      8,11       0,2      2  finish
-
-      """
-    expect run_command("solve fence") == CommandResult { stdout }
-  })
-}
-
-test "solve notes braking in the smaller part of a move" with scenarios {
-  with_tool(() => {
-    write_file("fence", "paper 4,5\nlimit 2\nstart 0,0\nwall 0,2 3,2\ncheckpoint 0,5 4,5 up\n")
-    stdout = """
-      Par is 4 turns.
-
-      turn  position  velocity  speed
-         0       0,0       0,0      0  start
-         1       1,0       1,0      1
-         2       3,1       2,1      2
-         3       4,3       1,2      2  braking has to begin
-         4       4,5       0,2      2  finish
-
-      """
-    expect run_command("solve fence") == CommandResult { stdout }
-  })
-}
-
-test "solve notes no braking if a move of the same length is safe" with scenarios {
-  with_tool(() => {
-    write_file("fence", "paper 8,7\nlimit 4\nstart 0,0\nwall 0,4 5,4\ncheckpoint 0,7 8,7 up\n")
-    stdout = """
-      Par is 4 turns.
-
-      turn  position  velocity  speed
-         0       0,0       0,0      0  start
-         1       1,1       1,1      1
-         2       3,2       2,1      2
-         3       6,4       3,2      3
-         4       8,7       2,3      3  finish
-
-      """
-    expect run_command("solve fence") == CommandResult { stdout }
-  })
-}
-
-test "solve notes braking only where it begins" with scenarios {
-  with_tool(() => {
-    write_file("fence", "paper 4,9\nlimit 4\nstart 0,0\nwall 0,8 2,8\ncheckpoint 0,8 0,9 left\n")
-    stdout = """
-      Par is 6 turns.
-
-      turn  position  velocity  speed
-         0       0,0       0,0      0  start
-         1       1,1       1,1      1
-         2       2,3       1,2      2
-         3       3,6       1,3      3  braking has to begin
-         4       3,8       0,2      2
-         5       2,9      -1,1      1
-         6       0,9      -2,0      2  finish
-
-      """
-    expect run_command("solve fence") == CommandResult { stdout }
-  })
-}
-
-test "solve says so if no run finishes" with scenarios {
-  with_tool(() => {
-    write_file("blocked", "{strip}\nwall 8,0 8,2")
-    expect run_command("solve blocked")
-      == CommandResult { exit_code: 1, stdout: "No legal run finishes this track.\n" }
-  })
 }
 
 test "mark describes every way that a run can end" with scenarios {
@@ -584,15 +484,6 @@ test "a reader that goes away ends the tool with 141" with scenarios {
   })
 }
 
-const bend = """
-  paper 12,9
-  limit 3
-  start 1,2
-  wall 0,4 8,4 8,9
-  checkpoint 5,0 5,4 right
-  checkpoint 8,7 12,7 up
-  """
-
 const fastest_on_bend = """
   turn  position  velocity  speed
      0       1,2       0,0      0  start
@@ -640,26 +531,6 @@ test "places that don't beat the start only add a line to the braking pictures" 
         .replace("</svg>", "{caption}\n</svg>")
       expect on_bend(command, lines) == CommandResult { stdout }
     }
-  })
-}
-
-test "solve and draw state the par of a place that beats the start's" with scenarios {
-  with_tool(() => {
-    stdout = "Par from the start is 5 turns.\nPar from 4,2 is 4 turns.\n\n{fastest_on_bend}"
-    expect on_bend("solve bend.track", "beside 1,1 4,2 4,2") == CommandResult { stdout }
-
-    picture = run_command("draw bend.track").stdout
-    expect picture.contains(">Par from the start is 5 turns. The speed limit is 3.<")
-    expect picture.contains(">Par from 4,2 is 4 turns.<") and picture.contains(`d="M100,-200 L200,`)
-  })
-}
-
-test "a track isn't called impossible if only its start is cut off" with scenarios {
-  with_tool(() => {
-    stdout = "No legal run finishes from the start.\nPar from 4,2 is 4 turns.\n"
-    expect on_bend("solve bend.track", "beside 4,2\nwall 3,0 3,4")
-      == CommandResult { exit_code: 1, stdout }
-    expect run_command("draw bend.track").stdout.contains(">No legal run finishes from the start. ")
   })
 }
 
@@ -783,22 +654,6 @@ test "coach prints just what mark does if no place can finish" with scenarios {
     expect run_command("{each("coach", "mark")} track runs") == CommandResult { stdout }
   })
 }
-
-// Par is 4 from the start, 2 from 9,0 and 5 from 2,0. From 0,0, a wall is in the way.
-const lanes = """
-  paper 20,1
-  limit 3
-  start 3,0
-  beside 9,0 2,0 0,0
-  wall 1,0 1,1
-  checkpoint 12,0 12,1 right
-  """
-
-const lane_runs = """
-  Near: 9,0 10,0 11,0 12,0
-  Far: 2,0 3,0 5,0 7,0 9,0 12,0
-  Shut in: 0,0 1,0
-  """
 
 test "mark measures a run against the par from its own place, and states it" with scenarios {
   with_tool(() => {
