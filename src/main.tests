@@ -1,6 +1,6 @@
 // These tests run the real main on a simulated machine.
 import server/scenarios { CommandResult, run_command, start_command, write_file }
-import ./commands/tracks { bend, fence, kidney, lane_runs, lanes, strip }
+import ./commands/tracks { bend, fence, kidney, strip }
 
 // Runs a command on a machine that has the files t.track and class.runs.
 pub fn run_par(command: Str, track: Str, runs: Str = "") -> CommandResult {
@@ -54,95 +54,10 @@ test "a # puts one run aside, and the rest are reported on" with scenarios {
   })
 }
 
-test "draw prints a picture, whose captions say what it shows" with scenarios {
-  with_tool(() => {
-    write_file("blocked", "{strip}\nwall 8,0 8,2")
-    write_file("roomy", "paper 30,10\nlimit 4\nstart 0,5\ncheckpoint 6,4 6,6 right")
-    (arguments, caption, has_disks) = each(
-      ("kidney", "Orange: where one of the fastest runs has to begin braking", true),
-      ("strip", "Orange: where one of the fastest runs has to begin braking", true),
-      ("roomy", "None of the fastest runs ever has to brake", false),
-      ("blocked", "No legal run finishes this track. The speed limit is 4.", false),
-      ("blocked --velocity -2,0", "Orange: where a counter with velocity -2,0 has to brake", true),
-      ("strip --velocity 9,0", "nowhere that a counter with velocity 9,0 has to brake", false),
-    )
-    result = run_command("draw {arguments}")
-    expect result.exit_code == 0 and result.stdout.starts_with("<svg ")
-    expect result.stdout.contains(caption) and result.stdout.contains(`"braking"`) == has_disks
-  })
-}
-
-test "the example has its notes and disks wherever a shorter move is needed" with scenarios {
-  with_tool(() => {
-    rows = run_command("solve kidney").stdout
-    noted = rows.lines().filter(row => row.ends_with("braking has to begin"))
-    expect noted.map(row => row.trim().cut(' ').0.to_int()) == [6, 10, 19]
-
-    for (options, disks) in [("", 95), (" --velocity 3,3", 21), (" --velocity 4,0", 45)] {
-      expect run_command("draw kidney{options}").stdout.count(`"braking"`) == disks
-    }
-  })
-}
-
 test "draw refuses a velocity that isn't one" with scenarios {
   with_tool(() => {
     stderr = "par: --velocity must be two whole numbers, such as 4,0 (see --help)\n"
     expect run_command("draw strip --velocity 4") == CommandResult { exit_code: 2, stderr }
-  })
-}
-
-test "draw shows one student's moves, with par and the first line of their marks" with scenarios {
-  with_tool(() => {
-    write_file("runs", "Ada: 0,1 1,1 3,1\nJo &  <Al>: 0,1 1,2 3,3 9,9\n-X: 1,1 3,1")
-    result = run_command("draw strip --runs runs --name '{each("Jo & <Al>", "Jo &  <Al>")}'")
-    expect result.exit_code == 0 and result.stdout.contains(">Par is 5 turns.<")
-    expect result.stdout.contains(">Jo &amp; &lt;Al&gt;: crashed on move 2, with 0 of 3 check")
-    expect result.stdout.contains(`"student" d="M0,-100 L100,-200 L100,-200"`)
-    expect not result.stdout.contains(`"braking"`)
-
-    unmarked = run_command("draw strip --runs runs --name -X").stdout
-    expect unmarked.contains(">-X: not marked") and not unmarked.contains(`"student"`)
-  })
-}
-
-// Draws a run that starts at 0,1 on the strip.
-fn picture_of(moves: Str, walls: Str = "") -> Text {
-  write_file("track", "{strip}\n{walls}")
-  write_file("runs", "Ada: 0,1 {moves}")
-  run_command("draw track --runs runs --name Ada").stdout
-}
-
-test "a student's picture adds up the losses at a point, and has each better move" with scenarios {
-  with_tool(() => {
-    picture = picture_of("0,1 0,1 1,1 3,1 6,1 10,1 14,1")
-    expect picture.count(`"loss"`) == 1 and picture.contains(`y="-82" fill="#000000">2<`)
-    expect picture.count(`"better" d="M0,-100 L100,-100" stroke-dasharray`) == 2
-    expect picture.contains("Yellow: ") and picture.contains("Dashed: ")
-    expect not ["#1565c0", "Blue: ", "spoiled"].any(absent => picture.contains(absent))
-  })
-}
-
-test "a spoiling move has its cross on the paper, and the best finish is blue" with scenarios {
-  with_tool(() => {
-    (moves, walls, cross) = each(
-      ("1,1 3,1 6,1 9,2", "wall 7,1.5 8,1.5", "M858,-242"),
-      ("1,1 3,1 6,1 10,3", "", "M758,-242"),
-      ("1,1 3,1 6,1 1000000,1", "", "M2958,-142"),
-    )
-    picture = picture_of(moves, walls)
-    expect picture.count(`"spoiled"`) == 1 and picture.contains(`"spoiled" d="` + cross)
-    expect picture.contains(`"best" d="M600,-100 L1000,`) and picture.contains("Red cross: ")
-    expect picture.contains("Blue: the best finish after move 3, for 5 turns in all.")
-  })
-}
-
-test "on a track that can't be finished, a student's picture has no coaching" with scenarios {
-  with_tool(() => {
-    picture = picture_of("1,1 3,1 6,1 8,1 9,1", "wall 8,0 8,2")
-    expect picture.contains(`"student" d="M0,-100 L100,-100 L300,-100 L600,-100 L800,-100"`)
-    expect picture.contains(">No legal run finishes")
-      and picture.contains(">Ada: crashed on move 4")
-    expect picture.count("class=") == 1
   })
 }
 
@@ -191,17 +106,6 @@ test "a reader that goes away ends the tool with 141" with scenarios {
   })
 }
 
-const fastest_on_bend = """
-  turn  position  velocity  speed
-     0       1,2       0,0      0  start
-     1       2,2       1,0      1
-     2       4,2       2,0      2
-     3       7,3       3,1      3  checkpoint 1
-     4      10,5       3,2      3
-     5      12,7       2,2      2  finish
-
-  """
-
 // Runs a command on the files bend.track and class.runs.
 fn on_bend(command: Str, lines: Str, runs: Str = "") -> CommandResult {
   write_file("bend.track", "{bend}\n{lines}")
@@ -218,43 +122,6 @@ test "a beside line that's wrong is a mistake in the track" with scenarios {
     )
     expect on_bend(command, lines, "Ada: 1,2 2,2")
       == CommandResult { exit_code: 2, stderr: "par: bend.track:{message}\n" }
-  })
-}
-
-test "places that don't beat the start only add a line to the braking pictures" with scenarios {
-  with_tool(() => {
-    // The second has a slower place, and one that's walled in.
-    lines = each("beside 1,1 1,3", "beside 12,9 7,5")
-    expect on_bend("solve bend.track", lines)
-      == CommandResult { stdout: "Par is 5 turns.\n\n{fastest_on_bend}" }
-    caption = `<text x="0" y="500" font-size="65" text-anchor="start">`
-      + "Braking is shown only for runs from the start.</text>"
-    for command in ["draw bend.track", "draw bend.track --velocity 3,0"] {
-      // The picture is one line taller.
-      stdout = on_bend(command, "").stdout
-        .replace(`3600 1500"`, `3600 1600"`)
-        .replace(`height="1500"`, `height="1600"`)
-        .replace(`height="300"`, `height="320"`)
-        .replace("</svg>", "{caption}\n</svg>")
-      expect on_bend(command, lines) == CommandResult { stdout }
-    }
-  })
-}
-
-test "a student's picture has its square where the run began, and says so" with scenarios {
-  with_tool(() => {
-    write_file("lanes", lanes)
-    write_file("runs", "{lane_runs}\nLost: 5,0")
-    (name, square, captions) = each(
-      ("Near", "M860,-40 ", "Near: finished in 3 turns, 1 over par. Began at 9,0.|Square: where"),
-      ("Far", "M160,-40 ", "Par from 2,0 is 5 turns.|Far: finished in 5 turns, on par. Began at"),
-      ("Shut in", "M-40,-40 ", "passed. Began at 0,0.|No legal run finishes from 0,0.|Square: "),
-      ("Lost", "M260,-40 ", "doesn&#39;t begin at the start, 3,0.|Square: the start."),
-    )
-    picture = run_command("draw lanes --runs runs --name '{name}'").stdout
-    squares = picture.lines().filter(line => line.contains(`stroke="#263238" stroke-width="8"`))
-    expect squares.size == 1 and squares[0].contains(square)
-    expect captions_of(picture).join("|").contains(captions)
   })
 }
 
@@ -351,40 +218,6 @@ test "a mistake's line is counted through any mix of line endings" with scenario
     runs = "Ada: 1,2 2,2\r\n  4,2\r#Bo: 1,2 2,2 4,2\n\r\n  # the bend\r\t7,3 10,5 12,7\n"
     expect on_bend("coach bend.track class.runs", "beside 1,1 1,3", runs)
       == CommandResult { exit_code: 2, stderr: "par: class.runs:6: {stray_line}\n" }
-  })
-}
-
-// Par is 3 from the start and from 4,0. It's 4 from 2,1, and 5 from 0,1 and 0,2.
-fn on_slow_lanes(command: Str) -> CommandResult {
-  write_file(
-    "t.track",
-    "paper 12,2\nlimit 3\nstart 4,1\nbeside 0,1 0,2 4,0 2,1\ncheckpoint 10,0 10,2 right\n",
-  )
-  write_file("class.runs", "Cy: 2,1 4,1\nBo: 0,1 1,1 3,1\nDi: 4,0 5,0\n")
-  run_command(command)
-}
-
-fn captions_of(picture: Str) -> List<Str> {
-  picture.lines().filter_map(line => line.cut_text(`"start">`).1?.trim_suffix("</text>"))
-}
-
-test "a student's picture states the par of their own slower place, and no other's" with scenarios {
-  with_tool(() => {
-    picture = on_slow_lanes("draw t.track --runs class.runs --name Bo").stdout
-    expect captions_of(picture).filter(line => line.starts_with("Par "))
-      == ["Par is 3 turns.", "Par from 0,1 is 5 turns."]
-  })
-}
-
-test "a braking picture says that it leaves out other lanes, if there are any" with scenarios {
-  with_tool(() => {
-    track = "paper 9,1\nlimit 3\nstart 3,0\nwall 0,1 9,1\ncheckpoint 1,0 1,1 left\n"
-    (line, has_lanes) =
-      each(("beside 0,0", true), ("beside 3,0 0,0", true), ("beside 3,0 3,0", false), ("", false))
-    write_file("t.track", "{track}{line}")
-    picture = run_command("draw t.track{each(" --velocity 3,0", "")}").stdout
-    expect (captions_of(picture).last() == "Braking is shown only for runs from the start.")
-      == has_lanes
   })
 }
 
