@@ -2,7 +2,8 @@
 import server/scenarios { CommandResult }
 import ../main { run_par }
 import ./tracks {
-  bend, kidney, kidney_runs, lane_runs, lanes, slow_lane_runs, slow_lanes, three_abreast,
+  bend, kidney, kidney_runs, lane_runs, lanes, level_lane_runs, level_lanes, slow_lane_runs,
+  slow_lanes, three_abreast,
 }
 
 test "coach blames each slow move, and shows the way home to a run that stops short"
@@ -336,4 +337,32 @@ test "coach states the par of each slower place where a run began" with scenario
 
     """
   expect run_par("coach t.track class.runs", slow_lanes, slow_lane_runs) == CommandResult { stdout }
+}
+
+test "coach gives no line to a place whose par equals the start's, and keeps the track's order"
+    with scenarios {
+  stdout = """
+    Par from the start is 4 turns.
+    Par from 2,0 is 5 turns.
+    Par from 9,0 is 2 turns.
+
+    Near: finished in 3 turns, 1 over par. Began at 9,0.
+      Move 2, to 11,0, lost 1 turn. Better was 12,0.
+
+    Level: finished in 4 turns, on par. Began at 4,1.
+
+    Far: didn't finish. The run ends after 2 turns, with 0 of 1 checkpoint passed. Began at 2,0.
+      Best finish after move 2, for 5 turns in all: 7,0 9,0 12,0
+
+    Shut in: crashed on move 1, with 0 of 1 checkpoint passed. Began at 0,0.
+      The move from 0,0 to 1,0 touches a wall.
+      Until that move, a crash could still be avoided.
+      On move 1, going to 0,0 would have been safe.
+      No legal run finishes from 0,0.
+
+    Toward the finish: 1 turn lost, 0 runs spoiled.
+
+    """
+  expect run_par("coach t.track class.runs", level_lanes, level_lane_runs)
+    == CommandResult { stdout }
 }

@@ -3,6 +3,10 @@ import server/scenarios { CommandResult }
 import ../main { run_par }
 import ./tracks { bend, kidney, lane_runs, lanes, slow_lane_runs, slow_lanes, strip }
 
+const fastest_picture: Str = embed "pictures/fastest.svg"
+const velocity_picture: Str = embed "pictures/velocity.svg"
+const student_picture: Str = embed "pictures/student.svg"
+
 fn captions_of(picture: Str) -> List<Str> {
   picture.lines().filter_map(line => line.cut_text(`"start">`).1?.trim_suffix("</text>"))
 }
@@ -24,6 +28,17 @@ fn bend_frame(height: Int) -> Text {
       font-size="50" text-anchor="middle" stroke-linejoin="round" stroke-linecap="round">
     <rect x="-150" y="-1050" width="3600" height="{height}" fill="#ffffff"/>
     """
+}
+
+test "each kind of picture is as it's saved in pictures/, byte for byte" with scenarios {
+  track = "paper 4,5\nlimit 2\nstart 0,0\nbeside 0,1\nwall 0,2 3,2\ncheckpoint 0,5 4,5 up\n"
+  (options, stdout) = each(
+    ("", fastest_picture),
+    ("--velocity 2,0", velocity_picture),
+    ("--runs class.runs --name Bo", student_picture),
+  )
+  expect run_par("draw t.track {options}", track, "Bo: 0,1 0,1 1,1 3,1 5,2\n")
+    == CommandResult { stdout }
 }
 
 test "draw prints a picture, whose captions say what it shows" with scenarios {

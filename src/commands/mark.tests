@@ -1,7 +1,9 @@
 // What `par mark` prints.
 import server/scenarios { CommandResult }
 import ../main { run_par }
-import ./tracks { lane_runs, lanes, slow_lane_runs, slow_lanes, strip, three_abreast }
+import ./tracks {
+  lane_runs, lanes, level_lane_runs, level_lanes, slow_lane_runs, slow_lanes, strip, three_abreast,
+}
 
 test "mark describes every way that a run can end" with scenarios {
   track = "{strip}\nwall 7,1.5 8,1.5"
@@ -144,4 +146,60 @@ test "mark states no par for a slower place that nobody finished from" with scen
 
     """
   expect run_par("mark t.track class.runs", slow_lanes, slow_lane_runs) == CommandResult { stdout }
+}
+
+test "mark gives no line to a place whose par equals the start's" with scenarios {
+  stdout = """
+    Par from the start is 4 turns.
+    Par from 9,0 is 2 turns.
+
+    Near: finished in 3 turns, 1 over par. Began at 9,0.
+
+    Level: finished in 4 turns, on par. Began at 4,1.
+
+    Far: didn't finish. The run ends after 2 turns, with 0 of 1 checkpoint passed. Began at 2,0.
+
+    Shut in: crashed on move 1, with 0 of 1 checkpoint passed. Began at 0,0.
+      The move from 0,0 to 1,0 touches a wall.
+      Until that move, a crash could still be avoided.
+      On move 1, going to 0,0 would have been safe.
+
+    """
+  expect run_par("mark t.track class.runs", level_lanes, level_lane_runs)
+    == CommandResult { stdout }
+}
+
+test "mark counts one checkpoint at an instant, and tells a rule breaker who was doomed"
+    with scenarios {
+  track = """
+    paper 30,2
+    limit 5
+    start 0,1
+    wall 20,0 20,2
+    checkpoint 6,0 6,2 right
+    checkpoint 5,0 7,2 right
+    checkpoint 2,0 2,2 left
+    """
+  runs = """
+    Same instant: 0,1 1,1 3,1 6,1
+    In order: 0,1 1,2 3,2 6,2 9,2
+    Doomed: 0,1 1,1 3,1 6,1 10,1 14,1 14,1
+    No points:
+    """
+  stdout = """
+    Par is 8 turns.
+
+    Same instant: didn't finish. The run ends after 3 turns, with 1 of 3 checkpoints passed.
+
+    In order: didn't finish. The run ends after 4 turns, with 2 of 3 checkpoints passed.
+
+    Doomed: broke a rule on move 6, with 1 of 3 checkpoints passed.
+      The move from 14,1 to 14,1 changes the velocity from 4,0 to 0,0.
+      After move 5, to 14,1, a crash could no longer be avoided.
+      On move 5, going to 13,1 would have been safe.
+
+    No points: not marked, since the run doesn't begin at the start, 0,1.
+
+    """
+  expect run_par("mark t.track class.runs", track, runs) == CommandResult { stdout }
 }

@@ -1,7 +1,7 @@
 // What `par solve` prints.
 import server/scenarios { CommandResult }
 import ../main { run_par }
-import ./tracks { bend, fence, strip }
+import ./tracks { bend, fence, level_lanes, strip }
 
 test "solve prints par and a fastest run" with scenarios {
   stdout = """
@@ -125,4 +125,14 @@ test "a track isn't called impossible if only its start is cut off" with scenari
   stdout = "No legal run finishes from the start.\nPar from 4,2 is 4 turns.\n"
   expect run_par("solve t.track", track) == CommandResult { exit_code: 1, stdout }
   expect run_par("draw t.track", track).stdout.contains(">No legal run finishes from the start. ")
+}
+
+test "solve names only the places that can finish, if the start can't" with scenarios {
+  stdout = """
+    No legal run finishes from the start.
+    Par from 9,0 is 2 turns.
+
+    """
+  expect run_par("solve t.track", "{level_lanes}\nwall 8,0 8,1")
+    == CommandResult { exit_code: 1, stdout }
 }

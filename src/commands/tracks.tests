@@ -56,3 +56,20 @@ pub const slow_lane_runs = """
   Bo: 0,1 1,1 3,1
   Di: 4,0 5,0
   """
+
+// It's `lanes` in another order, and with 4,1, whose par equals the start's.
+pub const level_lanes = """
+  paper 20,1
+  limit 3
+  start 3,0
+  beside 2,0 4,1 9,0 0,0
+  wall 1,0 1,1
+  checkpoint 12,0 12,1 right
+  """
+
+pub const level_lane_runs = """
+  Near: 9,0 10,0 11,0 12,0
+  Level: 4,1 5,1 7,1 10,1 13,1
+  Far: 2,0 3,0 5,0
+  Shut in: 0,0 1,0
+  """
