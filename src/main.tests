@@ -26,12 +26,12 @@ test "draw refuses a velocity that isn't one" with scenarios {
 test "draw refuses --runs or --name alone, or with --velocity" with scenarios {
   runs = "Ann: 0,1 1,1"
   (options, message) = each(
-    ("--runs runs", "have to be given together"),
+    ("--runs class.runs", "have to be given together"),
     ("--name Ann", "have to be given together"),
     ("--name Ann --velocity 1,0", "have to be given together"),
-    ("--runs runs --name Ann --velocity 1,0", "can't be given with --velocity"),
+    ("--runs class.runs --name Ann --velocity 1,0", "can't be given with --velocity"),
   )
-  expect run_par("draw t.track {options}", strip)
+  expect run_par("draw t.track {options}", strip, runs)
     == CommandResult { exit_code: 2, stderr: "par: --runs and --name {message} (see --help)\n" }
 }
 
