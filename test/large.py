@@ -8,7 +8,7 @@ import subprocess
 import xml.etree.ElementTree as xml
 
 
-def par(*arguments):
+def run_par(*arguments):
     return subprocess.run([os.environ["PROGRAM"], *arguments], stdout=subprocess.PIPE, text=True, check=True).stdout
 
 
@@ -24,14 +24,14 @@ def wavy_wall(radius):
 
 
 def disk_count(*arguments):
-    return sum(shape.get("class") == "braking" for shape in xml.fromstring(par("draw", *arguments)))
+    return sum(shape.get("class") == "braking" for shape in xml.fromstring(run_par("draw", *arguments)))
 
 
 def coach(track, runs):
     """Returns the paragraph for each run, and the processor time that they took."""
     write("runs", "".join(f"Student {number}: {' '.join(points)}\n" for number, points in enumerate(runs)))
     before = os.times().children_user
-    return par("coach", track, "runs").split("\n\n")[1:-1], os.times().children_user - before
+    return run_par("coach", track, "runs").split("\n\n")[1:-1], os.times().children_user - before
 
 
 def check_class(track, fastest):
@@ -63,7 +63,7 @@ def check_lanes(track, places):
     fastest = []
     for place in places:
         write("moved", re.sub(r"start \S+", f"start {place}", text))
-        fastest.append([line.split()[1] for line in par("solve", "moved").splitlines()[3:]])
+        fastest.append([line.split()[1] for line in run_par("solve", "moved").splitlines()[3:]])
 
     _, for_one = coach(track, fastest[:1])
     write("lanes", f"{text}beside {' '.join(places * 10)}\n")
@@ -71,7 +71,7 @@ def check_lanes(track, places):
     paragraphs, for_class = coach("lanes", runs)
     assert for_class < 2 * len(places) * for_one, f"the class took {for_class:.1f} s, and one student {for_one:.1f} s"
 
-    marked = par("mark", "lanes", "runs").split("\n\n")[1:]
+    marked = run_par("mark", "lanes", "runs").split("\n\n")[1:]
     for number, (points, paragraph, marks) in enumerate(zip(runs, paragraphs, marked, strict=True)):
         delay, lane = divmod(number, len(places))
         line = f"Student {number}: finished in {len(points) - 1} turns, {f'{delay} over' if delay else 'on'} par."
@@ -84,20 +84,20 @@ laps = int(os.environ.get("LAPS", 1))
 turns = {1: 31, 3: 87}[laps]
 lap = "".join(f"checkpoint 42,30 {post}\n" for post in ["84,30 up", "42,60 left", "0,30 down", "42,0 right"])
 write("a3", f"paper 84,60\nlimit 10\nstart 42,8\n{wavy_wall(0.47)}\n{wavy_wall(0.25)}\n{lap * laps}")
-lines = par("solve", "a3").splitlines()
+lines = run_par("solve", "a3").splitlines()
 assert lines[0] == f"Par is {turns} turns."
 write("runs", f"Ada: {' '.join(line.split()[1] for line in lines[3:])}\n" * 500)
-assert par("mark", "a3", "runs").count(f"finished in {turns} turns, on par.") == 500
+assert run_par("mark", "a3", "runs").count(f"finished in {turns} turns, on par.") == 500
 assert disk_count("a3") > 0 and disk_count("a3", "--velocity", "5,0") > 0
 write("runs", "Bo: 42,8 41,8")
-assert 'class="best"' in par("draw", "a3", "--runs", "runs", "--name", "Bo")
+assert 'class="best"' in run_par("draw", "a3", "--runs", "runs", "--name", "Bo")
 check_class("a3", [line.split()[1] for line in lines[3:]])
 check_lanes("a3", ["42,8", "38,5", "47,11"])
 
 # From speed n, a counter stops at n * n. So on this paper, speed 14 is safe and 15 isn't.
 write("open", "paper 224,150\nlimit 99\nstart 0,75\ncheckpoint 0,80 9,80 up\ncheckpoint 0,90 9,90 up")
 write("runs", "Bo: " + " ".join(f"{n * (n + 1) // 2},75" for n in range(22)))
-assert "After move 15, to 120,75, a crash could no longer be avoided." in par("mark", "open", "runs")
+assert "After move 15, to 120,75, a crash could no longer be avoided." in run_par("mark", "open", "runs")
 
 # The largest paper, with a short race in its far corner.
 write(
@@ -109,13 +109,13 @@ wall -1000000,-1000000 1000000,999990
 checkpoint 1000000,-1000000 1000000,1000000 right""",
 )
 write("runs", "Cy: 999990,1000000 -1000000,-1000000")
-assert par("solve", "vast").startswith("Par is 4 turns.")
-assert "from 0,0 to -1999990,-2000000." in par("mark", "vast", "runs")
-assert "Best finish after move 0, for 4 turns in all: 999991,999999 " in par("coach", "vast", "runs")
+assert run_par("solve", "vast").startswith("Par is 4 turns.")
+assert "from 0,0 to -1999990,-2000000." in run_par("mark", "vast", "runs")
+assert "Best finish after move 0, for 4 turns in all: 999991,999999 " in run_par("coach", "vast", "runs")
 assert disk_count("vast") == 0
 
 # A place that's far from the finish needs no long search, if nobody has finished from there.
 write("vast", pathlib.Path("vast").read_text() + "\nbeside 500000,900000 999999,1000000")
 write("runs", "Di: 500000,900000 500001,900000\nEd: 999999,1000000 1000000,1000000")
-assert par("solve", "vast").startswith("Par from the start is 4 turns.\nPar from 999999,1000000 is 1 turn.\n")
-assert "Ed: finished in 1 turn, on par. Began at 999999,1000000." in par("mark", "vast", "runs")
+assert run_par("solve", "vast").startswith("Par from the start is 4 turns.\nPar from 999999,1000000 is 1 turn.\n")
+assert "Ed: finished in 1 turn, on par. Began at 999999,1000000." in run_par("mark", "vast", "runs")

@@ -16,7 +16,7 @@ REFUSAL = (
 )
 
 
-def par(arguments, megabytes, output):
+def run_par(arguments, megabytes, output):
     """Returns the exit code, the standard error and the most megabytes that were in use."""
     with open(output, "w") as out, open("err", "w") as err:
         environment = {**os.environ, "STET_MEMORY": f"{megabytes}M"}
@@ -77,14 +77,14 @@ def check(job, command):
         for name, text in zip(["track", "runs"], job(size)):
             pathlib.Path(name).write_text(text)
 
-        code, complaint, used = par(arguments, LIMIT_MB, "out")
+        code, complaint, used = run_par(arguments, LIMIT_MB, "out")
         assert used <= LIMIT_MB, f"{case}: used {used:.0f} MB, and the limit is {LIMIT_MB}"
         if code != 0:
             assert (code, complaint, os.path.getsize("out")) == (4, REFUSAL, 0), (case, code, complaint)
             assert size > 1, f"{case}: a small job was refused"
             return
 
-        assert par(arguments, 10 * LIMIT_MB, "expected")[:2] == (code, complaint) == (0, ""), case
+        assert run_par(arguments, 10 * LIMIT_MB, "expected")[:2] == (code, complaint) == (0, ""), case
         assert filecmp.cmp("out", "expected", shallow=False), case
 
     raise AssertionError(f"{case}: this was meant to be too large")

@@ -21,7 +21,31 @@ TIE_ORDER = [(0, 0), (1, 0), (0, 1), (-1, 0), (0, -1), (1, 1), (-1, 1), (-1, -1)
 State = collections.namedtuple("State", "at velocity passed")
 Coaching = collections.namedtuple("Coaching", "losses spoiler finish")
 Misstep = collections.namedtuple("Misstep", "move before to better lost")
-covered = collections.Counter()
+
+# How often each kind of case has come up. The random tracks have to reach each at least three times.
+covered = dict.fromkeys([
+    "no finish",
+    "finished",
+    "didn't finish",
+    "crashed",
+    "broke a rule",
+    "several checkpoints in a move",
+    "doomed before the last move",
+    "a tie for the nearest safe move",
+    "a legal move that spoils a run",
+    "a tie for the better move",
+    "braking on par",
+    "braking at a velocity",
+    "braking that keeps the speed",
+    "a checkpoint that's partly off the paper",
+    "losses that share a point",
+    "a cross at the paper's edge",
+    "a place that beats the start",
+    "only a place beside the start can finish",
+    "a run that finished from a slower place",
+    "a slower place that nobody finished from",
+    "a run from a place that's cut off",
+], 0)
 
 
 def plus(a, b): return (a[0] + b[0], a[1] + b[1])
@@ -157,19 +181,15 @@ class Race:
         lengths = [ruler(s.velocity) for s in self.moves[state] if s in self.safe]
         return bool(lengths) and max(lengths) < ruler(state.velocity)
 
-    @functools.cache
-    def can_finish(self, state, turns):
-        return self.finished(state) or (turns > 0 and any(self.can_finish(s, turns - 1) for s in self.moves[state]))
 
-
-def par(*arguments):
+def run_par(*arguments):
     result = subprocess.run([os.environ["PROGRAM"], *arguments], capture_output=True, text=True)
     assert result.stderr == "", result.stderr
     return result
 
 
 def check_solve(race):
-    result = par("solve", "track")
+    result = run_par("solve", "track")
     if race.par is None:
         covered["no finish"] += 1
         assert (result.returncode, result.stdout) == (1, "No legal run finishes this track.\n")
@@ -242,7 +262,7 @@ def check_mark(race, rng):
     runs = [random_run(race, rng) for _ in range(20)]
     with open("runs", "w") as file:
         file.writelines(f"Sam: {' '.join(map(written, points))}\n" for points, _, _ in runs)
-    stated, *paragraphs = par("mark", "track", "runs").stdout.split("\n\n")
+    stated, *paragraphs = run_par("mark", "track", "runs").stdout.split("\n\n")
     assert stated.splitlines() == heading(race, [run for run in runs if run[2] == "finished"]), stated
     for (points, states, ending), text in zip(runs, paragraphs, strict=True):
         covered[ending] += 1
@@ -271,7 +291,7 @@ def check_disks(race, states, *options):
         covered["braking that keeps the speed"] += any(
             speed(s.velocity) == speed(state.velocity) for s in race.moves[state] if s in race.safe
         )
-    shapes = list(xml.fromstring(par("draw", "track", *options).stdout))
+    shapes = list(xml.fromstring(run_par("draw", "track", *options).stdout))
     drawn = {
         (int(disk.get("cx")) // 100, -int(disk.get("cy")) // 100): int(label.text)
         for disk, label in zip(shapes, shapes[1:])
@@ -282,7 +302,7 @@ def check_disks(race, states, *options):
 
 
 def check_drawn_run(race):
-    shapes = xml.fromstring(par("draw", "track").stdout)
+    shapes = xml.fromstring(run_par("draw", "track").stdout)
     dots = [(int(dot.get("cx")) // 100, -int(dot.get("cy")) // 100) for dot in shapes if dot.get("r") == "15"]
     [line] = [path.get("d") for path in shapes if path.get("stroke") == "#1565c0" and path.get("d")]
     assert line.startswith("M" + " L".join(f"{x * 100},{-y * 100}" for x, y in dots) + " M"), (line, dots)
@@ -305,7 +325,7 @@ def corners(shape): return [(int(x), -int(y)) for x, y in re.findall(r"(-?\d+),(
 
 def check_drawn_checkpoints(race):
     """A reader can see where each checkpoint is on the paper, which it is and how to cross it."""
-    shapes = list(xml.fromstring(par("draw", "track").stdout).iter())
+    shapes = list(xml.fromstring(run_par("draw", "track").stdout).iter())
     lines = [corners(shape) for shape in shapes if shape.get("stroke") == "#2e7d32"]
     filled = [shape for shape in shapes if shape.get("fill") == "#2e7d32"]
     arrows = [corners(shape)[i:i + 3] for shape in filled if shape.get("d") for i in (0, 3)]
@@ -345,7 +365,7 @@ def check_draw(race, rng):
     check_disks(race, (
         after
         for state, turn in race.turns.items() if race.par and turn < race.par and not race.must_brake(state)
-        for after in race.moves[state] if race.must_brake(after) and race.can_finish(after, race.par - turn - 1)
+        for after in race.moves[state] if race.must_brake(after) and race.left.get(after) == race.par - turn - 1
     ))
     velocity = rng.choice(list(race.turns)).velocity
     check_disks(race, (s for s in race.turns if s.velocity == velocity and race.must_brake(s)), "--velocity", written(velocity))
@@ -378,7 +398,7 @@ def coaching_for(race, points, states):
 
 def check_coach(race, runs, marks):
     """Returns the coaching that `coach` was found to give each run. `marks` is what `mark` printed."""
-    result = par("coach", "track", "runs")
+    result = run_par("coach", "track", "runs")
     if not race.left:
         assert (result.returncode, result.stdout) == (0, marks)
         return [Coaching([], None, None)] * len(runs)
@@ -426,7 +446,7 @@ def check_student_picture(race, name, run, coaching, marks):
     def is_shown_end(drawn, p, q):
         return math.dist(drawn, min(ends_on_paper(race, quarters(p), quarters(q)), key=lambda e: math.dist(e, spot(q)))) < 1
 
-    shapes = list(xml.fromstring(par("draw", "track", "--runs", "runs", "--name", name).stdout).iter())
+    shapes = list(xml.fromstring(run_par("draw", "track", "--runs", "runs", "--name", name).stdout).iter())
     first_line = next(line for line in marks.splitlines() if line.startswith(f"{name}: "))
     assert {marks.splitlines()[0], first_line} <= {shape.text for shape in shapes} and not of_class("braking")
 
@@ -465,7 +485,7 @@ def check_coaching(race, rng):
     runs = [random_run(race, rng) for _ in range(rng.choice([1, 3, 20]))]
     with open("runs", "w") as file:
         file.writelines(f"<{n}> & Co: {' '.join(map(written, points))}\n" for n, (points, _, _) in enumerate(runs))
-    marks = par("mark", "track", "runs").stdout
+    marks = run_par("mark", "track", "runs").stdout
     for n, coaching in enumerate(check_coach(race, runs, marks)[:3]):
         check_student_picture(race, f"<{n}> & Co", runs[n], coaching, marks)
 
@@ -473,7 +493,7 @@ def check_coaching(race, rng):
 def check_braking_beside(race, *options):
     """The picture shows just what it does with no other places, and says so if there are any."""
     def captions_and_drawing(track):
-        shapes = list(xml.fromstring(par("draw", track, *options).stdout))
+        shapes = list(xml.fromstring(run_par("draw", track, *options).stdout))
         captions = [shape.text for shape in shapes if shape.get("text-anchor") == "start"]
         drawing = [xml.tostring(s).strip() for s in shapes if not s.tag.endswith("rect") and s.get("text-anchor") != "start"]
         return captions, drawing
@@ -492,7 +512,7 @@ def check_beside(race, rng):
     with open("track", "w") as file:
         file.write(race.file())
 
-    solved, new_solved = par("solve", "alone"), par("solve", "track")
+    solved, new_solved = run_par("solve", "alone"), run_par("solve", "track")
     assert new_solved.returncode == solved.returncode
     assert new_solved.stdout.splitlines() == [*heading(race), *solved.stdout.splitlines()[1:]], new_solved.stdout
     check_mark(race, rng)
@@ -516,5 +536,6 @@ for seed in range(int(os.environ.get("TRACKS", 200))):
         print(f"Seed {seed} made this track:\n{race.file()}")
         raise
 
-print(dict(covered))
-assert len(covered) == 21 and min(covered.values()) >= 3, "the random tracks missed a kind of case"
+print(covered)
+missed = {kind: count for kind, count in covered.items() if count < 3}
+assert not missed, f"the random tracks had too few of these: {missed}"
