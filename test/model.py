@@ -5,6 +5,7 @@ The model shares nothing with the program. It solves for crossings with fraction
 of the race, and finds the safe ones by striking out the others until nothing changes.
 """
 import collections
+import contextlib
 import functools
 import math
 import os
@@ -78,41 +79,23 @@ def touch(p, q, a, b):
     return on(p, a, b) or on(q, a, b) or on(a, p, q) or on(b, p, q) or crossing_time(p, q, a, b) is not None
 
 
+def hits(wall, p, q):
+    return any(touch(quarters(p), quarters(q), wall[i - 1], wall[i]) for i in range(len(wall)))
+
+
 class Race:
-    def __init__(self, rng):
-        self.size = (rng.randint(5, 14), rng.randint(2, 7))
-        self.limit = rng.randint(1, 4)
-        self.start = State((rng.randint(0, 2), rng.randint(0, self.size[1])), (0, 0), 0)
+    """A track, the name of its file, and all that can happen on it. It doesn't change once it's made."""
 
-        # Mostly on the grid, so that moves often graze corners and land on lines.
-        def spot():
-            step = rng.choice([4, 4, 4, 1])
-            return tuple(rng.randrange(-4, 4 * side + 5, step) for side in self.size)
+    def __init__(self, path, size, limit, start, walls, checkpoints, beside=()):
+        self.path, self.size, self.limit, self.start = path, size, limit, start
+        self.walls, self.checkpoints, self.beside = walls, checkpoints, beside
 
-        self.walls = []
-        for _ in range(rng.randint(0, 2)):
-            wall = [spot() for _ in range(rng.randint(2, 4))]
-            if not self.hits(wall, self.start.at, self.start.at):
-                self.walls.append(wall)
-
-        self.checkpoints = []
-        count = rng.randint(1, 3)
-        while len(self.checkpoints) < count:
-            a, b, way = spot(), spot(), rng.choice(list(DIRECTIONS))
-            if cross(minus(b, a), DIRECTIONS[way]) != 0:
-                self.checkpoints.append((a, b, way))
-
-        self.beside = []
-        self.explore()
-
-    def line_up(self, rng):
-        """Adds some places, which are mostly near the start. They may repeat it, or each other."""
-        for _ in range(rng.randint(1, 4)):
-            near = plus(self.start.at, (rng.randint(-1, 1), rng.randint(-2, 2)))
-            place = near if rng.random() < 0.7 else tuple(rng.randint(0, side) for side in self.size)
-            if not self.crashes(place, place):
-                self.beside.append(place)
-        self.explore(self.beside)
+        # The legal moves from each state that a run can have, wherever it began.
+        self.moves = {state: self.legal_moves(state) for state in self.turns_from([start.at, *beside])}
+        self.turns = self.turns_from([start.at])
+        self.safe = self.safe_states()
+        self.left = self.turns_left()
+        self.par = self.par_from(start.at)
 
     def file(self):
         lines = [f"paper {written(self.size)}", f"limit {self.limit}", f"start {written(self.start.at)}"]
@@ -121,14 +104,11 @@ class Race:
         lines += ["beside " + " ".join(map(written, self.beside))] * bool(self.beside)
         return "\n".join(lines)
 
-    def hits(self, wall, p, q):
-        return any(touch(quarters(p), quarters(q), wall[i - 1], wall[i]) for i in range(len(wall)))
-
     def finished(self, state): return state.passed == len(self.checkpoints)
 
     @functools.cache
     def crashes(self, p, q):
-        return not all(0 <= q[i] <= self.size[i] for i in (0, 1)) or any(self.hits(w, p, q) for w in self.walls)
+        return not all(0 <= q[i] <= self.size[i] for i in (0, 1)) or any(hits(w, p, q) for w in self.walls)
 
     def step(self, state, to):
         velocity = minus(to, state.at)
@@ -145,30 +125,37 @@ class Race:
             passed, latest = passed + 1, time
         return State(to, velocity, passed)
 
-    def explore(self, beside=()):
-        self.turns = dict.fromkeys([self.start, *map(at_rest, beside)], 0)
-        self.moves, queue = {}, list(self.turns)
+    @functools.cache
+    def legal_moves(self, state):
+        targets = [] if self.finished(state) else [plus(plus(state.at, state.velocity), c) for c in CHANGES]
+        return [s for s in (self.step(state, to) for to in targets) if isinstance(s, State)]
+
+    def turns_from(self, places):
+        """The first turn on which a run from one of these places can have each state."""
+        turns = dict.fromkeys(map(at_rest, places), 0)
+        queue = list(turns)
         for state in queue:
-            targets = [] if self.finished(state) else [plus(plus(state.at, state.velocity), c) for c in CHANGES]
-            self.moves[state] = [s for s in (self.step(state, to) for to in targets) if isinstance(s, State)]
-            for after in self.moves[state]:
-                if after not in self.turns:
-                    self.turns[after] = self.turns[state] + 1
+            for after in self.legal_moves(state):
+                if after not in turns:
+                    turns[after] = turns[state] + 1
                     queue.append(after)
+        return turns
 
-        self.safe = set(queue)
-        while doomed := {s for s in self.safe if not self.finished(s) and self.safe.isdisjoint(self.moves[s])}:
-            self.safe -= doomed
+    def safe_states(self):
+        safe = set(self.moves)
+        while doomed := {s for s in safe if not self.finished(s) and safe.isdisjoint(self.moves[s])}:
+            safe -= doomed
+        return safe
 
-        # The fewest turns to the finish, for each state that has a way there.
-        self.left, rest = {}, set(queue)
+    def turns_left(self):
+        """The fewest turns to the finish, for each state that has a way there."""
+        left, rest = {}, set(self.moves)
         layer, turns = {s for s in rest if self.finished(s)}, 0
         while layer:
-            self.left.update(dict.fromkeys(layer, turns))
+            left.update(dict.fromkeys(layer, turns))
             rest -= layer
             layer, turns = {s for s in rest if not layer.isdisjoint(self.moves[s])}, turns + 1
-
-        self.par = self.par_from(self.start.at)
+        return left
 
     def par_from(self, place): return self.left.get(at_rest(place))
 
@@ -182,6 +169,43 @@ class Race:
         return bool(lengths) and max(lengths) < ruler(state.velocity)
 
 
+def random_race(rng):
+    size = (rng.randint(5, 14), rng.randint(2, 7))
+    limit = rng.randint(1, 4)
+    start = at_rest((rng.randint(0, 2), rng.randint(0, size[1])))
+
+    # Mostly on the grid, so that moves often graze corners and land on lines.
+    def spot():
+        step = rng.choice([4, 4, 4, 1])
+        return tuple(rng.randrange(-4, 4 * side + 5, step) for side in size)
+
+    walls = []
+    for _ in range(rng.randint(0, 2)):
+        wall = [spot() for _ in range(rng.randint(2, 4))]
+        if not hits(wall, start.at, start.at):
+            walls.append(wall)
+
+    checkpoints = []
+    count = rng.randint(1, 3)
+    while len(checkpoints) < count:
+        a, b, way = spot(), spot(), rng.choice(list(DIRECTIONS))
+        if cross(minus(b, a), DIRECTIONS[way]) != 0:
+            checkpoints.append((a, b, way))
+
+    return Race("alone.track", size, limit, start, walls, checkpoints)
+
+
+def with_places(race, rng):
+    """The same race with more places, which are mostly near the start. They may repeat it, or each other."""
+    beside = []
+    for _ in range(rng.randint(1, 4)):
+        near = plus(race.start.at, (rng.randint(-1, 1), rng.randint(-2, 2)))
+        place = near if rng.random() < 0.7 else tuple(rng.randint(0, side) for side in race.size)
+        if not race.crashes(place, place):
+            beside.append(place)
+    return Race("beside.track", race.size, race.limit, race.start, race.walls, race.checkpoints, beside)
+
+
 def run_par(*arguments):
     result = subprocess.run([os.environ["PROGRAM"], *arguments], capture_output=True, text=True)
     assert result.stderr == "", result.stderr
@@ -189,7 +213,7 @@ def run_par(*arguments):
 
 
 def check_solve(race):
-    result = run_par("solve", "track")
+    result = run_par("solve", race.path)
     if race.par is None:
         covered["no finish"] += 1
         assert (result.returncode, result.stdout) == (1, "No legal run finishes this track.\n")
@@ -262,7 +286,7 @@ def check_mark(race, rng):
     runs = [random_run(race, rng) for _ in range(20)]
     with open("runs", "w") as file:
         file.writelines(f"Sam: {' '.join(map(written, points))}\n" for points, _, _ in runs)
-    stated, *paragraphs = run_par("mark", "track", "runs").stdout.split("\n\n")
+    stated, *paragraphs = run_par("mark", race.path, "runs").stdout.split("\n\n")
     assert stated.splitlines() == heading(race, [run for run in runs if run[2] == "finished"]), stated
     for (points, states, ending), text in zip(runs, paragraphs, strict=True):
         covered[ending] += 1
@@ -291,7 +315,7 @@ def check_disks(race, states, *options):
         covered["braking that keeps the speed"] += any(
             speed(s.velocity) == speed(state.velocity) for s in race.moves[state] if s in race.safe
         )
-    shapes = list(xml.fromstring(run_par("draw", "track", *options).stdout))
+    shapes = list(xml.fromstring(run_par("draw", race.path, *options).stdout))
     drawn = {
         (int(disk.get("cx")) // 100, -int(disk.get("cy")) // 100): int(label.text)
         for disk, label in zip(shapes, shapes[1:])
@@ -302,7 +326,7 @@ def check_disks(race, states, *options):
 
 
 def check_drawn_run(race):
-    shapes = xml.fromstring(run_par("draw", "track").stdout)
+    shapes = xml.fromstring(run_par("draw", race.path).stdout)
     dots = [(int(dot.get("cx")) // 100, -int(dot.get("cy")) // 100) for dot in shapes if dot.get("r") == "15"]
     [line] = [path.get("d") for path in shapes if path.get("stroke") == "#1565c0" and path.get("d")]
     assert line.startswith("M" + " L".join(f"{x * 100},{-y * 100}" for x, y in dots) + " M"), (line, dots)
@@ -325,7 +349,7 @@ def corners(shape): return [(int(x), -int(y)) for x, y in re.findall(r"(-?\d+),(
 
 def check_drawn_checkpoints(race):
     """A reader can see where each checkpoint is on the paper, which it is and how to cross it."""
-    shapes = list(xml.fromstring(run_par("draw", "track").stdout).iter())
+    shapes = list(xml.fromstring(run_par("draw", race.path).stdout).iter())
     lines = [corners(shape) for shape in shapes if shape.get("stroke") == "#2e7d32"]
     filled = [shape for shape in shapes if shape.get("fill") == "#2e7d32"]
     arrows = [corners(shape)[i:i + 3] for shape in filled if shape.get("d") for i in (0, 3)]
@@ -398,7 +422,7 @@ def coaching_for(race, points, states):
 
 def check_coach(race, runs, marks):
     """Returns the coaching that `coach` was found to give each run. `marks` is what `mark` printed."""
-    result = run_par("coach", "track", "runs")
+    result = run_par("coach", race.path, "runs")
     if not race.left:
         assert (result.returncode, result.stdout) == (0, marks)
         return [Coaching([], None, None)] * len(runs)
@@ -446,7 +470,7 @@ def check_student_picture(race, name, run, coaching, marks):
     def is_shown_end(drawn, p, q):
         return math.dist(drawn, min(ends_on_paper(race, quarters(p), quarters(q)), key=lambda e: math.dist(e, spot(q)))) < 1
 
-    shapes = list(xml.fromstring(run_par("draw", "track", "--runs", "runs", "--name", name).stdout).iter())
+    shapes = list(xml.fromstring(run_par("draw", race.path, "--runs", "runs", "--name", name).stdout).iter())
     first_line = next(line for line in marks.splitlines() if line.startswith(f"{name}: "))
     assert {marks.splitlines()[0], first_line} <= {shape.text for shape in shapes} and not of_class("braking")
 
@@ -485,12 +509,12 @@ def check_coaching(race, rng):
     runs = [random_run(race, rng) for _ in range(rng.choice([1, 3, 20]))]
     with open("runs", "w") as file:
         file.writelines(f"<{n}> & Co: {' '.join(map(written, points))}\n" for n, (points, _, _) in enumerate(runs))
-    marks = run_par("mark", "track", "runs").stdout
+    marks = run_par("mark", race.path, "runs").stdout
     for n, coaching in enumerate(check_coach(race, runs, marks)[:3]):
         check_student_picture(race, f"<{n}> & Co", runs[n], coaching, marks)
 
 
-def check_braking_beside(race, *options):
+def check_braking_beside(alone, race, *options):
     """The picture shows just what it does with no other places, and says so if there are any."""
     def captions_and_drawing(track):
         shapes = list(xml.fromstring(run_par("draw", track, *options).stdout))
@@ -498,43 +522,48 @@ def check_braking_beside(race, *options):
         drawing = [xml.tostring(s).strip() for s in shapes if not s.tag.endswith("rect") and s.get("text-anchor") != "start"]
         return captions, drawing
 
-    (captions, drawing), (new_captions, new_drawing) = map(captions_and_drawing, ["alone", "track"])
+    (captions, drawing), (new_captions, new_drawing) = map(captions_and_drawing, [alone.path, race.path])
     first, *others = heading(race)
     caveat = ["Braking is shown only for runs from the start."] * any(place != race.start.at for place in race.beside)
     assert new_drawing == drawing
     assert new_captions == [f"{first} The speed limit is {race.limit}.", *others, *captions[1:], *caveat], new_captions
 
 
-def check_beside(race, rng):
+def check_beside(alone, race, rng):
     """Once a track has more places, `solve` and `draw` still show runs from the start."""
-    os.replace("track", "alone")
-    race.line_up(rng)
-    with open("track", "w") as file:
-        file.write(race.file())
-
-    solved, new_solved = run_par("solve", "alone"), run_par("solve", "track")
+    solved, new_solved = run_par("solve", alone.path), run_par("solve", race.path)
     assert new_solved.returncode == solved.returncode
     assert new_solved.stdout.splitlines() == [*heading(race), *solved.stdout.splitlines()[1:]], new_solved.stdout
     check_mark(race, rng)
     check_coaching(race, rng)
-    check_braking_beside(race)
-    check_braking_beside(race, "--velocity", written(rng.choice(list(race.turns)).velocity))
+    check_braking_beside(alone, race)
+    check_braking_beside(alone, race, "--velocity", written(rng.choice(list(race.moves)).velocity))
+
+
+@contextlib.contextmanager
+def checking(race, seed):
+    """Writes the race's file, and prints it if a check fails."""
+    with open(race.path, "w") as file:
+        file.write(race.file())
+    try:
+        yield
+    except Exception:
+        print(f"Seed {seed} made this track:\n{race.file()}")
+        raise
 
 
 for seed in range(int(os.environ.get("TRACKS", 200))):
     rng = random.Random(seed)
-    race = Race(rng)
-    with open("track", "w") as file:
-        file.write(race.file())
-    try:
-        check_solve(race)
-        check_mark(race, rng)
-        check_draw(race, rng)
-        check_coaching(race, rng)
-        check_beside(race, rng)
-    except Exception:
-        print(f"Seed {seed} made this track:\n{race.file()}")
-        raise
+    alone = random_race(rng)
+    with checking(alone, seed):
+        check_solve(alone)
+        check_mark(alone, rng)
+        check_draw(alone, rng)
+        check_coaching(alone, rng)
+
+    side_by_side = with_places(alone, rng)
+    with checking(side_by_side, seed):
+        check_beside(alone, side_by_side, rng)
 
 print(covered)
 missed = {kind: count for kind, count in covered.items() if count < 3}
