@@ -48,9 +48,15 @@ Files and the command line:
   track is reported ahead of one in the runs.
 - A run that's named `#1` is put aside without a word, if it's on one line and the file has other
   runs.
-- A file that's larger than 40% of the memory limit isn't read, and gets exit code 2.
 - `--runs` and `--name` need each other, and can't go with `--velocity`. The name has to have the
   same capitals as in the file. Extra spaces in it don't count in either place.
+
+Memory:
+- A file that's larger than 40% of the memory limit isn't read, and gets exit code 2.
+- A track with a checkpoint that's wholly beyond one edge of the paper is called impossible at once.
+- Under `ulimit -v`, the limit is only about a third of what that allows. If memory runs out anyway,
+  as when other programs are using it, `par` ends with "stopped: Memory" and exit code 102, or the
+  system kills it.
 
 Par:
 - If several runs tie for par, the one that's printed is the same each time.

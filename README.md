@@ -1,15 +1,28 @@
 # Par for Graph Paper Tracks
 
-`par` finds the fewest turns around a race track that's drawn on graph paper, marks students' runs,
-shows them where their turns went, and draws where braking has to begin. `stet build -o tmp/par`
-builds it.
+`par` is a command for a teacher who introduces acceleration with races on graph paper. It finds par
+for a track, which is the fewest turns in which anyone can finish. It also marks students' runs,
+shows them where their turns went, and draws where braking has to begin.
 
-    tmp/par solve examples/kidney.track
-    tmp/par mark examples/kidney.track examples/kidney.runs
-    tmp/par coach examples/kidney.track examples/kidney.runs
-    tmp/par draw examples/kidney.track --runs examples/kidney.runs --name Bo > tmp/bo.svg
-    tmp/par draw examples/kidney.track > tmp/kidney.svg
-    tmp/par draw examples/kidney.track --velocity 4,0 > tmp/kidney-4-0.svg
+Build it with `stet build -o tmp/par`. Then give it a track, and it prints par and a fastest run:
+
+    $ cat examples/bend.track
+    paper 12,9  # squares across and up. 0,0 is the bottom left corner
+    limit 3     # the highest speed
+    start 1,2
+    wall 0,4 8,4 8,9
+    checkpoint 5,0 5,4 right
+    checkpoint 8,7 12,7 up
+    $ tmp/par solve examples/bend.track
+    Par is 5 turns.
+
+    turn  position  velocity  speed
+       0       1,2       0,0      0  start
+       1       2,2       1,0      1
+       2       4,2       2,0      2
+       3       7,3       3,1      3  checkpoint 1
+       4      10,5       3,2      3
+       5      12,7       2,2      2  finish
 
 ## The game
 A counter starts at rest. On each turn it repeats its last move, and may change that by one square
@@ -19,18 +32,70 @@ can't go over the limit. It crashes if any part of a move touches a wall or leav
 A checkpoint counts when a move starts behind its line and reaches it between the posts or at one.
 It has to come after the checkpoint before it, even within one move. The last one is the finish.
 
-## A track
+## Marking a class
+Write each run as a name, a colon, where it began, and then where the counter was after each turn.
+`mark` says how far over par each run was, or what went wrong:
 
-    paper 44,30       # squares across and up. 0,0 is the bottom left corner
-    limit 6           # the highest speed
-    start 12,4
-    beside 12,3 12,5  # other places to line up. This line is optional
-    wall 2,2 42,2 42,28 2,28
-    wall 8,8.5 36,8.5
-      36,22 8,22      # an indented line continues the one above
-    checkpoint 36,15 42,15 up
-    checkpoint 2,15 8,15 down
-    checkpoint 12,2 12,8.5 right
+    $ cat examples/bend.runs
+    Ada: 1,2 2,2 4,2 7,3 10,5 12,7
+    Bo: 1,2 2,2 4,2 7,2 10,2 13,2
+    Cy: 1,2 2,2 3,2 5,2 7,2 9,3 10,5 11,7
+    $ tmp/par mark examples/bend.track examples/bend.runs
+    Par is 5 turns.
+
+    Ada: finished in 5 turns, on par.
+
+    Bo: crashed on move 5, with 1 of 2 checkpoints passed.
+      The move from 10,2 to 13,2 leaves the paper.
+      After move 4, to 10,2, a crash could no longer be avoided.
+      On move 4, going to 9,2 would have been safe.
+
+    Cy: finished in 7 turns, 2 over par.
+
+A crash can be avoided as long as the counter can still stop, finish, or circle forever.
+
+## Coaching
+`coach` reads the same files, and shows each student which moves cost them turns:
+
+    $ tmp/par coach examples/bend.track examples/bend.runs
+    Par is 5 turns.
+
+    Ada: finished in 5 turns, on par.
+
+    Bo: crashed on move 5, with 1 of 2 checkpoints passed.
+      Move 3, to 7,2, lost 1 turn. Better was 7,3.
+      Move 4, to 10,2, left no way to finish. Better was 9,3.
+      Best finish after move 3, for 6 turns in all: 9,3 11,5 12,7
+
+    Cy: finished in 7 turns, 2 over par.
+      Move 2, to 3,2, lost 1 turn. Better was 4,2.
+      Move 4, to 7,2, lost 1 turn. Better was 7,3.
+
+    Toward checkpoint 1: 2 turns lost, 0 runs spoiled.
+    Toward the finish: 1 turn lost, 1 run spoiled.
+
+A run's best finish is its moves so far, plus the fewest turns in which it could still finish.
+Before its first move that's par from its place. A move loses as many turns as it adds to the best
+finish, and spoils the run if it's illegal or leaves no way to finish. The better move is the nearest
+legal one that loses nothing. A run that didn't finish also gets a fastest way home, from its last
+move that didn't spoil it.
+
+The last paragraph totals the class. A move counts toward the checkpoint that was next when it began.
+
+`draw` with `--runs` and `--name` makes an SVG picture to hand back to one student. Exactly one run
+has to have that name.
+
+    $ tmp/par draw examples/bend.track --runs examples/bend.runs --name Bo > tmp/bo.svg
+
+The student's moves are purple, with the turns lost on yellow disks and a red cross on the move that
+spoiled the run. Better moves are dashed, and the best finish is blue.
+
+On a track that can't be finished, `coach` prints what `mark` does, and the picture has no coaching.
+
+## Writing your own files
+A track has one `paper` line, one `limit` line and one `start` line, as the one above does. It has
+any number of walls, and at least one checkpoint. examples/kidney.track is a whole lap around an
+island, and examples/kidney.runs has three runs on it.
 
 A wall joins its corners in order, and the last to the first. One with two corners is a straight
 fence. A checkpoint has two posts and the way to cross it: `right`, `left`, `up` or `down`. Corners
@@ -39,78 +104,65 @@ and posts may have two decimals, and no coordinate may be beyond 1,000,000.
 Put checkpoints on the far side of a lap, or the fastest run will back over the finish line and
 cross it again. For several laps, list them again.
 
-To leave out a wall, put a `#` at the start of each of its lines. It's a mistake if a line whose
-first character is `#` comes anywhere between an indented line and the line that it would continue.
-So indent any comment that's in the middle of a wall. Blank lines and comments after a line's words
-are allowed there too, and an indented line with only a comment is never a mistake. All of that also
-goes for runs. In both files, a line may end with LF, CR LF or CR alone, in any mix.
+In both files, an indented line continues the one above it, and a `#` always begins a comment, so a
+name can't have one. A line may end with LF, CR LF or CR alone, in any mix. A runs file with no runs
+in it is a mistake.
 
-## Marking
-Each run is a name, a colon, where it began, and then where the counter was after each turn:
-
-    Bo: 12,4 13,4 15,4 18,4 22,4 27,4 33,4 38,4 42,4
-
-A name can't have a `#`, since that always begins a comment. Put one at the start of each of a run's
-lines to leave it out. A file with no runs in it is a mistake.
-
-`mark` says how far over par each run was, or what went wrong:
-
-    Bo: crashed on move 8, with 0 of 4 checkpoints passed.
-      The move from 38,4 to 42,4 touches a wall.
-      After move 6, to 33,4, a crash could no longer be avoided.
-      On move 6, going to 32,4 would have been safe.
-
-A crash can be avoided as long as the counter can still stop, finish, or circle forever.
+To leave out a wall or a run, put a `#` at the start of each of its lines. It's a mistake if a line
+whose first character is `#` comes anywhere between an indented line and the line that it would
+continue. So indent any comment that's in the middle of a wall or a run. Blank lines and comments
+after a line's words are allowed there too, and an indented line with only a comment is never a
+mistake.
 
 ## Lining up side by side
-A run may begin at the start or at any place on the `beside` line, at rest and with no checkpoints
-passed. It's marked, coached and drawn from there, and its first line says so:
+A track may have a `beside` line, which lists other places to line up. A run may begin at the start
+or at any of those, at rest and with no checkpoints passed. It's marked, coached and drawn from
+there, and its first line says so:
 
-    Bo: finished in 35 turns, 2 over par. Began at 12,5.
-
-A place that's nearer the finish, or farther from it, may have a different par. A run is always
-measured against the par from its own place, so nobody gains or loses by where they were put. That
-par is always stated if it beats the start's. `mark` states a slower one if a run finished from
-there. `coach` and a student's picture state it if a run that they show began there, finished or not:
-
+    $ cat examples/lanes.track
+    paper 20,1
+    limit 3
+    start 3,0
+    beside 9,0 2,0 4,1
+    checkpoint 12,0 12,1 right
+    $ cat examples/lanes.runs
+    Di: 9,0 10,0 11,0 12,0
+    Ed: 2,0 3,0 5,0 7,0 9,0 12,0
+    Flo: 4,1 5,1 7,1 10,1 13,1
+    $ tmp/par mark examples/lanes.track examples/lanes.runs
     Par from the start is 4 turns.
     Par from 9,0 is 2 turns.
     Par from 2,0 is 5 turns.
 
-A place whose par equals the start's gets no line of its own, even when another place beats them both.
+    Di: finished in 3 turns, 1 over par. Began at 9,0.
 
-`solve` and the braking pictures show runs from the start, but they too name a place that beats it.
-If a track has any place other than the start, both braking pictures end their captions with "Braking
-is shown only for runs from the start."
+    Ed: finished in 5 turns, on par. Began at 2,0.
 
-## Coaching
-A run's best finish is its moves so far, plus the fewest turns in which it could still finish.
-Before its first move that's par from its place. A move loses as many turns as it adds to the best
-finish, and spoils the run if it's illegal or leaves no way to finish.
+    Flo: finished in 4 turns, on par. Began at 4,1.
 
-`coach` reads the same files as `mark`, and lists those moves. The better move is the nearest legal
-one that loses nothing. A run that didn't finish also gets a fastest way home, from its last move
-that didn't spoil it:
+A run is always measured against the par from its own place, so nobody gains or loses by where they
+were put. These rules say which places get a line for their par:
+- A place that beats the start always gets one, in every report and picture.
+- A slower place gets one from `mark` if a run finished from there. It gets one from `coach`, and in
+  a student's picture, if a run that they show began there, finished or not.
+- A place whose par equals the start's gets no line of its own, even when another place beats them
+  both. So Flo's par from 4,1 is the start's 4 turns.
 
-    Ada: finished in 35 turns, 2 over par.
-      Move 32, to 7,7, lost 2 turns. Better was 9,6.
+If only some places are cut off from the finish, a run from one of them gets no coaching. `coach`
+prints its marks instead, and both that and its picture have a line to say why.
 
-    Bo: crashed on move 8, with 0 of 4 checkpoints passed.
-      Move 6, to 33,4, left no way to finish. Better was 32,5.
-      Best finish after move 5, for 33 turns in all: 32,5 36,7 39,10 …
-
-The last paragraph totals the class. A move counts toward the checkpoint that was next when it began:
-
-    Toward checkpoint 1: 0 turns lost, 2 runs spoiled.
-
-`draw` with `--runs` and `--name` makes a picture to hand back to one student. Their moves are
-purple, with the turns lost on yellow disks and a red cross on the move that spoiled the run. Better
-moves are dashed, and the best finish is blue. Exactly one run has to have that name.
-
-On a track that can't be finished, `coach` prints what `mark` does, and the picture has no coaching. If
-only some places are cut off from the finish, that goes for the runs from them, with a line to say so.
+`solve` and the braking pictures show only runs from the start. If a track has any other place, both
+braking pictures end their captions with "Braking is shown only for runs from the start."
 
 ## Braking
+`solve` notes where braking has to begin on the run that it prints: where it's needed, and wasn't a
+turn before. `draw` prints an SVG picture of the track and that run, with an orange disk wherever it
+begins on any run that ties for par. With `--velocity`, the disks show everywhere that a counter
+with that velocity has to brake, on any run from the start.
+
+    $ tmp/par draw examples/kidney.track > tmp/kidney.svg
+    $ tmp/par draw examples/kidney.track --velocity 4,0 > tmp/kidney-4-0.svg
+
 A counter has to brake if a move that's shorter than its last one avoids a crash, and nothing else
 does. A move's length is measured along it, as by a ruler, and is compared exactly.
 
@@ -119,42 +171,27 @@ Going from velocity 4,4 to 3,4 is braking, since the move shrinks from about 5.7
 the speed is 4 both times. Going from 3,2 to 2,3 isn't, since the length is the same. The limit, the
 table, the marks and the number on a disk all use speed.
 
-`solve` notes where braking has to begin on the run that it prints: where it's needed, and wasn't a
-turn before. `draw` prints an SVG picture of the track and that run, with an orange disk wherever it
-begins on any run that ties for par. With `--velocity`, the disks show everywhere that a counter
-with that velocity has to brake, on any run from the start.
+## Large tracks
+The search keeps every position and velocity that it reaches in memory. The kidney takes a tenth of a
+second. Three laps of an A3 sheet (84 by 60, limit 10, 400 corners), with four checkpoints to a lap,
+take about 4 s and 300 MB to solve. More checkpoints cost more: with 16 to a lap, `solve` took about
+four times the time and memory. Each `beside` place adds a search. `coach`, a student's picture and
+`--velocity` take two or three times as long as `solve`, and a class takes little longer than one run.
 
-## Exit codes and sizes
+Large open paper can take minutes and gigabytes, above all with `--velocity`, a track that can't be
+finished, or a student who speeds away from the finish. An outer wall or a lower limit helps.
+
+`par` stops with a message, and prints no answer, once it's using 80% of the computer's memory. To
+stop sooner, set a lower limit, as in `STET_MEMORY=2G tmp/par solve big.track`.
+
+## Exit codes
 The exit code is 1 if `solve` finds that no run finishes from the start, 2 for a mistake in a file or
 the command line, 3 if the output couldn't be written, 4 if the track is too large to search, and
 otherwise 0. If its reader goes away, as with `| head`, it ends quietly with 141.
 
-The search keeps every position and velocity that it reaches in memory. The example takes a tenth of
-a second. Three laps of an A3 sheet (84 by 60, limit 10, 400 corners) take about 4 s and 300 MB, and
-one lap of 200 by 150 with limit 20 takes 12 s and 1 GB. A long race needs more, and so does a track
-that can't be finished, since every possibility has to be tried, unless a checkpoint is wholly
-beyond one edge of the paper. `--velocity` always tries them all, so it takes two or three times as
-long on those laps, and on large open paper it can need too much memory even for a race of three
-turns. An outer wall or a lower limit makes a search smaller.
-
-`coach` makes one search for all the runs from a place, so 30 take little longer than one. That
-search takes two or three times as long as `solve`'s on an A3 sheet, and a student's picture does
-too. On large open paper it goes only as far as the runs need, but a student who speeds away from
-the finish can make it try every possibility. On 224 by 150, that takes a minute and 4 GB.
-
-Each place on the `beside` line adds one more search, however many students began there. With three
-places in all, those three laps take about 10 s to solve or mark, 20 s to coach, and up to 420 MB.
-Coaching a run from a place that's far from the finish, or cut off from it, takes as long as it would
-if the start were there.
-
-`par` stops with a message and exit code 4, and prints no answer, once it's using 80% of the
-computer's memory. That can take several minutes. To stop sooner, or to leave more for other
-programs, set a lower limit, as in `STET_MEMORY=2G tmp/par solve big.track`. Under `ulimit -v`, the
-limit is only about a third of what that allows. If memory runs out anyway, as when other programs
-are using it, `par` ends with "stopped: Memory" and exit code 102, or the system kills it.
-
 ## What's proved, and what's tested
-These are proved for every track, whenever the program gives an answer.
+Stet's compiler proves the statements below for every track, whenever the program gives an answer.
+`stet prove --thorough` checks the proofs, and `stet test --thorough --scripts` runs the tests.
 
 The track and the game:
 - The paper, the speed limit, the start, the `beside` places, the walls and the checkpoints are what
@@ -223,4 +260,4 @@ answers. These are only tested:
 
 The proofs rest on the game's rules as the `spec fn`s in src/ state them. As a check on those,
 test/model.py compares every command with an independent model, on 200 random tracks, each with and
-without a `beside` line.
+without a `beside` line. test/readme.py runs the examples on this page.
