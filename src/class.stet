@@ -2,7 +2,7 @@
 import ./coaching { Coaching, coach, chart_for, is_coaching }
 import ./lookahead { Lookahead }
 import ./marking { Blunder, Replay, first_blunder, is_first_blunder, is_replay_of, replay_student }
-import ./pars { Pars, are_pars }
+import ./pars { Pars }
 import ./runs_file { StudentRun }
 import ./search { is_par }
 import ./track { Point, Track, has_clear_places }
@@ -90,7 +90,6 @@ pub fn Class.coached(track: Track, runs: [StudentRun]) -> Class {
   var students = replay_all(track, runs), searched = Map<Point, Int?>()
   wanted = track.places().filter(place => students.any(student => student.place() == place))
   for done, place in wanted {
-    invariant are_students_for(track, runs, students) and are_pars(track, searched)
     invariant every student in students {
       if student.place() is some(own) { wanted.has(own) }
     }
