@@ -167,8 +167,17 @@ fn coach_from(track: Track, place: Point, edit students: [Student]) -> Int? {
     }
   }
 
-  replays =
-    students.filter_map(student => if student.place() == place { student.replay } else { none })
+  var replays = List<read Replay>()
+  for done, student in students {
+    invariant every i in 0..done {
+      if students[i].replay is some(replay) and replay.place() == place {
+        any listed in replays { listed == replay }
+      }
+    }
+
+    if student.replay is some(replay) and replay.place() == place { replays.push(replay) }
+  }
+
   chart = try chart_for(track.starting_at(place), replays)
   for edit student in students {
     if student.replay is some(replay) and replay.place() == place {

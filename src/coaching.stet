@@ -30,7 +30,7 @@ pub data BestFinish { after: Size, way: List<Counter> }
 pub fn BestFinish.turns_in_all(self) -> Int { @after + @way.size - 1 }
 
 // Charts the track for runs from its start, or returns none if it can't be finished from there.
-pub fn chart_for(track: Track, replays: [Replay]) -> Chart? {
+pub fn chart_for(track: Track, replays: [read Replay]) -> Chart? {
   proved require every replay in replays { replay.is_on(track) }
   claim if result is none { is_par(track, none) }
   claim if result is some(chart) {
